@@ -1,0 +1,25 @@
+# Notes
+
+## Open questions about the spec
+1. **What exactly is a frame?** SPEC.md names the fields, but not their sizes or the types. Assumed:
+   a type byte (DATA 1, ACK 2, FIN 3, FIN_ACK 4), a 32-bit sequence number that counts payload bytes
+   from 0, and a 16-bit length, both big-endian. FIN_ACK is "the final acknowledgment". There's no
+   opening handshake. If the group's layout differs, src/frames.stet is the one place that has it.
+2. **How does an implementation learn what to do in a scenario?** Its standard streams carry the
+   protocol, so the relay appends `--send N --expect N --close first|after-peer` to its command.
+3. **What is "delivered"?** The relay can't see inside a process. It counts a frame as delivered once
+   it has handed the last byte to the peer's standard input, and it relies on the peer's exit code to
+   say that the application got the data.
+4. **Should the relay enforce delivery before the final acknowledgment, or judge it?** It judges.
+   Holding an early acknowledgment back until it was due would hide the bug.
+
+## What must always hold
+1. A run never passes unless all the data that a side sent before it closed reached the peer before
+   that side got its final acknowledgment.
+2. What a side receives is always a prefix of what its peer wrote: no byte is altered, dropped,
+   duplicated or reordered.
+3. A byte stream gives the same frames wherever it's split into chunks.
+4. Every pair and scenario ends with exactly one verdict, and a timeout is a failure.
+5. Every failure comes with a transcript of its frames.
+6. A correct implementation is never failed for a choice that the protocol leaves to it, such as
+   its frame size, its window or when it retransmits.
