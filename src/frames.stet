@@ -1,0 +1,112 @@
+// The wire format, and a parser that takes a stream in chunks.
+//
+// A frame is a type byte, a 32-bit sequence number, a 16-bit length and that many bytes of payload.
+// The numbers are big-endian.
+
+pub const header_size = 7
+
+pub table Kind | code: u8 | label: Str {
+  payload      | 1        | "DATA"
+  ack          | 2        | "ACK"
+  fin          | 3        | "FIN"
+  fin_ack      | 4        | "FIN_ACK"
+}
+
+table kind_of(code: u8) -> Kind? {
+  1    => :payload
+  2    => :ack
+  3    => :fin
+  4    => :fin_ack
+  else => none
+}
+
+claim every kind: Kind { kind_of(kind.code) == kind }
+
+pub data Frame { kind: Kind, sequence: u32, payload: List<u8> = [] } where payload.size <= 0xffff
+
+pub fn Frame.wire_size(self) -> Size { header_size + @payload.size }
+
+// The size of the frame at the start of `bytes`, or none unless there's a whole one.
+spec fn first_size(bytes: [u8]) -> Int? {
+  if bytes.size < header_size or kind_of(bytes[0]) is none { return none }
+  size = header_size + Int(bytes[5]) * 256 + bytes[6]
+  if size <= bytes.size { size } else { none }
+}
+
+// The bytes of each whole frame in a stream, up to the first byte that can't begin one.
+pub spec fn frames_in(stream: [u8]) -> [[u8]] {
+  size = first_size(stream) else return []
+  [stream[..size]] + frames_in(stream[size..])
+}
+
+// What follows those frames.
+pub spec fn rest_of(stream: [u8]) -> [u8] {
+  size = first_size(stream) else return stream
+  rest_of(stream[size..])
+}
+
+pub spec fn encoded(frame: Frame) -> [u8] {
+  [frame.kind.code] + frame.sequence.be_bytes() + u16(frame.payload.size).be_bytes() + frame.payload
+}
+
+fn first_frame(bytes: [u8]) -> Frame? {
+  claim (result is none) == (first_size(bytes) is none)
+  claim if result is some(frame) {
+    first_size(bytes) == frame.wire_size() and encoded(frame) == bytes[..frame.wire_size()]
+  }
+
+  kind = try kind_of(try bytes.first())
+  sequence = try bytes.be32(1)
+  length = try bytes.be16(5)
+  Frame { kind, sequence, payload: try bytes.slice(header_size, header_size + Int(length)) }
+}
+
+pub type Parser {
+  // The bytes that haven't made a whole frame yet.
+  pub readonly rest: List<u8> = [],
+  // Every byte that the parser has been fed.
+  stream: ProofOnly<List<u8>> = proof_only([]),
+}
+  claim @rest == rest_of(@stream)
+
+pub fn Parser.new() -> Parser { Parser {} }
+
+// Returns the frames that this chunk completes.
+pub fn Parser.feed(edit self, chunk: [u8]) -> List<Frame> {
+  // The frames so far are those of the whole stream, so it can't matter where that was split.
+  claim @stream == old @stream + chunk
+  claim frames_in(@stream) == frames_in(old @stream) + result.map(frame => encoded(frame))
+
+  proof parsing_resumes(@stream, chunk)
+  @stream = proof_only(@stream + chunk)
+  @rest.extend(chunk)
+  var frames = List<Frame>(), at: Size = 0
+  loop {
+    invariant at <= @rest.size and rest_of(@rest[at..]) == rest_of(@rest)
+    invariant frames.map(frame => encoded(frame)) + frames_in(@rest[at..]) == frames_in(@rest)
+
+    frame = first_frame(@rest[at..]) else break
+    at += frame.wire_size()
+    frames.push(frame)
+  }
+
+  @rest.remove_range(0, at)
+  frames
+}
+
+// The byte at which parsing has stopped for good, because it isn't a frame type.
+pub fn Parser.unknown_type(self) -> u8? {
+  code = try @rest.first()
+  if kind_of(code) is none { code } else { none }
+}
+
+proof fn parsing_resumes(stream: [u8], chunk: [u8]) {
+  claim frames_in(stream + chunk) == frames_in(stream) + frames_in(rest_of(stream) + chunk)
+  claim rest_of(stream + chunk) == rest_of(rest_of(stream) + chunk)
+
+  if first_size(stream) is some(size) {
+    prove first_size(stream + chunk) == size
+    prove (stream + chunk)[size..] == stream[size..] + chunk
+    parsing_resumes(stream[size..], chunk)
+  }
+}
