@@ -1,0 +1,61 @@
+// Takes each chunk as soon as it's due, and returns their times and sizes.
+fn drain(edit pacer: Pacer) -> List<(Duration, Int)> {
+  var chunks = List<(Duration, Int)>()
+  while pacer.next_due() is some(due) {
+    expect pacer.due_size(due - 1us) == 0
+    size = pacer.due_size(due)
+    chunks.push((due, size))
+    pacer.advance(size, due)
+  }
+
+  chunks
+}
+
+// A DATA frame of 10 bytes, and a FIN 5 ms later, each with a delay of 10 ms.
+fn data_then_fin(cut: Cut, hold: Hold) -> Pacer {
+  var pacer = Pacer.new(Pace { cut, hold }, 10ms)
+  _ = pacer.add(:payload, 10, 0ms)
+  _ = pacer.add(:fin, 7, 5ms)
+  pacer
+}
+
+test "each frame goes whole after its delay" {
+  var pacer = data_then_fin(:by_frame, :nothing)
+  expect drain(edit pacer) == [(10ms, 10), (15ms, 7)] and pacer.is_empty()
+}
+
+test "a chunk never takes bytes that aren't due" {
+  var pacer = data_then_fin(:up_to(4), :nothing)
+  expect drain(edit pacer) == [(10ms, 4), (11ms, 4), (12ms, 2), (15ms, 4), (16ms, 3)]
+}
+
+test "frames queue up behind a held one, and then share chunks" {
+  var pacer = data_then_fin(:up_to(6), :first(:payload))
+  expect drain(edit pacer) == [(310ms, 6), (311ms, 6), (312ms, 5)]
+}
+
+test "only the first frame of a kind is held" {
+  var pacer = Pacer.new(Pace { cut: :by_frame, hold: :first(:fin) }, 10ms)
+  kinds: List<Kind> = [:ack, :fin, :fin]
+  expect kinds.map(kind => pacer.add(kind, 7, 0s)) == [10ms, 310ms, 10ms]
+}
+
+test "a FIN waits for the other side's, but the data before it doesn't" {
+  var pacer = data_then_fin(:up_to(100), :fins_cross)
+  expect pacer.due_size(1h) == 10
+  expect drain(edit pacer) == [(10ms, 10)] and not pacer.is_empty()
+  pacer.release_fins()
+  expect drain(edit pacer) == [(15ms, 7)]
+}
+
+test "every byte gets a turn" (frames: List<(Kind, u8, u8)>, limit: u8, hold: Hold) {
+  cut: Cut = if limit == 0 { :by_frame } else { :up_to(limit) }
+  var pacer = Pacer.new(Pace { cut, hold }, 2ms), now = 0s
+  for (kind, length, pause) in frames {
+    now += 1ms * Int(pause)
+    _ = pacer.add(kind, 7 + Int(length), now)
+  }
+
+  pacer.release_fins()
+  expect drain(edit pacer).sum(chunk => chunk.1) == frames.sum(frame => 7 + Int(frame.1))
+}
