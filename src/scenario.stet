@@ -1,0 +1,74 @@
+// What each side is told to do in each scenario, and how the relay paces their frames.
+import ./pacing { Cut, Hold, Pace }
+
+// Side a is the first of a pair, and always closes as soon as it has written its data.
+pub type Side = a | b
+
+pub fn Side.peer(self) -> Side {
+  claim result != self
+
+  match self {
+    :a => :b
+    :b => :a
+  }
+}
+
+// When a side writes its data and closes: at once, or when its peer's stream has ended.
+pub table Turn | word: Str {
+  first        | "first"
+  after_peer   | "after-peer"
+}
+
+// `unsent_data` has more than a pipe and the relay's read-ahead can hold between them, so even a
+// sender with no window still has some left when its application closes.
+pub table Scenario   | a_sends: u32 | b_sends: u32 | b_closes: Turn | cut: Cut     | hold: Hold {
+  empty_close        | 0            | 0            | :after_peer    | :by_frame    | :nothing
+  half_close         | 100          | 3000         | :after_peer    | :by_frame    | :nothing
+  byte_by_byte       | 40           | 60           | :after_peer    | :up_to(1)    | :first(:payload)
+  data_with_fin      | 500          | 20           | :after_peer    | :up_to(4096) | :first(:payload)
+  simultaneous_close | 0            | 0            | :first         | :by_frame    | :fins_cross
+  simultaneous_data  | 300          | 200          | :first         | :up_to(5)    | :first(:fin)
+  unsent_data        | 200_000      | 0            | :after_peer    | :up_to(4096) | :first(:payload)
+  late_final_ack     | 100          | 200          | :after_peer    | :by_frame    | :first(:fin_ack)
+}
+
+pub fn Scenario.pace(self) -> Pace { Pace { cut: @cut, hold: @hold } }
+
+pub fn Scenario.bytes_from(self, side: Side) -> u32 {
+  match side {
+    :a => @a_sends
+    :b => @b_sends
+  }
+}
+
+pub fn Scenario.turn_of(self, side: Side) -> Turn {
+  match side {
+    :a => :first
+    :b => @b_closes
+  }
+}
+
+// The words that follow an implementation's command, to tell it its part.
+pub fn Scenario.arguments(self, side: Side) -> List<Text> {
+  sends = @bytes_from(side)
+  expects = @bytes_from(side.peer())
+  ["--send", "{sends}", "--expect", "{expects}", "--close", @turn_of(side).word]
+}
+
+// The byte that an application writes at this offset. The period is prime, so that a block which is
+// out of place by a power of two doesn't match.
+pub fn byte_at(offset: Size) -> u8 { u8(offset % 251) }
+
+test "each side is told its own part" {
+  expect Scenario.half_close.arguments(:a).join(" ") == "--send 100 --expect 3000 --close first"
+  expect Scenario.half_close.arguments(:b).join(" ")
+    == "--send 3000 --expect 100 --close after-peer"
+}
+
+// A correct side may wait for its data to be acknowledged before it sends a FIN, and that ACK could
+// be stuck behind the FIN that's waiting for it.
+test "FINs are only made to wait for each other if neither side needs anything first" {
+  for scenario in Scenario.all.filter(scenario => scenario.hold is :fins_cross) {
+    expect scenario.a_sends == 0 and scenario.b_sends == 0 and scenario.b_closes == :first
+  }
+}
