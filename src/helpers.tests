@@ -14,3 +14,13 @@ pub fn encode(frame: Frame) -> List<u8> {
   bytes.put_be16(u16(frame.payload.size))
   bytes + frame.payload
 }
+
+// The bytes of an application's stream from one offset up to another.
+pub fn data_frame(from: Int, to: Int) -> Frame {
+  payload = List.filled_by(to - from, at => u8((from + at) % 251))
+  Frame { kind: :payload, sequence: u32(from), payload }
+}
+
+pub fn ack(sequence: Int) -> Frame { Frame { kind: :ack, sequence: u32(sequence) } }
+pub fn fin(sequence: Int) -> Frame { Frame { kind: :fin, sequence: u32(sequence) } }
+pub fn fin_ack(sequence: Int) -> Frame { Frame { kind: :fin_ack, sequence: u32(sequence) } }
