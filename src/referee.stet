@@ -1,5 +1,5 @@
 // Follows the state of both sides of one run, and gives the verdict.
-import ./frames { Frame }
+import ./frames { Frame, Kind }
 import ./scenario { Scenario, Side, byte_at }
 import ./verdict { Exit, Fault, Verdict }
 
@@ -30,21 +30,78 @@ pub type Referee {
   pub readonly verdict: Verdict? = none,
   from_a: Stream = Stream {},
   from_b: Stream = Stream {},
+  // Every event up to the verdict, except one that failed the run.
+  history: ProofOnly<List<Event>> = proof_only([]),
+}
+  // No side gets its final acknowledgment until its peer has had all of its data, and its FIN.
+  claim every at, event in @history {
+    if event is :delivered(peer, frame) and frame.kind is :fin_ack {
+      has_data(@history[..at], peer.peer(), @scenario.bytes_from(peer.peer()))
+        and has_delivery(@history[..at], peer.peer(), :fin)
+    }
+  }
+
+  // A run only passes if both sides got a final acknowledgment, and exited with 0.
+  claim if @verdict is some(:passed) {
+    every side: Side {
+      has_delivery(@history, side.peer(), :fin_ack) and @history.has(:exited(side, :code(0)))
+    }
+  }
+
+  claim agrees(@from_a, :a, @history) and agrees(@from_b, :b, @history)
+
+// Whether the events delivered each of the first `count` bytes of the writer's stream, intact.
+spec fn has_data(events: [Event], writer: Side, count: Int) -> Bool {
+  every offset in 0..count {
+    any event in events { delivers_byte(event, writer, offset) }
+  }
+}
+
+spec fn delivers_byte(event: Event, writer: Side, offset: Int) -> Bool {
+  event is :delivered(side, frame)
+    and side == writer
+    and frame.kind is :payload
+    and frame.payload.get(offset - frame.sequence) is some(byte)
+    and byte == offset % 251
+}
+
+spec fn has_delivery(events: [Event], writer: Side, kind: Kind) -> Bool {
+  any event in events {
+    event is :delivered(side, frame) and side == writer and frame.kind == kind
+  }
+}
+
+spec fn agrees(stream: Stream, writer: Side, events: [Event]) -> Bool {
+  has_data(events, writer, stream.bytes_delivered)
+    and (not stream.fin_delivered or has_delivery(events, writer, :fin))
+    and (not stream.final_ack_delivered or has_delivery(events, writer.peer(), :fin_ack))
+    and (not stream.writer_exited
+      or stream.final_ack_delivered and events.has(:exited(writer, :code(0))))
 }
 
 pub fn Referee.new(scenario: Scenario) -> Referee { Referee { scenario } }
 
 pub fn Referee.observe(edit self, event: Event) {
-  if @verdict is not none { return }
-  @verdict = @failure_at(event)
-  if @verdict is not none { return }
-  match event {
-    :sent(side, frame) => @note_sent(side, frame)
-    :delivered(side, frame) => @note_delivered(side, frame)
-    :exited(side, _) => @stream(side).writer_exited = true
-    :broke(_, _) | :timed_out => {}
+  // The first verdict stands, and a timeout always gives one, which is a failure.
+  claim if old @verdict is not none { identical(self, old self) }
+  claim if old @verdict is none and event is :timed_out { @verdict is some(:timed_out) }
+
+  // Unless the run has failed, nothing is left out of the history.
+  claim if old @verdict is none and @verdict is none | some(:passed) {
+    @history == old @history + [event]
   }
 
+  claim @scenario == old @scenario
+
+  if @verdict is not none { return }
+  if @failure_at(event) is some(failure) {
+    @verdict = failure
+    return
+  }
+
+  @from_a.follow(:a, event, @history)
+  @from_b.follow(:b, event, @history)
+  @history = proof_only(@history + [event])
   if @from_a.writer_exited and @from_b.writer_exited { @verdict = :passed }
 }
 
@@ -65,7 +122,7 @@ pub fn Referee.is_handshake_over(self) -> Bool {
   @from_a.final_ack_delivered and @from_b.final_ack_delivered
 }
 
-fn Referee.stream(self, writer: Side) -> edit Stream {
+fn Referee.stream(self, writer: Side) -> read Stream {
   match writer {
     :a => @from_a
     :b => @from_b
@@ -83,21 +140,36 @@ fn Referee.has_ended(self, writer: Side) -> Bool {
   stream.fin_delivered and stream.bytes_delivered >= @scenario.bytes_from(writer)
 }
 
-fn Referee.note_sent(edit self, side: Side, frame: Frame) {
-  match frame.kind {
-    :payload => @stream(side).bytes_sent = extended(@stream(side).bytes_sent, frame)
-    :ack => {}
-    :fin => @stream(side).fin_sent = true
-    :fin_ack => @stream(side.peer()).final_ack_sent = true
+// Takes account of an event, if it concerns the stream that `writer` writes.
+fn Stream.follow(edit self, writer: Side, event: Event, earlier: ProofOnly<List<Event>>) {
+  proved require agrees(self, writer, earlier)
+  proved require if event is :delivered(_, frame) and frame.kind is :payload { is_intact(frame) }
+  proved require if event is :exited(side, exit) and side == writer {
+    exit is :code(0) and @final_ack_delivered
   }
-}
 
-fn Referee.note_delivered(edit self, side: Side, frame: Frame) {
-  match frame.kind {
-    :payload => @stream(side).bytes_delivered = extended(@stream(side).bytes_delivered, frame)
-    :ack => {}
-    :fin => @stream(side).fin_delivered = true
-    :fin_ack => @stream(side.peer()).final_ack_delivered = true
+  claim agrees(self, writer, earlier + [event])
+
+  proof data_stays(earlier, event, writer, @bytes_delivered)
+  proof if event is :delivered(side, frame) and side == writer and frame.kind is :payload {
+    data_grows(earlier, frame, writer, @bytes_delivered)
+  }
+
+  match event {
+    :sent(side, frame) => match frame.kind {
+      :payload => if side == writer { @bytes_sent = extended(@bytes_sent, frame) }
+      :ack => {}
+      :fin => if side == writer { @fin_sent = true }
+      :fin_ack => if side != writer { @final_ack_sent = true }
+    }
+    :delivered(side, frame) => match frame.kind {
+      :payload => if side == writer { @bytes_delivered = extended(@bytes_delivered, frame) }
+      :ack => {}
+      :fin => if side == writer { @fin_delivered = true }
+      :fin_ack => if side != writer { @final_ack_delivered = true }
+    }
+    :exited(side, _) => if side == writer { @writer_exited = true }
+    :broke(_, _) | :timed_out => {}
   }
 }
 
@@ -137,6 +209,8 @@ fn Referee.fault_in_turn(self, side: Side) -> Fault? {
 }
 
 fn Referee.fault_in_data(self, writer: Side, frame: Frame) -> Fault? {
+  claim if result is none { is_intact(frame) }
+
   next = @stream(writer).bytes_sent
   total = @scenario.bytes_from(writer)
   start = Int(frame.sequence)
@@ -170,4 +244,23 @@ fn Referee.fault_in_final_ack(self, writer: Side, stated: u32) -> Fault? {
 fn Referee.fault_in_exit(self, side: Side, exit: Exit) -> Fault? {
   if exit is not :code(0) { return :bad_exit(exit) }
   if @is_closed(side) { none } else { :early_exit }
+}
+
+spec fn is_intact(frame: Frame) -> Bool {
+  every at, byte in frame.payload { byte == (frame.sequence + at) % 251 }
+}
+
+proof fn data_stays(events: [Event], event: Event, writer: Side, count: Int) {
+  require has_data(events, writer, count)
+  claim has_data(events + [event], writer, count)
+}
+
+proof fn data_grows(events: [Event], frame: Frame, writer: Side, count: Size) {
+  require has_data(events, writer, count), frame.kind is :payload, is_intact(frame)
+  claim has_data(events + [:delivered(writer, frame)], writer, extended(count, frame))
+
+  data_stays(events, :delivered(writer, frame), writer, count)
+  prove every offset in frame.sequence..frame.sequence + frame.payload.size {
+    delivers_byte(:delivered(writer, frame), writer, offset)
+  }
 }
