@@ -58,7 +58,7 @@ fn Fault.describe(self) -> Text {
     :wrong_byte(offset) => "sent the wrong byte at offset {offset}"
     :wrong_length(stated, total) => "closed its stream at {stated} bytes, but had {total} to send"
     :early_ack(acknowledged, delivered) =>
-      "acknowledged {acknowledged} bytes when {delivered} had been delivered"
+      "acknowledged {acknowledged.with_noun("byte", "bytes")} when {delivered} had been delivered"
     :final_ack_before_data(delivered, total) =>
       "gave the final acknowledgment when {delivered} of {total} bytes had been delivered"
     :final_ack_before_fin => "gave the final acknowledgment before the FIN was delivered"

@@ -1,0 +1,167 @@
+// One run of one scenario: takes what the two sides write, and says what to hand to each, and when.
+// It knows nothing of processes or clocks. Times are measured from the start of the run.
+import ./frames { Frame, Parser }
+import ./link { Link }
+import ./pacing { Pacer }
+import ./referee { Event, Referee }
+import ./scenario { Scenario, Side }
+import ./transcript { Transcript, describe_bytes, describe_frame }
+import ./verdict { Exit, Fault, Verdict }
+
+// The relay stops reading from a side while this many bytes of its whole frames are waiting.
+const read_ahead = 16 << 10
+
+// The way from one side to its peer. The bytes are parsed at both ends, so the referee hears what
+// was really handed over.
+type Route {
+  as_sent: Parser = Parser.new(),
+  link: Link = Link.new(),
+  pacer: Pacer,
+  as_delivered: Parser = Parser.new(),
+  // False once the peer takes no more input. Frames are still judged after that.
+  is_open: Bool = true,
+}
+
+pub type Session {
+  referee: Referee,
+  from_a: Route,
+  from_b: Route,
+  transcript: Transcript = Transcript.new(),
+}
+
+pub fn Session.new(scenario: Scenario, delay: Duration) -> Session {
+  route = Route { pacer: Pacer.new(scenario.pace(), delay) }
+  Session { referee: Referee.new(scenario), from_a: route, from_b: route }
+}
+
+pub fn Session.verdict(self) -> Verdict? { @referee.verdict }
+
+// Takes bytes that a side wrote to its standard output.
+pub fn Session.receive(edit self, side: Side, bytes: [u8], now: Duration) {
+  if @route(side).is_open { @route(side).link.send(bytes) }
+  completed = @route(side).as_sent.feed(bytes)
+  for frame in completed {
+    fate = @schedule(side, frame, now)
+    @transcript.add(now, "{side.name} sent {describe_frame(frame)} ({fate})")
+    @judge(:sent(side, frame), now)
+  }
+
+  if @referee.have_both_sent_fin() {
+    for writer in Side.all { @route(writer).pacer.release_fins() }
+  }
+
+  if @route(side).as_sent.unknown_type() is some(code) { @blame(side, :unknown_type(code), now) }
+}
+
+pub fn Session.receive_error_output(edit self, side: Side, bytes: [u8]) {
+  @transcript.add_error_output(side, bytes)
+}
+
+// The chunk of the writer's bytes that should go to its peer now. It's empty if none is due.
+pub fn Session.due_chunk(self, writer: Side, now: Duration) -> [u8] {
+  route = @route(writer)
+  route.link.in_transit[..if route.is_open { route.pacer.due_size(now) } else { 0 }]
+}
+
+// Notes that the peer was handed the chunk that `due_chunk` returned, which had this size.
+pub fn Session.deliver(edit self, writer: Side, size: Size, now: Duration) {
+  edit route = @route(writer)
+  route.pacer.advance(size, now)
+  completed = route.as_delivered.feed(route.link.deliver(size))
+  receiver = writer.peer().name
+  @transcript.add(now, "{receiver} is handed {size.with_noun("byte", "bytes")}")
+  for frame in completed {
+    @transcript.add(now, "{receiver} received {describe_frame(frame)}")
+    @judge(:delivered(writer, frame), now)
+  }
+}
+
+// When the writer's next chunk is due, or none if that depends on something other than time.
+pub fn Session.next_due(self, writer: Side) -> Duration? {
+  if @route(writer).is_open { @route(writer).pacer.next_due() } else { none }
+}
+
+// Whether to stop reading from the writer. A partial frame doesn't count, since it can't leave
+// until the rest has been read.
+pub fn Session.is_backed_up(self, writer: Side) -> Bool {
+  route = @route(writer)
+  route.is_open and route.link.in_transit.size - route.as_sent.rest.size >= read_ahead
+}
+
+// Whether it's time to close a side's input, which tells one that lingers that it may exit.
+pub fn Session.should_close_input(self, side: Side) -> Bool {
+  route = @route(side.peer())
+  route.is_open and route.link.in_transit.is_empty() and @referee.is_handshake_over()
+}
+
+pub fn Session.note_input_closed(edit self, side: Side, now: Duration) {
+  @route(side.peer()).is_open = false
+  @transcript.add(now, "{side.name}'s input is closed")
+}
+
+pub fn Session.note_exit(edit self, side: Side, exit: Exit, now: Duration) {
+  @route(side.peer()).is_open = false
+  @transcript.add(now, "{side.name} {exit.describe()}")
+  unparsed = @route(side).as_sent.rest.size
+
+  // A crash explains a partial frame, so it's the better thing to report.
+  if exit is :code(0) and unparsed > 0 { @blame(side, :partial_frame(unparsed), now) }
+  @judge(:exited(side, exit), now)
+}
+
+pub fn Session.blame(edit self, side: Side, fault: Fault, now: Duration) {
+  @judge(:broke(side, fault), now)
+}
+
+pub fn Session.time_out(edit self, now: Duration) {
+  claim @referee.verdict is not none
+
+  @judge(:timed_out, now)
+}
+
+pub fn Session.render_transcript(self) -> Text {
+  var text = "{@transcript.render()}\n"
+  for side in Side.all {
+    text.add("{side.name} ended in state {@referee.state_of(side).name}")
+    rest = @route(side).as_sent.rest
+    if not rest.is_empty() {
+      text.add(", with {rest.size.with_noun("byte", "bytes")} unparsed: {describe_bytes(rest)}")
+    }
+
+    text.add("\n")
+  }
+
+  text
+}
+
+fn Session.route(self, writer: Side) -> edit Route {
+  match writer {
+    :a => @from_a
+    :b => @from_b
+  }
+}
+
+// Gives a frame its turn, and returns a few words on what will become of it.
+fn Session.schedule(edit self, writer: Side, frame: Frame, now: Duration) -> Text {
+  edit route = @route(writer)
+  if not route.is_open { return "too late: the peer takes no more input" }
+  delay = route.pacer.add(frame.kind, frame.wire_size(), now)
+  if route.pacer.waits_for_peer(frame.kind) {
+    "held until both have closed"
+  } else {
+    "delayed {delay}"
+  }
+}
+
+// Shows the referee an event, and writes down what came of it.
+fn Session.judge(edit self, event: Event, now: Duration) {
+  if @referee.verdict is not none { return }
+  before = Side.all.map(side => @referee.state_of(side))
+  @referee.observe(event)
+  for side in Side.all {
+    state = @referee.state_of(side)
+    if state != before[Int(side)] { @transcript.add(now, "{side.name} enters {state.name}") }
+  }
+
+  if @referee.verdict is some(verdict) { @transcript.add(now, "VERDICT: {verdict.describe()}") }
+}

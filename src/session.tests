@@ -1,0 +1,113 @@
+import ./helpers { ack, data_frame, encode, fin, fin_ack }
+
+// Delivers all of the writer's chunks that time will release, and returns their bytes.
+fn Session.flush(edit self, writer: Side) -> List<u8> {
+  var bytes = List<u8>()
+  while @next_due(writer) is some(due) {
+    chunk = copy @due_chunk(writer, due)
+    @deliver(writer, chunk.size, due)
+    bytes.extend(chunk)
+  }
+
+  bytes
+}
+
+fn Session.relay(edit self, writer: Side, frame: Frame, now: Duration) {
+  @receive(writer, encode(frame), now)
+  expect @flush(writer) == encode(frame)
+}
+
+fn closed_session() -> Session {
+  var session = Session.new(:empty_close, 2ms)
+  session.relay(:a, fin(0), 0ms)
+  session.relay(:b, fin_ack(0), 10ms)
+  session.relay(:b, fin(0), 20ms)
+  expect not session.should_close_input(:a) and not session.should_close_input(:b)
+  session.relay(:a, fin_ack(0), 30ms)
+  session
+}
+
+test "a transcript has each frame, delay, chunk and change of state" {
+  var session = Session.new(:empty_close, 2ms)
+  session.relay(:a, fin(0), 1ms)
+  session.receive(:b, encode(ack(1)) + [2, 0], 5ms)
+  expect session.render_transcript().lines() == [
+    "      ms  event",
+    "     1.0  a sent FIN seq=0 (delayed 2ms)",
+    "     1.0  a enters fin_wait_1",
+    "     3.0  b is handed 7 bytes",
+    "     3.0  b received FIN seq=0",
+    "     3.0  b enters close_wait",
+    "     5.0  b sent ACK seq=1 (delayed 2ms)",
+    "     5.0  VERDICT: b acknowledged 1 byte when 0 had been delivered",
+    "",
+    "a ended in state fin_wait_1",
+    "b ended in state close_wait, with 2 bytes unparsed: 0200",
+  ]
+}
+
+test "the peer gets the same bytes however they were written" (
+  scenario: Scenario,
+  sizes: List<u8>,
+) {
+  total = min(Int(scenario.a_sends), 2000)
+  stream = encode(data_frame(0, total / 2)) + encode(ack(0)) + encode(data_frame(total / 2, total))
+  var session = Session.new(scenario, 2ms), at = 0, received = List<u8>()
+  for size in sizes {
+    chunk = stream[at..].first_items(size)
+    session.receive(:a, chunk, 0s)
+    at += chunk.size
+    received.append(session.flush(:a))
+    expect stream[..at].starts_with(received)
+  }
+
+  session.receive(:a, stream[at..], 0s)
+  expect received + session.flush(:a) == stream
+}
+
+test "in a simultaneous close, neither FIN arrives until both are sent" {
+  var session = Session.new(:simultaneous_close, 2ms)
+  first = each(Side.all)
+  session.receive(first, encode(fin(0)), 0s)
+  expect session.due_chunk(first, 1h) == [] and session.next_due(first) is none
+  session.relay(first.peer(), fin(0), 5s)
+  expect session.flush(first) == encode(fin(0))
+}
+
+test "reading stops while whole frames are waiting, but never for a partial one" {
+  var session = Session.new(:unsent_data, 2ms)
+  largest = encode(data_frame(0, 0xffff))
+  session.receive(:a, largest[..0xffff], 0s)
+  expect not session.is_backed_up(:a)
+  session.receive(:a, largest[0xffff..], 0s)
+  expect session.is_backed_up(:a)
+  expect session.flush(:a) == largest and not session.is_backed_up(:a)
+}
+
+test "a side's input is closed after the handshake, once it has had everything" {
+  var session = closed_session()
+  session.receive(:a, encode(fin(0)), 40ms)
+  expect session.should_close_input(:a) and not session.should_close_input(:b)
+  expect session.flush(:a) == encode(fin(0)) and session.should_close_input(:b)
+}
+
+test "a repeat that comes after the peer has exited does no harm" {
+  var session = closed_session()
+  session.note_exit(:b, :code(0), 40ms)
+  session.receive(:a, encode(fin(0)), 41ms)
+  expect session.flush(:a) == []
+  session.note_exit(:a, :code(0), 42ms)
+  expect session.verdict() == :passed
+}
+
+test "output that isn't a whole frame fails, even after the handshake" {
+  var garbled = closed_session(), truncated = closed_session(), crashed = closed_session()
+  garbled.receive(:a, "bye\n", 40ms)
+  expect garbled.verdict() == :failed(:a, :unknown_type('b'))
+  truncated.receive(:a, [2, 0], 40ms)
+  truncated.note_exit(:a, :code(0), 41ms)
+  expect truncated.verdict() == :failed(:a, :partial_frame(2))
+  crashed.receive(:a, [2, 0], 40ms)
+  crashed.note_exit(:a, :signal(11), 41ms)
+  expect crashed.verdict() == :failed(:a, :bad_exit(:signal(11)))
+}
