@@ -54,7 +54,7 @@ pub fn render(names: [Text], scenarios: [Scenario], outcomes: [Outcome]) -> Text
   require not scenarios.is_empty()
 
   var heading: List<Text> = ["a", "b"]
-  for scenario in scenarios { heading.push(scenario.name) }
+  for scenario in scenarios { heading.push(scenario.label()) }
   var rows: List<List<Text>> = [heading]
   for pair in outcomes.chunks(scenarios.size) {
     var row: List<Text> = [names[pair[0].combination.a], names[pair[0].combination.b]]

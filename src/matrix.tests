@@ -11,7 +11,7 @@ test "the matrix has a row for each ordered pair, and counts a timeout as a fail
   })
 
   expect render(["go", "rust"], scenarios, outcomes).lines() == [
-    "a     b     half_close  unsent_data",
+    "a     b     half-close  unsent-data",
     "go    go    pass        pass",
     "go    rust  pass        TIMEOUT",
     "rust  go    FAIL        pass",

@@ -32,6 +32,9 @@ pub table Scenario   | a_sends: u32 | b_sends: u32 | b_closes: Turn | cut: Cut  
   late_final_ack     | 100          | 200          | :after_peer    | :by_frame    | :first(:fin_ack)
 }
 
+// Its name as the command line spells it.
+pub fn Scenario.label(self) -> Text { @name.replace("_", "-") }
+
 pub fn Scenario.pace(self) -> Pace { Pace { cut: @cut, hold: @hold } }
 
 pub fn Scenario.bytes_from(self, side: Side) -> u32 {

@@ -22,6 +22,7 @@ pub type Fault =
   | partial_frame(size: Int)
   | bad_exit(Exit)
   | early_exit
+  | used_terminal
 
 pub fn Verdict.is_pass(self) -> Bool {
   claim result == (self is :passed)
@@ -67,5 +68,6 @@ fn Fault.describe(self) -> Text {
     :partial_frame(size) => "exited {size.with_noun("byte", "bytes")} into a frame"
     :bad_exit(exit) => exit.describe()
     :early_exit => "exited before the close handshake was complete"
+    :used_terminal => "tried to use the terminal"
   }
 }
