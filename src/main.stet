@@ -6,13 +6,14 @@ import io
 import tasks
 import ./implementation { Implementation }
 import ./matrix { Combination, Outcome }
-import ./runner { Timing }
+import ./runner { Report, Timing }
 import ./scenario { Scenario }
 
 // Checks that implementations of the stream protocol close connections correctly with each other.
 data Options {
   implementations: Operands,  // NAME=COMMAND, as in py='python3 peer.py'
   scenarios: List<Scenario>,  // run only these scenarios
+  out: cli.File?,             // the folder for the transcripts of failures (transcripts by default)
   jobs: Jobs = 4,             // how many pairs to run at once
   delay: Delay = 2ms,         // how long every frame is delayed
   timeout: Timeout = 10s,     // the time limit for each run
@@ -21,6 +22,7 @@ data Options {
 Options is cli.Cli {
   implementations as "IMPLEMENTATION"
   scenarios as "-s --scenario"
+  out as "-o --out FOLDER"
   jobs as "-j --jobs"
 }
 
@@ -57,31 +59,71 @@ fn read_implementations(operands: [Text]) -> List<Implementation> {
   all
 }
 
-fn run_one(implementations: [Implementation], combination: Combination, timing: Timing) -> Outcome {
-  claim result.combination == combination
+// What became of one combination.
+type Finished {
+  outcome: Outcome,
+  // What to print below the matrix, which is nothing for a pass.
+  notice: Text,
+  had_file_error: Bool = false,
+}
+
+fn run_one(
+  implementations: [Implementation],
+  combination: Combination,
+  timing: Timing,
+  folder: Path,
+) -> Finished {
+  claim result.outcome.combination == combination
 
   a = implementations[combination.a]
   b = implementations[combination.b]
-  Outcome { combination, verdict: runner.run(a, b, combination.scenario, timing).verdict }
+  report = runner.run(a, b, combination.scenario, timing)
+  outcome = Outcome { combination, verdict: report.verdict }
+  scenario = combination.scenario.label()
+  name = "{a.name}.{b.name}.{scenario}.txt"
+  file: Path = "{folder}/{name}"
+  failure = "\na={a.name} b={b.name} {scenario}: {report.verdict.describe()}\n"
+  keep_transcript(file, report) catch e {
+    io.print_error("close-relay: {e}")
+
+    // A failure is no use without its transcript, so one that can't be saved is printed.
+    notice = if report.verdict.is_pass() { "" } else { "{failure}{report.transcript}" }
+    return Finished { outcome, notice, had_file_error: true }
+  }
+
+  notice = if report.verdict.is_pass() { "" } else { "{failure}  see {file.display()}\n" }
+  Finished { outcome, notice }
+}
+
+// A pass removes the transcript of an earlier failure, which could be taken for a current one.
+fn keep_transcript(file: Path, report: Report) {
+  if report.verdict.is_pass() {
+    io.remove(file, durable: false)
+  } else {
+    io.save(file, report.transcript, durable: false)
+  }
 }
 
 fn main() -> u8 {
   options = cli.read<Options>("close-relay") catch e { return cli.report(e) }
   implementations = read_implementations(options.implementations) catch e { return cli.report(e) }
+  folder: Path = if options.out is some(named) { named.path() } else { "transcripts" }
+  io.make_folders(folder) catch e { return io.report(2, "close-relay: {e}") }
+
   scenarios = chosen_scenarios(options.scenarios)
   timing = Timing { delay: options.delay, timeout: options.timeout }
-  outcomes = tasks.map(
+  runs = tasks.map(
     matrix.combinations(implementations.size, scenarios),
     max_tasks: options.jobs,
-    combination => run_one(implementations, combination, timing),
+    combination => run_one(implementations, combination, timing, folder),
   )
 
-  names = implementations.map(it => Text(it.name))
-  io.write_stdout(
-    "{matrix.render(names, scenarios, outcomes)}\n{matrix.summary(outcomes)}\n"
-  ) catch e {
-    return io.report(3, "close-relay: the matrix was lost: {e}")
-  }
+  outcomes = runs.map(run => run.outcome)
+  var output = matrix.render(implementations.map(it => Text(it.name)), scenarios, outcomes)
+  for run in runs { output.add(run.notice) }
+  output.add("\n{matrix.summary(outcomes)}\n")
+  io.write_stdout(output) catch e { return io.report(3, "close-relay: the matrix was lost: {e}") }
 
+  if runs.any(run => run.had_file_error) { return 3 }
   if outcomes.all(outcome => outcome.verdict.is_pass()) { 0 } else { 1 }
 }

@@ -1,7 +1,8 @@
 // These tests run the real main on a simulated machine, with the peers in fake_peer.tests.
 // run_command takes a leading NAME=value for a variable, so some commands here begin with `--`.
 import exec { Script }
-import server/scenarios { CommandResult, run_command }
+import sim
+import server/scenarios { CommandResult, read_file, run_command, set_disk_fault, write_file }
 import ./fake_peer
 
 fn with_tool(scene: fn()) {
@@ -72,5 +73,78 @@ test "a wrong command line exits with 2, and starts nothing" with scenarios {
     result = run_command(arguments)
     expect result.exit_code == 2 and result.stdout == "" and result.stderr.contains(message)
     expect Exec.calls.is_empty()
+  })
+}
+
+test "a failure is explained, and its transcript is saved" with scenarios {
+  sim.set_max_delay(0ms)  // The transcript has exact times.
+  with_tool(() => {
+    Exec.register(
+      "crash",
+      Script { steps: [:stdout("\u{3}\0\0\0\0\0\0"), :sleep(1ms), :stderr("oops\n")], code: 7 },
+      ["first"],
+    )
+    Exec.register("crash", Script { steps: [:read_to_end] }, ["after-peer"])
+    result = run_command("-s empty-close --delay 5ms --out logs c=crash")
+    expect result.exit_code == 1
+      and result.stdout.lines() == [
+        "a  b  empty-close",
+        "c  c  FAIL",
+        "",
+        "a=c b=c empty-close: a exited with code 7",
+        "  see logs/c.c.empty-close.txt",
+        "",
+        "0 passed, 1 failed",
+      ]
+    expect read_file("logs/c.c.empty-close.txt")?.lines() == [
+      "Scenario: empty-close, with a delay of 5ms and a timeout of 10s",
+      "Side a:   c, run as crash --send 0 --expect 0 --close first",
+      "Side b:   c, run as crash --send 0 --expect 0 --close after-peer",
+      "Verdict:  a exited with code 7",
+      "",
+      "      ms  event",
+      "     0.0  a sent FIN seq=0 (delayed 5ms)",
+      "     0.0  a enters fin_wait_1",
+      "     1.0  a exited with code 7",
+      "     1.0  VERDICT: a exited with code 7",
+      "",
+      "Standard error of a:",
+      "  oops",
+      "",
+      "a ended in state fin_wait_1",
+      "b ended in state open",
+    ]
+  })
+}
+
+test "just the failures have transcripts, timeouts included" with scenarios {
+  with_tool(() => {
+    write_file("transcripts/x.x.half-close.txt", "from before it was mended")
+    write_file("transcripts/notes.txt", "mine")
+    expect run_command("-s half-close -s simultaneous-close x=deaf").exit_code == 1
+    expect read_file("transcripts/x.x.half-close.txt") is none
+    expect read_file("transcripts/notes.txt") == "mine"
+    expect read_file("transcripts/x.x.simultaneous-close.txt") is some(text)
+      and text.contains("a received FIN seq=0")
+      and text.contains("VERDICT: timed out")
+  })
+}
+
+test "a program that can't be started fails its own pairs" with scenarios {
+  with_tool(() => {
+    Exec.register("notes.txt", Script { runnable: false })
+    result = run_command("-s half-close p=plain n=notes.txt")
+    expect result.stdout.contains("a=p b=n half-close: b couldn't be started: it isn't a program\n")
+    expect result.stdout.ends_with("\n1 passed, 3 failed\n") and result.exit_code == 1
+  })
+}
+
+test "a transcript that can't be saved is printed" with scenarios {
+  with_tool(() => {
+    write_file("transcripts/notes.txt", "")
+    set_disk_fault(:full)
+    result = run_command("-s simultaneous-close x=deaf")
+    expect result.exit_code == 3 and result.stderr.contains("x.x.simultaneous-close.txt")
+    expect row(result, "x", "x") == "TIMEOUT" and result.stdout.contains("a received FIN seq=0")
   })
 }

@@ -25,7 +25,14 @@ pub fn run(a: Implementation, b: Implementation, scenario: Scenario, timing: Tim
   runner.add(:b, b.start(scenario.arguments(:b)))
   verdict = runner.relay(timing.timeout)
   runner.processes.stop_all()
-  Report { verdict, transcript: runner.session.render_transcript() }
+
+  heading = """
+    Scenario: {scenario.label()}, with a delay of {timing.delay} and a timeout of {timing.timeout}
+    Side a:   {a.name}, run as {a.command_line(scenario.arguments(:a))}
+    Side b:   {b.name}, run as {b.command_line(scenario.arguments(:b))}
+    Verdict:  {verdict.describe()}
+    """
+  Report { verdict, transcript: "{heading}\n\n{runner.session.render_transcript()}" }
 }
 
 fn Runner.now(self) -> Duration { Clock.monotonic() - @began }
