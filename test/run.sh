@@ -23,3 +23,41 @@ expect_text out usage
 
 expect_exit 1 "$PROGRAM" -s half-close quits=true
 expect_text out '0 passed, 1 failed'
+
+# The example peer, with the smallest and largest frames and windows that finish quickly.
+peer="python3 '$(dirname "$0")/../examples/peer.py'"
+expect_exit 0 "$PROGRAM" --timeout 60s \
+  small="$peer --frame-size 500 --window 1000" large="$peer --frame-size 65535 --window 1000000"
+expect_text out '32 passed, 0 failed'
+
+# A peer that's slow to start lets its input pipe fill, and the relay has to wait for room.
+expect_exit 0 "$PROGRAM" --timeout 60s -s unsent-data \
+  eager="$peer --window 1000000" slow="sh -c 'sleep 1; exec \"\$@\"' sh $peer"
+expect_text out '4 passed, 0 failed'
+
+expect_exit 1 "$PROGRAM" --timeout 60s -s unsent-data lossy="$peer --bug drop-unsent"
+expect_text out 'a closed its stream at 8192 bytes, but had 200000 to send'
+expect_text transcripts/lossy.lossy.unsent-data.txt 'a sent FIN seq=8192'
+
+expect_exit 1 "$PROGRAM" --timeout 1s -s simultaneous-close deaf="$peer --bug ignore-crossed-fin"
+expect_text out TIMEOUT
+
+expect_exit 1 "$PROGRAM" -s half-close missing=./missing
+expect_text out "couldn't be started"
+
+# Nothing that an implementation started outlives its run.
+expect_exit 1 "$PROGRAM" --timeout 2s -s half-close wrapper="sh -c 'sleep 60 & echo \$! >> pids; wait'"
+for pid in $(cat pids); do
+  if kill -0 "$pid" 2> /dev/null; then echo "process $pid was left running"; exit 1; fi
+done
+
+# One that writes valid frames without end is timed out, and its transcript stays small.
+cat > flood.py <<'PYTHON'
+import sys
+while True:
+    sys.stdout.buffer.write(b"\x02\0\0\0\0\0\0" * 10000)
+    sys.stderr.write("x" * 10000)
+PYTHON
+expect_exit 1 "$PROGRAM" --timeout 3s -s unsent-data flood='python3 flood.py'
+expect_text out TIMEOUT
+test "$(wc -l < transcripts/flood.flood.unsent-data.txt)" -lt 100100
