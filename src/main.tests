@@ -127,6 +127,7 @@ test "just the failures have transcripts, timeouts included" with scenarios {
     expect read_file("transcripts/x.x.simultaneous-close.txt") is some(text)
       and text.contains("a received FIN seq=0")
       and text.contains("VERDICT: timed out")
+      and text.ends_with("b ended in state closing, and had yet to give the final acknowledgment\n")
   })
 }
 

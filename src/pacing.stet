@@ -33,7 +33,7 @@ pub type Pacer {
 
 pub fn Pacer.new(pace: Pace, delay: Duration) -> Pacer { Pacer { pace, delay } }
 
-// Queues a frame, and returns the delay that it's given.
+// Queues a frame, and returns the least time that it will wait.
 pub fn Pacer.add(edit self, kind: Kind, size: Size, now: Duration) -> Duration {
   var delay = @delay
   if @pace.hold == :first(kind) and not @has_held {
@@ -41,6 +41,7 @@ pub fn Pacer.add(edit self, kind: Kind, size: Size, now: Duration) -> Duration {
     delay += hold_time
   }
 
+  if @waiting.last() is some(ahead) { delay = max(delay, ahead.due - now) }
   @waiting.push_back(Waiting { kind, bytes_left: size, due: now + delay })
   delay
 }

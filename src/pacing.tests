@@ -34,10 +34,11 @@ test "frames queue up behind a held one, and then share chunks" {
   expect drain(edit pacer) == [(310ms, 6), (311ms, 6), (312ms, 5)]
 }
 
-test "only the first frame of a kind is held" {
+test "only the first frame of a kind is held, and a frame behind it is told so" {
   var pacer = Pacer.new(Pace { cut: :by_frame, hold: :first(:fin) }, 10ms)
   kinds: List<Kind> = [:ack, :fin, :fin]
-  expect kinds.map(kind => pacer.add(kind, 7, 0s)) == [10ms, 310ms, 10ms]
+  expect kinds.map(kind => pacer.add(kind, 7, 0s)) == [10ms, 310ms, 310ms]
+  expect pacer.add(:fin, 7, 1s) == 10ms
 }
 
 test "a FIN waits for the other side's, but the data before it doesn't" {

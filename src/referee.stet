@@ -25,6 +25,13 @@ type Stream {
 // A side's state, under TCP's names.
 pub type State = open | fin_wait_1 | fin_wait_2 | close_wait | closing | closed
 
+pub table Duty | words: Str {
+  send_data    | "send the rest of its data"
+  close        | "send its FIN"
+  acknowledge  | "give the final acknowledgment"
+  exit         | "exit"
+}
+
 pub type Referee {
   pub readonly scenario: Scenario,
   pub readonly verdict: Verdict? = none,
@@ -114,6 +121,16 @@ pub fn Referee.state_of(self, side: Side) -> State {
   }
 
   if own.final_ack_delivered { :fin_wait_2 } else if own.fin_sent { :fin_wait_1 } else { :open }
+}
+
+// What a side ought to do next, or none if it's waiting for its peer or has finished.
+pub fn Referee.duty_of(self, side: Side) -> Duty? {
+  own = @stream(side)
+  if @has_ended(side.peer()) and not @stream(side.peer()).final_ack_sent { return :acknowledge }
+  if @fault_in_turn(side) is not none { return none }
+  if own.bytes_sent < @scenario.bytes_from(side) { return :send_data }
+  if not own.fin_sent { return :close }
+  if @is_closed(side) and not own.writer_exited { :exit } else { none }
 }
 
 pub fn Referee.have_both_sent_fin(self) -> Bool { @from_a.fin_sent and @from_b.fin_sent }

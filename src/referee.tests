@@ -48,6 +48,29 @@ test "each side's state follows the frames" {
   ]
 }
 
+test "each side's next duty follows the frames" {
+  var referee = Referee.new(:half_close), duties: List<(Duty?, Duty?)> = []
+  for event in half_close() + exits {
+    duties.push((referee.duty_of(:a), referee.duty_of(:b)))
+    referee.observe(event)
+  }
+
+  duties.dedup()
+  expect duties == [
+    (:send_data, none),
+    (:close, none),
+    (none, none),
+    (none, :acknowledge),
+    (none, :send_data),
+    (none, :close),
+    (none, none),
+    (:acknowledge, none),
+    (:exit, none),
+    (:exit, :exit),
+    (none, :exit),
+  ]
+}
+
 test "FINs may cross" {
   crossing: List<Event> = [
     :sent(:a, fin(0)),

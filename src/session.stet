@@ -123,6 +123,10 @@ pub fn Session.render_transcript(self) -> Text {
   var text = "{@transcript.render()}\n"
   for side in Side.all {
     text.add("{side.name} ended in state {@referee.state_of(side).name}")
+    if @referee.verdict is some(:timed_out) and @referee.duty_of(side) is some(duty) {
+      text.add(", and had yet to {duty.words}")
+    }
+
     rest = @route(side).as_sent.rest
     if not rest.is_empty() {
       text.add(", with {rest.size.with_noun("byte", "bytes")} unparsed: {describe_bytes(rest)}")
