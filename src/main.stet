@@ -3,6 +3,7 @@
 // Runs every pair of implementations through every scenario, and prints a matrix of verdicts.
 import cli
 import io
+import logging
 import tasks
 import ./implementation { Implementation }
 import ./matrix { Combination, Outcome }
@@ -13,10 +14,11 @@ import ./scenario { Scenario }
 data Options {
   implementations: Operands,  // NAME=COMMAND, as in py='python3 peer.py'
   scenarios: List<Scenario>,  // run only these scenarios
-  out: cli.File?,             // the folder for the transcripts of failures (transcripts by default)
-  jobs: Jobs = 4,             // how many pairs to run at once
-  delay: Delay = 2ms,         // how long every frame is delayed
-  timeout: Timeout = 10s,     // the time limit for each run
+  out: cli.File?,  // the folder for the transcripts of failures (transcripts by default)
+  jobs: Jobs = 4,  // how many pairs to run at once
+  delay: Delay = 2ms,  // how long every frame is delayed
+  timeout: Timeout = 10s,  // the time limit for each run
+  log: logging.Level = :warn,  // as JSON on standard error: info has verdicts, and debug frames too
 }
 
 Options is cli.Cli {
@@ -24,6 +26,7 @@ Options is cli.Cli {
   scenarios as "-s --scenario"
   out as "-o --out FOLDER"
   jobs as "-j --jobs"
+  log as "--log LEVEL"
 }
 
 type Operands = List<Text> where it.size > 0
@@ -112,11 +115,13 @@ fn main() -> u8 {
 
   scenarios = chosen_scenarios(options.scenarios)
   timing = Timing { delay: options.delay, timeout: options.timeout }
-  runs = tasks.map(
-    matrix.combinations(implementations.size, scenarios),
-    max_tasks: options.jobs,
-    combination => run_one(implementations, combination, timing, folder),
-  )
+  runs = with Log = logging.JsonLogger.new(min_level: options.log) {
+    tasks.map(
+      matrix.combinations(implementations.size, scenarios),
+      max_tasks: options.jobs,
+      combination => run_one(implementations, combination, timing, folder),
+    )
+  }
 
   outcomes = runs.map(run => run.outcome)
   var output = matrix.render(implementations.map(it => Text(it.name)), scenarios, outcomes)

@@ -1,6 +1,7 @@
 // These tests run the real main on a simulated machine, with the peers in fake_peer.tests.
 // run_command takes a leading NAME=value for a variable, so some commands here begin with `--`.
 import exec { Script }
+import json
 import sim
 import server/scenarios { CommandResult, read_file, run_command, set_disk_fault, write_file }
 import ./fake_peer
@@ -147,5 +148,37 @@ test "a transcript that can't be saved is printed" with scenarios {
     result = run_command("-s simultaneous-close x=deaf")
     expect result.exit_code == 3 and result.stderr.contains("x.x.simultaneous-close.txt")
     expect row(result, "x", "x") == "TIMEOUT" and result.stdout.contains("a received FIN seq=0")
+  })
+}
+
+// These fields of each log record that has this message.
+fn logged(result: CommandResult, message: Str, fields: [Str]) -> List<Text> {
+  records = result.stderr.lines().map(line => json.parse(line))
+  records
+    .filter(record => record.at("msg").text() == message)
+    .map(record => fields.map(field => "{record.at(field).json()}".replace(`"`, "")).join(" "))
+}
+
+test "each combination logs one verdict" with scenarios {
+  with_tool(() => {
+    result = run_command("--log info -s simultaneous-close p=plain x=deaf")
+    expect result.stderr.lines().size == 4
+    expect logged(result, "verdict", ["a", "b", "scenario", "result", "reason"]).sorted() == [
+      "p p simultaneous-close pass passed",
+      "p x simultaneous-close fail timed out",
+      "x p simultaneous-close fail timed out",
+      "x x simultaneous-close fail timed out",
+    ]
+  })
+}
+
+test "the debug log has the frames and their delays" with scenarios {
+  with_tool(() => {
+    result = run_command("--log debug -s late-final-ack p=plain")
+    fields: [Str] = ["from", "type", "seq", "length"]
+    sent = logged(result, "frame sent", fields)
+    expect sent[..2] == ["a DATA 0 100", "a FIN 100 0"] and sent.size == 8
+    expect logged(result, "frame delivered", fields).sorted() == sent.sorted()
+    expect logged(result, "frame delayed", ["from", "type", "delay_us"]).has("a FIN_ACK 302000")
   })
 }

@@ -1,6 +1,7 @@
 // Runs a pair of implementations as processes, and carries bytes between them through a session.
 import children { Children }
 import exec
+import logging
 import tasks
 import ./implementation { Implementation }
 import ./scenario { Scenario, Side }
@@ -23,7 +24,18 @@ pub fn run(a: Implementation, b: Implementation, scenario: Scenario, timing: Tim
   var runner = Runner { session: Session.new(scenario, timing.delay), began: Clock.monotonic() }
   runner.add(:a, a.start(scenario.arguments(:a)))
   runner.add(:b, b.start(scenario.arguments(:b)))
-  verdict = runner.relay(timing.timeout)
+  fields: List<(LogLine, LogLine)> = [
+    ("a", "{a.name}"),
+    ("b", "{b.name}"),
+    ("scenario", "{scenario.label()}"),
+  ]
+  verdict = with Log = logging.ExtraFields { fields } {
+    reached = runner.relay(timing.timeout)
+    result = if reached.is_pass() { "pass" } else { "fail" }
+    logging.info("verdict", [("result", "{result}"), ("reason", "{reached.describe()}")])
+    reached
+  }
+
   runner.processes.stop_all()
 
   heading = """

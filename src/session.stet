@@ -1,5 +1,6 @@
 // One run of one scenario: takes what the two sides write, and says what to hand to each, and when.
 // It knows nothing of processes or clocks. Times are measured from the start of the run.
+import logging
 import ./frames { Frame, Parser }
 import ./link { Link }
 import ./pacing { Pacer }
@@ -41,6 +42,7 @@ pub fn Session.receive(edit self, side: Side, bytes: [u8], now: Duration) {
   if @route(side).is_open { @route(side).link.send(bytes) }
   completed = @route(side).as_sent.feed(bytes)
   for frame in completed {
+    log_frame("frame sent", side, frame)
     fate = @schedule(side, frame, now)
     @transcript.add(now, "{side.name} sent {describe_frame(frame)} ({fate})")
     @judge(:sent(side, frame), now)
@@ -70,7 +72,9 @@ pub fn Session.deliver(edit self, writer: Side, size: Size, now: Duration) {
   completed = route.as_delivered.feed(route.link.deliver(size))
   receiver = writer.peer().name
   @transcript.add(now, "{receiver} is handed {size.with_noun("byte", "bytes")}")
+  logging.log(:debug, "chunk delivered", [("from", "{writer.name}")], [("size", size)])
   for frame in completed {
+    log_frame("frame delivered", writer, frame)
     @transcript.add(now, "{receiver} received {describe_frame(frame)}")
     @judge(:delivered(writer, frame), now)
   }
@@ -150,11 +154,15 @@ fn Session.schedule(edit self, writer: Side, frame: Frame, now: Duration) -> Tex
   edit route = @route(writer)
   if not route.is_open { return "too late: the peer takes no more input" }
   delay = route.pacer.add(frame.kind, frame.wire_size(), now)
-  if route.pacer.waits_for_peer(frame.kind) {
-    "held until both have closed"
-  } else {
-    "delayed {delay}"
-  }
+  is_held = route.pacer.waits_for_peer(frame.kind)
+  logging.log(
+    :debug,
+    if is_held { "frame held until both have closed" } else { "frame delayed" },
+    fields: [("from", "{writer.name}"), ("type", "{frame.kind.label}")],
+    numbers: [("seq", Int(frame.sequence)), ("delay_us", delay.micros())],
+  )
+
+  if is_held { "held until both have closed" } else { "delayed {delay}" }
 }
 
 // Shows the referee an event, and writes down what came of it.
@@ -168,4 +176,13 @@ fn Session.judge(edit self, event: Event, now: Duration) {
   }
 
   if @referee.verdict is some(verdict) { @transcript.add(now, "VERDICT: {verdict.describe()}") }
+}
+
+fn log_frame(message: LogLine, writer: Side, frame: Frame) {
+  logging.log(
+    :debug,
+    message,
+    fields: [("from", "{writer.name}"), ("type", "{frame.kind.label}")],
+    numbers: [("seq", Int(frame.sequence)), ("length", frame.payload.size)],
+  )
 }
