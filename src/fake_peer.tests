@@ -17,6 +17,8 @@ pub type Style =
 
 const frame_size = 2000
 
+type Amount = Int where 0 <= it <= 1_000_000  // more than any scenario has
+
 type Peer {
   style: Style,
   to_send: Int,
@@ -80,17 +82,25 @@ fn Peer.is_done(self) -> Bool {
 
 pub fn run(program: Str) -> u8 {
   style = Style.from_name(program) else panic("the test named an unknown peer")
+  run_tapped(style, _ => {}, _ => {})
+}
+
+// Also passes on each chunk that the peer is about to write, and each that it has read.
+pub fn run_tapped(style: Style, on_write: fn([u8]), on_read: fn([u8])) -> u8 {
   [_, send, _, wanted, _, turn] = Env.args() else return 2
-  to_send = send.to_int() else return 2
+  to_send = Amount.of(send.to_int() else return 2) else return 2
+  to_expect = Amount.of(wanted.to_int() else return 2) else return 2
   var peer = Peer { style, to_send, waits_for_peer: turn == "after-peer" }, parser = Parser.new()
   loop {
     peer.send_what_it_can()
+    on_write(peer.output)
     io.write_stdout(replace(edit peer.output, [])) catch _ { return 3 }
     if peer.is_done() { break }
     chunk = (io.read_stdin_chunk() catch _ { return 3 }) else break
+    on_read(chunk)
     for frame in parser.feed(chunk) { peer.take_frame(frame) }
   }
 
-  is_intact = peer.received == List.filled_by(wanted.to_int() else return 2, at => u8(at % 251))
+  is_intact = peer.received == List.filled_by(to_expect, at => u8(at % 251))
   if is_intact { 0 } else { 1 }
 }

@@ -17,6 +17,7 @@ data Options {
   out: cli.File?,  // the folder for the transcripts of failures (transcripts by default)
   jobs: Jobs = 4,  // how many pairs to run at once
   delay: Delay = 2ms,  // how long every frame is delayed
+  hold: Delay = 300ms,  // how long a scenario holds a frame back; allow for start-up
   timeout: Timeout = 10s,  // the time limit for each run
   log: logging.Level = :warn,  // as JSON on standard error: info has verdicts, and debug frames too
 }
@@ -41,6 +42,7 @@ fn chosen_scenarios(asked: [Scenario]) -> List<Scenario> {
       == if asked.is_empty() or asked.has(scenario) { 1 } else { 0 }
   }
 
+  prove every scenario: Scenario { Scenario.all.count(it => it == scenario) == 1 }
   Scenario.all.filter(scenario => asked.is_empty() or asked.has(scenario))
 }
 
@@ -114,7 +116,7 @@ fn main() -> u8 {
   io.make_folders(folder) catch e { return io.report(2, "close-relay: {e}") }
 
   scenarios = chosen_scenarios(options.scenarios)
-  timing = Timing { delay: options.delay, timeout: options.timeout }
+  timing = Timing { delay: options.delay, hold: options.hold, timeout: options.timeout }
   runs = with Log = logging.JsonLogger.new(min_level: options.log) {
     tasks.map(
       matrix.combinations(implementations.size, scenarios),

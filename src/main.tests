@@ -98,7 +98,7 @@ test "a failure is explained, and its transcript is saved" with scenarios {
         "0 passed, 1 failed",
       ]
     expect read_file("logs/c.c.empty-close.txt")?.lines() == [
-      "Scenario: empty-close, with a delay of 5ms and a timeout of 10s",
+      "Scenario: empty-close, with --delay 5ms --hold 300ms --timeout 10s",
       "Side a:   c, run as crash --send 0 --expect 0 --close first",
       "Side b:   c, run as crash --send 0 --expect 0 --close after-peer",
       "Verdict:  a exited with code 7",
@@ -174,11 +174,11 @@ test "each combination logs one verdict" with scenarios {
 
 test "the debug log has the frames and their delays" with scenarios {
   with_tool(() => {
-    result = run_command("--log debug -s late-final-ack p=plain")
+    result = run_command("--log debug --hold 1s -s late-final-ack p=plain")
     fields: [Str] = ["from", "type", "seq", "length"]
     sent = logged(result, "frame sent", fields)
     expect sent[..2] == ["a DATA 0 100", "a FIN 100 0"] and sent.size == 8
     expect logged(result, "frame delivered", fields).sorted() == sent.sorted()
-    expect logged(result, "frame delayed", ["from", "type", "delay_us"]).has("a FIN_ACK 302000")
+    expect logged(result, "frame delayed", ["from", "type", "delay_us"]).has("a FIN_ACK 1002000")
   })
 }

@@ -1,9 +1,6 @@
 // Decides when the frames in one direction may go, and where they're cut. It only sees their sizes.
 import ./frames { Kind }
 
-// How long a scenario holds a frame back. It's long enough for an impatient peer to show itself.
-pub const hold_time = 300ms
-
 // The pause between two chunks, which lets the receiver read them separately.
 pub const chunk_gap = 1ms
 
@@ -25,20 +22,23 @@ type Waiting { kind: Kind, bytes_left: Size, due: Duration }
 pub type Pacer {
   pace: Pace,
   delay: Duration,
+  hold_time: Duration,
   waiting: Deque<Waiting> = Deque(),
   has_held: Bool = false,
   both_closed: Bool = false,
   next_chunk_at: Duration = 0s,
 }
 
-pub fn Pacer.new(pace: Pace, delay: Duration) -> Pacer { Pacer { pace, delay } }
+pub fn Pacer.new(pace: Pace, delay: Duration, hold_time: Duration) -> Pacer {
+  Pacer { pace, delay, hold_time }
+}
 
 // Queues a frame, and returns the least time that it will wait.
 pub fn Pacer.add(edit self, kind: Kind, size: Size, now: Duration) -> Duration {
   var delay = @delay
   if @pace.hold == :first(kind) and not @has_held {
     @has_held = true
-    delay += hold_time
+    delay += @hold_time
   }
 
   if @waiting.last() is some(ahead) { delay = max(delay, ahead.due - now) }

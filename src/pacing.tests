@@ -13,7 +13,7 @@ fn drain(edit pacer: Pacer) -> List<(Duration, Int)> {
 
 // A DATA frame of 10 bytes, and a FIN 5 ms later, each with a delay of 10 ms.
 fn data_then_fin(cut: Cut, hold: Hold) -> Pacer {
-  var pacer = Pacer.new(Pace { cut, hold }, 10ms)
+  var pacer = Pacer.new(Pace { cut, hold }, 10ms, 300ms)
   _ = pacer.add(:payload, 10, 0ms)
   _ = pacer.add(:fin, 7, 5ms)
   pacer
@@ -35,7 +35,7 @@ test "frames queue up behind a held one, and then share chunks" {
 }
 
 test "only the first frame of a kind is held, and a frame behind it is told so" {
-  var pacer = Pacer.new(Pace { cut: :by_frame, hold: :first(:fin) }, 10ms)
+  var pacer = Pacer.new(Pace { cut: :by_frame, hold: :first(:fin) }, 10ms, 300ms)
   kinds: List<Kind> = [:ack, :fin, :fin]
   expect kinds.map(kind => pacer.add(kind, 7, 0s)) == [10ms, 310ms, 310ms]
   expect pacer.add(:fin, 7, 1s) == 10ms
@@ -51,7 +51,7 @@ test "a FIN waits for the other side's, but the data before it doesn't" {
 
 test "every byte gets a turn" (frames: List<(Kind, u8, u8)>, limit: u8, hold: Hold) {
   cut: Cut = if limit == 0 { :by_frame } else { :up_to(limit) }
-  var pacer = Pacer.new(Pace { cut, hold }, 2ms), now = 0s
+  var pacer = Pacer.new(Pace { cut, hold }, 2ms, 300ms), now = 0s
   for (kind, length, pause) in frames {
     now += 1ms * Int(pause)
     _ = pacer.add(kind, 7 + Int(length), now)

@@ -8,7 +8,7 @@ import ./scenario { Scenario, Side }
 import ./session { Session }
 import ./verdict { Verdict }
 
-pub data Timing { delay: Duration, timeout: Duration }
+pub data Timing { delay: Duration, hold: Duration, timeout: Duration }
 pub data Report { verdict: Verdict, transcript: Text }
 
 type Runner {
@@ -21,7 +21,8 @@ type Runner {
 }
 
 pub fn run(a: Implementation, b: Implementation, scenario: Scenario, timing: Timing) -> Report {
-  var runner = Runner { session: Session.new(scenario, timing.delay), began: Clock.monotonic() }
+  session = Session.new(scenario, timing.delay, timing.hold)
+  var runner = Runner { session, began: Clock.monotonic() }
   runner.add(:a, a.start(scenario.arguments(:a)))
   runner.add(:b, b.start(scenario.arguments(:b)))
   fields: List<(LogLine, LogLine)> = [
@@ -39,7 +40,7 @@ pub fn run(a: Implementation, b: Implementation, scenario: Scenario, timing: Tim
   runner.processes.stop_all()
 
   heading = """
-    Scenario: {scenario.label()}, with a delay of {timing.delay} and a timeout of {timing.timeout}
+    Scenario: {scenario.label()}, with --delay {timing.delay} --hold {timing.hold} --timeout {timing.timeout}
     Side a:   {a.name}, run as {a.command_line(scenario.arguments(:a))}
     Side b:   {b.name}, run as {b.command_line(scenario.arguments(:b))}
     Verdict:  {verdict.describe()}

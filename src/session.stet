@@ -30,8 +30,8 @@ pub type Session {
   transcript: Transcript = Transcript.new(),
 }
 
-pub fn Session.new(scenario: Scenario, delay: Duration) -> Session {
-  route = Route { pacer: Pacer.new(scenario.pace(), delay) }
+pub fn Session.new(scenario: Scenario, delay: Duration, hold_time: Duration) -> Session {
+  route = Route { pacer: Pacer.new(scenario.pace(), delay, hold_time) }
   Session { referee: Referee.new(scenario), from_a: route, from_b: route }
 }
 

@@ -1,0 +1,130 @@
+// Simulated runs, watched from inside the two processes, so that nothing here trusts the relay's
+// own account of what it delivered.
+import sim
+import server/scenarios
+import ./fake_peer { Style }
+import ./frames { Parser }
+
+shared port Tap = Streams { note_write, note_read, is_faithful, is_complete, closes_in_order }
+
+// What each side has written and read, by `Int(side)`.
+type Streams { written: [List<u8>; 2] = [[], []], read: [List<u8>; 2] = [[], []] }
+
+fn Streams.note_write(edit self, side: Side, bytes: [u8]) { @written[Int(side)].extend(bytes) }
+fn Streams.note_read(edit self, side: Side, bytes: [u8]) { @read[Int(side)].extend(bytes) }
+
+fn Streams.is_faithful(self) -> Bool {
+  @written[0].starts_with(@read[1]) and @written[1].starts_with(@read[0])
+}
+
+fn Streams.is_complete(self) -> Bool { @written[0] == @read[1] and @written[1] == @read[0] }
+
+// Whether each side that has read a final acknowledgment has had its data read by its peer.
+fn Streams.closes_in_order(self, scenario: Scenario) -> Bool {
+  Side.all.all(side => {
+    var own = Parser.new(), peers = Parser.new()
+    is_acknowledged = own.feed(@read[Int(side)]).any(frame => frame.kind is :fin_ack)
+    var arrived = 0
+    for frame in peers.feed(@read[Int(side.peer())]) {
+      if frame.kind is :payload and frame.sequence == arrived { arrived += frame.payload.size }
+    }
+
+    not is_acknowledged or arrived == scenario.bytes_from(side)
+  })
+}
+
+with Tap = Streams {}
+
+// A peer's program is named for its side and its style, as in "a-plain".
+fn tapped_peer(program: Str) -> u8 {
+  side = Side.from_name(program[..1]) else panic("the name begins with a side")
+  style = Style.from_name(program[2..]) else panic("the name ends with a style")
+  fake_peer.run_tapped(
+    style,
+    bytes => Tap.note_write(side, bytes),
+    bytes => Tap.note_read(side, bytes),
+  )
+}
+
+fn with_peers(scene: fn()) {
+  scenarios.run(() => 0, autostart: false, other_programs: program => tapped_peer(program), scene)
+}
+
+fn run_pair(a: Style, b: Style, scenario: Scenario, hold: Duration = 300ms) -> Report {
+  run(
+    Implementation { name: "a", program: "a-{a.name}", arguments: [] },
+    Implementation { name: "b", program: "b-{b.name}", arguments: [] },
+    scenario,
+    Timing { delay: 2ms, hold, timeout: 10s + hold * 3 },
+  )
+}
+
+test "a correct pair gets every byte, and only ever a prefix of what was sent" with scenarios {
+  a: Style = each(:plain, :windowed)
+  b: Style = each(:plain, :windowed)
+  scenario = each(Scenario.all)
+  with_peers(() => {
+    report = always(() => Tap.is_faithful(), () => run_pair(a, b, scenario))
+    expect report.verdict == :passed and Tap.is_complete()
+  })
+}
+
+test "whatever fails, the bytes stay a prefix, and no data arrives after its final acknowledgment"
+    with scenarios {
+  scenario: Scenario = each(:half_close, :simultaneous_close, :data_with_fin)
+  with_peers(() => {
+    report = always(
+      () => Tap.is_faithful() and Tap.closes_in_order(scenario),
+      () => simulate(() => run_pair(:repeating, :windowed, scenario)),
+    )
+
+    expect report.transcript.contains("VERDICT: {report.verdict.describe()}\n")
+    expect report.transcript.count("VERDICT") == 1
+
+    // The simulation may hang a process, signal it, refuse to start it or break its streams, on
+    // which a fake peer exits with 3. A correct pair fails for that, but never for breaking the
+    // protocol.
+    if report.verdict is :failed(_, fault) {
+      expect fault is :bad_exit(:signal(9 | 15) | :code(3)) | :not_started(_)
+    }
+
+    if not Sim.has_faults() { expect report.verdict == :passed }
+  })
+}
+
+test "no order of events fails a correct pair" with scenarios {
+  scenario: Scenario = each(:half_close, :simultaneous_close, :simultaneous_data)
+  with_peers(() => {
+    expect simulate(only: [], () => run_pair(:repeating, :plain, scenario)).verdict == :passed
+  })
+}
+
+// The hold has to outlast any freeze, or a hasty peer would wake to find the data already there.
+test "no fault lets a buggy peer pass" with scenarios {
+  (b, scenario): (Style, Scenario) =
+    each((:hasty, :byte_by_byte), (:lossy, :half_close), (:deaf, :simultaneous_close))
+
+  with_peers(() => {
+    report = always(
+      () => Tap.is_faithful(),
+      () => simulate(() => run_pair(:repeating, b, scenario, hold: 15m)),
+    )
+    expect report.verdict != :passed
+  })
+}
+
+test "a hasty peer that's slow to start is caught by a hold that outlasts the wait" with scenarios {
+  slow_start = 1s
+  scenarios.run(
+    () => 0,
+    autostart: false,
+    other_programs: program => {
+      if program.starts_with("b") { _ = tasks.sleep(slow_start) }
+      tapped_peer(program)
+    },
+    () => {
+      expect run_pair(:repeating, :hasty, :byte_by_byte, hold: slow_start * 2).verdict
+        == :failed(:b, :final_ack_before_data(0, 40))
+    },
+  )
+}
