@@ -104,9 +104,5 @@ proof fn parsing_resumes(stream: [u8], chunk: [u8]) {
   claim frames_in(stream + chunk) == frames_in(stream) + frames_in(rest_of(stream) + chunk)
   claim rest_of(stream + chunk) == rest_of(rest_of(stream) + chunk)
 
-  if first_size(stream) is some(size) {
-    prove first_size(stream + chunk) == size
-    prove (stream + chunk)[size..] == stream[size..] + chunk
-    parsing_resumes(stream[size..], chunk)
-  }
+  if first_size(stream) is some(size) { parsing_resumes(stream[size..], chunk) }
 }

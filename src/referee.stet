@@ -167,11 +167,6 @@ fn Stream.follow(edit self, writer: Side, event: Event, earlier: ProofOnly<List<
 
   claim agrees(self, writer, earlier + [event])
 
-  proof data_stays(earlier, event, writer, @bytes_delivered)
-  proof if event is :delivered(side, frame) and side == writer and frame.kind is :payload {
-    data_grows(earlier, frame, writer, @bytes_delivered)
-  }
-
   match event {
     :sent(side, frame) => match frame.kind {
       :payload => if side == writer { @bytes_sent = extended(@bytes_sent, frame) }
@@ -265,19 +260,4 @@ fn Referee.fault_in_exit(self, side: Side, exit: Exit) -> Fault? {
 
 spec fn is_intact(frame: Frame) -> Bool {
   every at, byte in frame.payload { byte == (frame.sequence + at) % 251 }
-}
-
-proof fn data_stays(events: [Event], event: Event, writer: Side, count: Int) {
-  require has_data(events, writer, count)
-  claim has_data(events + [event], writer, count)
-}
-
-proof fn data_grows(events: [Event], frame: Frame, writer: Side, count: Size) {
-  require has_data(events, writer, count), frame.kind is :payload, is_intact(frame)
-  claim has_data(events + [:delivered(writer, frame)], writer, extended(count, frame))
-
-  data_stays(events, :delivered(writer, frame), writer, count)
-  prove every offset in frame.sequence..frame.sequence + frame.payload.size {
-    delivers_byte(:delivered(writer, frame), writer, offset)
-  }
 }
