@@ -21,5 +21,22 @@
 3. A byte stream gives the same frames wherever it's split into chunks.
 4. Every pair and scenario ends with exactly one verdict, and a timeout is a failure.
 5. Every failure comes with a transcript of its frames.
-6. A correct implementation is never failed for a choice that the protocol leaves to it, such as
-   its frame size, its window or when it retransmits.
+6. A correct implementation that finishes in time is never failed for a choice that the protocol
+   leaves to it, such as its frame size, its window or when it retransmits.
+
+## Other rules
+- A run ends at its first fault, and both processes are killed, along with whatever they started.
+- A side also fails if it skips ahead in its data, acknowledges bytes that weren't delivered, writes
+  anything but whole frames, or sends DATA or FIN while it's meant to be waiting for its peer.
+- A program that can't be started fails each of its runs, with the system's reason. That includes
+  running out of open files under a very large `--jobs`.
+- A frame starts on its way only once the relay has read all of it. Chunks are at least 1 ms apart,
+  but a receiver that's busy may still read several together.
+- Frames for a side that takes no more input can't be delivered. They're still judged and recorded.
+- A transcript is named `A.B.SCENARIO.txt`, and a pass removes the one from an earlier failure. One
+  that can't be saved is printed below the matrix.
+- A transcript shows 12 bytes of each payload, the first and last 50,000 lines, and the last 16 KiB
+  of each side's standard error. It marks what it leaves out.
+- A name has only ASCII letters, digits, `-`, `_` and `+`, and two can't differ just in case.
+- A command is split into words as a shell would, but no shell runs it and nothing is expanded.
+- Ctrl-C kills the implementations and prints no matrix. Transcripts that were saved stay.
