@@ -60,3 +60,9 @@ test "every byte gets a turn" (frames: List<(Kind, u8, u8)>, limit: u8, hold: Ho
   pacer.release_fins()
   expect drain(edit pacer).sum(chunk => chunk.1) == frames.sum(frame => 7 + Int(frame.1))
 }
+
+test "a chunk that's taken late still leaves a gap before the next" {
+  var pacer = data_then_fin(:by_frame, :nothing)
+  pacer.advance(pacer.due_size(1s), 1s)
+  expect drain(edit pacer) == [(1001ms, 7)]
+}

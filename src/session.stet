@@ -67,6 +67,8 @@ pub fn Session.due_chunk(self, writer: Side, now: Duration) -> [u8] {
 
 // Notes that the peer was handed the chunk that `due_chunk` returned, which had this size.
 pub fn Session.deliver(edit self, writer: Side, size: Size, now: Duration) {
+  proved require size > 0 and size == @due_chunk(writer, now).size
+
   edit route = @route(writer)
   route.pacer.advance(size, now)
   completed = route.as_delivered.feed(route.link.deliver(size))
