@@ -64,10 +64,12 @@ fn first_frame(bytes: [u8]) -> Frame? {
 pub type Parser {
   // The bytes that haven't made a whole frame yet.
   pub readonly rest: List<u8> = [],
-  // Every byte that the parser has been fed.
-  stream: ProofOnly<List<u8>> = proof_only([]),
+  // Every byte that the parser has been fed, and every frame that it has returned.
+  pub readonly stream: ProofOnly<List<u8>> = proof_only([]),
+  pub readonly frames: ProofOnly<List<Frame>> = proof_only([]),
 }
   claim @rest == rest_of(@stream)
+  claim @frames.map(frame => encoded(frame)) == frames_in(@stream)
 
 pub fn Parser.new() -> Parser { Parser {} }
 
@@ -76,6 +78,8 @@ pub fn Parser.feed(edit self, chunk: [u8]) -> List<Frame> {
   // The frames so far are those of the whole stream, so it can't matter where that was split.
   claim @stream == old @stream + chunk
   claim frames_in(@stream) == frames_in(old @stream) + result.map(frame => encoded(frame))
+  claim @frames == old @frames + result
+  claim result.sum(frame => frame.wire_size()) + @rest.size == old @rest.size + chunk.size
 
   proof parsing_resumes(@stream, chunk)
   @stream = proof_only(@stream + chunk)
@@ -84,6 +88,7 @@ pub fn Parser.feed(edit self, chunk: [u8]) -> List<Frame> {
   loop {
     invariant at <= @rest.size and rest_of(@rest[at..]) == rest_of(@rest)
     invariant frames.map(frame => encoded(frame)) + frames_in(@rest[at..]) == frames_in(@rest)
+    invariant at == frames.sum(frame => frame.wire_size())
 
     frame = first_frame(@rest[at..]) else break
     at += frame.wire_size()
@@ -91,6 +96,7 @@ pub fn Parser.feed(edit self, chunk: [u8]) -> List<Frame> {
   }
 
   @rest.remove_range(0, at)
+  @frames = proof_only(@frames + frames)
   frames
 }
 
@@ -105,4 +111,29 @@ proof fn parsing_resumes(stream: [u8], chunk: [u8]) {
   claim rest_of(stream + chunk) == rest_of(rest_of(stream) + chunk)
 
   if first_size(stream) is some(size) { parsing_resumes(stream[size..], chunk) }
+}
+
+// A parser that has had just the start of a stream has returned just the start of its frames.
+pub proof fn frames_follow_bytes(behind: Parser, ahead: Parser) {
+  require behind.stream.is_prefix_of(ahead.stream)
+  claim behind.frames.is_prefix_of(ahead.frames)
+
+  prove ahead.stream == behind.stream + ahead.stream[behind.stream.size..]
+
+  parsing_resumes(behind.stream, ahead.stream[behind.stream.size..])
+  prove behind.frames.size <= ahead.frames.size
+  prove every at, frame in behind.frames { frame == ahead.frames[at] } by {
+    prove frames_in(behind.stream)[at] == frames_in(ahead.stream)[at]
+    encoding_is_unique(frame, ahead.frames[at])
+  }
+}
+
+proof fn encoding_is_unique(one: Frame, other: Frame) {
+  require encoded(one) == encoded(other)
+  claim one == other
+
+  prove encoded(one)[0] == one.kind.code and encoded(other)[0] == other.kind.code
+  prove encoded(one)[1..5] == one.sequence.be_bytes()
+    and encoded(other)[1..5] == other.sequence.be_bytes()
+  prove encoded(one)[7..] == one.payload and encoded(other)[7..] == other.payload
 }

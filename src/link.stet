@@ -3,8 +3,8 @@
 
 pub type Link {
   pub readonly in_transit: List<u8> = [],
-  sent: ProofOnly<List<u8>> = proof_only([]),
-  delivered: ProofOnly<List<u8>> = proof_only([]),
+  pub readonly sent: ProofOnly<List<u8>> = proof_only([]),
+  pub readonly delivered: ProofOnly<List<u8>> = proof_only([]),
 }
   // No byte is altered, dropped, duplicated or reordered.
   claim @delivered + @in_transit == @sent
@@ -21,7 +21,7 @@ pub fn Link.send(edit self, bytes: [u8]) {
 // Removes the next `size` bytes, and returns them.
 pub fn Link.deliver(edit self, size: Size) -> List<u8> {
   require size <= @in_transit.size
-  claim result.size == size
+  claim result.size == size and result == (old @in_transit)[..size]
   claim @delivered == old @delivered + result and @sent == old @sent
 
   chunk = copy @in_transit[..size]

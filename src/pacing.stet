@@ -34,7 +34,7 @@ pub type Pacer {
   pub readonly waiting: Deque<Slot> = Deque(),
   has_held: Bool = false,
   // The kind of every frame that has been added.
-  kinds: ProofOnly<List<Kind>> = proof_only([]),
+  pub readonly kinds: ProofOnly<List<Kind>> = proof_only([]),
 }
   // Every byte that hasn't gone is in a waiting frame.
   claim spans(@waiting.items(), @bytes_gone, @bytes_added)

@@ -1,27 +1,12 @@
 // One run of one scenario: takes what the two sides write, and says what to hand to each, and when.
 // It knows nothing of processes or clocks. Times are measured from the start of the run.
 import logging
-import ./frames { Frame, Parser }
-import ./link { Link }
-import ./pacing { Pacer }
+import ./frames { Frame }
 import ./referee { Event, Referee }
+import ./route { Fate, Route }
 import ./scenario { Scenario, Side }
 import ./transcript { Transcript, describe_bytes, describe_frame }
 import ./verdict { Exit, Fault, Verdict }
-
-// The relay stops reading from a side while this many bytes of its whole frames are waiting.
-const read_ahead = 16 << 10
-
-// The way from one side to its peer. The bytes are parsed at both ends, so the referee hears what
-// was really handed over.
-type Route {
-  as_sent: Parser = Parser.new(),
-  link: Link = Link.new(),
-  pacer: Pacer,
-  as_delivered: Parser = Parser.new(),
-  // False once the peer takes no more input. Frames are still judged after that.
-  is_open: Bool = true,
-}
 
 pub type Session {
   referee: Referee,
@@ -31,7 +16,7 @@ pub type Session {
 }
 
 pub fn Session.new(scenario: Scenario, delay: Duration, hold_time: Duration) -> Session {
-  route = Route { pacer: Pacer.new(scenario.pace(), delay, hold_time) }
+  route = Route.new(scenario.pace(), delay, hold_time)
   Session { referee: Referee.new(scenario), from_a: route, from_b: route }
 }
 
@@ -39,17 +24,16 @@ pub fn Session.verdict(self) -> Verdict? { @referee.verdict }
 
 // Takes bytes that a side wrote to its standard output.
 pub fn Session.receive(edit self, side: Side, bytes: [u8], now: Duration) {
-  if @route(side).is_open { @route(side).link.send(bytes) }
-  completed = @route(side).as_sent.feed(bytes)
-  for frame in completed {
+  completed = @route(side).receive(bytes, now)
+  for (frame, fate) in completed {
     log_frame("frame sent", side, frame)
-    fate = @schedule(side, frame, now)
-    @transcript.add(now, "{side.name} sent {describe_frame(frame)} ({fate})")
+    log_fate(side, frame, fate)
+    @transcript.add(now, "{side.name} sent {describe_frame(frame)} ({describe_fate(fate)})")
     @judge(:sent(side, frame), now)
   }
 
   if @referee.have_both_sent_fin() {
-    for writer in Side.all { @route(writer).pacer.release_fins() }
+    for writer in Side.all { @route(writer).release_fins() }
   }
 
   if @route(side).as_sent.unknown_type() is some(code) { @blame(side, :unknown_type(code), now) }
@@ -61,17 +45,14 @@ pub fn Session.receive_error_output(edit self, side: Side, bytes: [u8]) {
 
 // The chunk of the writer's bytes that should go to its peer now. It's empty if none is due.
 pub fn Session.due_chunk(self, writer: Side, now: Duration) -> [u8] {
-  route = @route(writer)
-  route.link.in_transit[..if route.is_open { route.pacer.due_size(now) } else { 0 }]
+  @route(writer).due_chunk(now)
 }
 
 // Notes that the peer was handed the chunk that `due_chunk` returned, which had this size.
 pub fn Session.deliver(edit self, writer: Side, size: Size, now: Duration) {
   proved require size > 0 and size == @due_chunk(writer, now).size
 
-  edit route = @route(writer)
-  route.pacer.advance(size, now)
-  completed = route.as_delivered.feed(route.link.deliver(size))
+  completed = @route(writer).deliver(size, now)
   receiver = writer.peer().name
   @transcript.add(now, "{receiver} is handed {size.with_noun("byte", "bytes")}")
   logging.log(:debug, "chunk delivered", [("from", "{writer.name}")], [("size", size)])
@@ -83,30 +64,23 @@ pub fn Session.deliver(edit self, writer: Side, size: Size, now: Duration) {
 }
 
 // When the writer's next chunk is due, or none if that depends on something other than time.
-pub fn Session.next_due(self, writer: Side) -> Duration? {
-  if @route(writer).is_open { @route(writer).pacer.next_due() } else { none }
-}
+pub fn Session.next_due(self, writer: Side) -> Duration? { @route(writer).next_due() }
 
-// Whether to stop reading from the writer. A partial frame doesn't count, since it can't leave
-// until the rest has been read.
-pub fn Session.is_backed_up(self, writer: Side) -> Bool {
-  route = @route(writer)
-  route.is_open and route.link.in_transit.size - route.as_sent.rest.size >= read_ahead
-}
+// Whether to stop reading from the writer.
+pub fn Session.is_backed_up(self, writer: Side) -> Bool { @route(writer).is_backed_up() }
 
 // Whether it's time to close a side's input, which tells one that lingers that it may exit.
 pub fn Session.should_close_input(self, side: Side) -> Bool {
-  route = @route(side.peer())
-  route.is_open and route.link.in_transit.is_empty() and @referee.is_handshake_over()
+  @route(side.peer()).is_caught_up() and @referee.is_handshake_over()
 }
 
 pub fn Session.note_input_closed(edit self, side: Side, now: Duration) {
-  @route(side.peer()).is_open = false
+  @route(side.peer()).close()
   @transcript.add(now, "{side.name}'s input is closed")
 }
 
 pub fn Session.note_exit(edit self, side: Side, exit: Exit, now: Duration) {
-  @route(side.peer()).is_open = false
+  @route(side.peer()).close()
   @transcript.add(now, "{side.name} {exit.describe()}")
   unparsed = @route(side).as_sent.rest.size
 
@@ -151,22 +125,6 @@ fn Session.route(self, writer: Side) -> edit Route {
   }
 }
 
-// Gives a frame its turn, and returns a few words on what will become of it.
-fn Session.schedule(edit self, writer: Side, frame: Frame, now: Duration) -> Text {
-  edit route = @route(writer)
-  if not route.is_open { return "too late: the peer takes no more input" }
-  delay = route.pacer.add(frame.kind, frame.wire_size(), now)
-  is_held = route.pacer.waits_for_peer(frame.kind)
-  logging.log(
-    :debug,
-    if is_held { "frame held until both have closed" } else { "frame delayed" },
-    fields: [("from", "{writer.name}"), ("type", "{frame.kind.label}")],
-    numbers: [("seq", Int(frame.sequence)), ("delay_us", delay.micros())],
-  )
-
-  if is_held { "held until both have closed" } else { "delayed {delay}" }
-}
-
 // Shows the referee an event, and writes down what came of it.
 fn Session.judge(edit self, event: Event, now: Duration) {
   if @referee.verdict is not none { return }
@@ -187,4 +145,22 @@ fn log_frame(message: LogLine, writer: Side, frame: Frame) {
     fields: [("from", "{writer.name}"), ("type", "{frame.kind.label}")],
     numbers: [("seq", Int(frame.sequence)), ("length", frame.payload.size)],
   )
+}
+
+fn log_fate(writer: Side, frame: Frame, fate: Fate) {
+  :delayed(delay) | :held(delay) = fate else return
+  logging.log(
+    :debug,
+    if fate is :held(_) { "frame held until both have closed" } else { "frame delayed" },
+    fields: [("from", "{writer.name}"), ("type", "{frame.kind.label}")],
+    numbers: [("seq", Int(frame.sequence)), ("delay_us", delay.micros())],
+  )
+}
+
+fn describe_fate(fate: Fate) -> Text {
+  match fate {
+    :delayed(delay) => "delayed {delay}"
+    :held(_) => "held until both have closed"
+    :too_late => "too late: the peer takes no more input"
+  }
 }

@@ -1,0 +1,127 @@
+// The way from one side to its peer. The bytes are parsed at both ends, so the referee hears what
+// was really handed over.
+import ./frames { Frame, Parser, frames_follow_bytes }
+import ./link { Link }
+import ./pacing { Pace, Pacer }
+
+// The relay stops reading from a side while this many bytes of its whole frames are waiting.
+const read_ahead = 16 << 10
+
+// What will become of a frame, and the least time that it will wait.
+pub type Fate = delayed(Duration) | held(Duration) | too_late
+
+pub type Route {
+  // Its stream is all that the side has written.
+  pub readonly as_sent: Parser = Parser.new(),
+  link: Link = Link.new(),
+  pub readonly pacer: Pacer,
+  // Its stream is all that the peer has been handed.
+  pub readonly as_delivered: Parser = Parser.new(),
+  // False once the peer takes no more input. Frames are still judged after that.
+  pub readonly is_open: Bool = true,
+}
+  // The peer has been handed the start of what was written, as bytes and as frames.
+  claim @as_delivered.stream.is_prefix_of(@as_sent.stream)
+  claim @as_delivered.frames.is_prefix_of(@as_sent.frames)
+
+  // The link has the rest of the bytes, for as long as they can be delivered.
+  claim @link.delivered == @as_delivered.stream
+  claim if @is_open { @link.sent == @as_sent.stream }
+
+  // The pacer knows of just the whole frames among them.
+  claim @pacer.bytes_gone == @as_delivered.stream.size
+  claim if @is_open {
+    @pacer.bytes_added + @as_sent.rest.size == @as_sent.stream.size
+      and is_pacing(@pacer, @as_sent.frames)
+  }
+
+// Whether the pacer was given these frames, and its slots fit the last of them.
+spec fn is_pacing(pacer: Pacer, frames: [Frame]) -> Bool {
+  gone = frames.size - pacer.waiting.size
+  gone >= 0
+    and pacer.kinds == frames.map(frame => frame.kind)
+    and every at, slot in pacer.waiting.items() {
+      slot.kind == frames[gone + at].kind and slot.end - slot.start == frames[gone + at].wire_size()
+    }
+}
+
+pub fn Route.new(pace: Pace, delay: Duration, hold_time: Duration) -> Route {
+  Route { pacer: Pacer.new(pace, delay, hold_time) }
+}
+
+// Takes bytes that the side wrote, and returns the frames that they complete.
+pub fn Route.receive(edit self, bytes: [u8], now: Duration) -> List<(Frame, Fate)> {
+  claim @as_sent.stream == old @as_sent.stream + bytes
+  claim @as_sent.frames == old @as_sent.frames + result.map(((frame, _)) => frame)
+  claim @as_delivered == old @as_delivered and @is_open == old @is_open
+  claim @pacer.pace == old @pacer.pace and @pacer.both_closed == old @pacer.both_closed
+
+  completed = @as_sent.feed(bytes)
+  if not @is_open { return completed.map(frame => (frame, Fate.too_late)) }
+  @link.send(bytes)
+  var scheduled = List<(Frame, Fate)>()
+  spec all = completed
+  for at, frame in take completed {
+    invariant scheduled.map(((each, _)) => each) == all[..at]
+    invariant is_pacing(@pacer, old @as_sent.frames + all[..at])
+    invariant @pacer.bytes_added == old @pacer.bytes_added + all[..at].sum(each => each.wire_size())
+    invariant @pacer.bytes_gone == old @pacer.bytes_gone
+
+    delay = @pacer.add(frame.kind, frame.wire_size(), now)
+    fate: Fate = if @pacer.waits_for_peer(frame.kind) { :held(delay) } else { :delayed(delay) }
+    scheduled.push((frame, fate))
+  }
+
+  scheduled
+}
+
+// The chunk that should go to the peer now. It's empty if none is due.
+pub fn Route.due_chunk(self, now: Duration) -> [u8] {
+  claim never panics
+  claim (@as_delivered.stream + result).is_prefix_of(@as_sent.stream)
+  claim result.size == if @is_open { @pacer.due_size(now) } else { 0 }
+
+  @link.in_transit[..if @is_open { @pacer.due_size(now) } else { 0 }]
+}
+
+// Notes that the peer was handed the chunk that's due, and returns the frames that it completes.
+pub fn Route.deliver(edit self, size: Size, now: Duration) -> List<Frame> {
+  proved require size > 0 and size == @due_chunk(now).size
+  claim @as_delivered.stream == old @as_delivered.stream + (old self).due_chunk(now)
+  claim @as_delivered.frames == old @as_delivered.frames + result
+  claim @as_sent == old @as_sent and @is_open
+  claim @pacer.pace == old @pacer.pace and @pacer.both_closed == old @pacer.both_closed
+
+  @pacer.advance(size, now)
+  completed = @as_delivered.feed(@link.deliver(size))
+  proof frames_follow_bytes(@as_delivered, @as_sent)
+  completed
+}
+
+// When the next chunk is due, or none if that depends on something other than time.
+pub fn Route.next_due(self) -> Duration? {
+  claim every now: Duration {
+    not @due_chunk(now).is_empty() == (result is some(due) and due <= now)
+  }
+
+  if @is_open { @pacer.next_due() } else { none }
+}
+
+// Whether to stop reading from the side. A partial frame doesn't count, since it can't leave until
+// the rest has been read.
+pub fn Route.is_backed_up(self) -> Bool {
+  claim if result { @is_open and not @pacer.waiting.is_empty() }
+
+  @is_open and @link.in_transit.size - @as_sent.rest.size >= read_ahead
+}
+
+// Whether the peer still takes input, and has had every byte so far.
+pub fn Route.is_caught_up(self) -> Bool {
+  claim result == (@is_open and @as_delivered.stream == @as_sent.stream)
+
+  @is_open and @link.in_transit.is_empty()
+}
+
+pub fn Route.release_fins(edit self) { @pacer.release_fins() }
+
+pub fn Route.close(edit self) { @is_open = false }
