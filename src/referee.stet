@@ -56,6 +56,27 @@ pub type Referee {
   }
 
   claim agrees(@from_a, :a, @history) and agrees(@from_b, :b, @history)
+  claim every side: Side { @view(side).has_exited == @stream(side).writer_exited }
+  claim (@verdict is some(:passed)) == (@from_a.writer_exited and @from_b.writer_exited)
+
+// What the referee has heard of one side: the frames that it wrote, and those that it was handed.
+pub spec data View { wrote: [Frame], got: [Frame], has_exited: Bool }
+
+pub spec fn Referee.view(self, side: Side) -> View { view_of(@history, side) }
+
+spec fn view_of(events: [Event], side: Side) -> View {
+  last = events.last() else return View { wrote: [], got: [], has_exited: false }
+  view_of(events[..events.size - 1], side).after(side, last)
+}
+
+pub spec fn View.after(self, side: Side, event: Event) -> View {
+  match event {
+    :sent(writer, frame) if writer == side => View { ..self, wrote: @wrote + [frame] }
+    :delivered(writer, frame) if writer != side => View { ..self, got: @got + [frame] }
+    :exited(leaver, _) if leaver == side => View { ..self, has_exited: true }
+    else => self
+  }
+}
 
 // Whether the events delivered each of the first `count` bytes of the writer's stream, intact.
 spec fn has_data(events: [Event], writer: Side, count: Int) -> Bool {
@@ -96,8 +117,10 @@ pub fn Referee.observe(edit self, event: Event) {
   // Unless the run has failed, nothing is left out of the history.
   claim if old @verdict is none and @verdict is none | some(:passed) {
     @history == old @history + [event]
+      and every side: Side { @view(side) == (old self).view(side).after(side, event) }
   }
 
+  claim if old @verdict is none and @verdict is some(:passed) { event is :exited(_, _) }
   claim @scenario == old @scenario
 
   if @verdict is not none { return }

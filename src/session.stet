@@ -2,7 +2,7 @@
 // It knows nothing of processes or clocks. Times are measured from the start of the run.
 import logging
 import ./frames { Frame }
-import ./referee { Event, Referee }
+import ./referee { Event, Referee, View }
 import ./route { Fate, Route }
 import ./scenario { Scenario, Side }
 import ./transcript { Transcript, describe_bytes, describe_frame }
@@ -13,6 +13,18 @@ pub type Session {
   from_a: Route,
   from_b: Route,
   transcript: Transcript = Transcript.new(),
+}
+  claim has_heard(@referee, :a, @from_a, @from_b) and has_heard(@referee, :b, @from_b, @from_a)
+
+// Whether the referee has been told of just the frames that a side wrote, and just those that it
+// was handed, in order. The referee stops listening at its verdict, and after a pass nothing more
+// is handed over.
+spec fn has_heard(referee: Referee, side: Side, outward: Route, inward: Route) -> Bool {
+  view = referee.view(side)
+  if referee.verdict is some(:failed(_, _) | :timed_out) { return true }
+  view.got == inward.as_delivered.frames
+    and (view.wrote == outward.as_sent.frames or referee.verdict is some(:passed))
+    and not (view.has_exited and inward.is_open)
 }
 
 pub fn Session.new(scenario: Scenario, delay: Duration, hold_time: Duration) -> Session {
@@ -25,11 +37,25 @@ pub fn Session.verdict(self) -> Verdict? { @referee.verdict }
 // Takes bytes that a side wrote to its standard output.
 pub fn Session.receive(edit self, side: Side, bytes: [u8], now: Duration) {
   completed = @route(side).receive(bytes, now)
-  for (frame, fate) in completed {
+  spec heard = @referee
+  for at, (frame, fate) in completed {
+    invariant if heard.verdict is none {
+      @referee.verdict is not some(:passed)
+    } else {
+      identical(@referee, heard)
+    }
+
+    invariant if @referee.verdict is none {
+      @referee.view(side) == View {
+        ..heard.view(side),
+        wrote: heard.view(side).wrote + completed[..at].map(((each, _)) => each),
+      } and @referee.view(side.peer()) == heard.view(side.peer())
+    }
+
     log_frame("frame sent", side, frame)
     log_fate(side, frame, fate)
     @transcript.add(now, "{side.name} sent {describe_frame(frame)} ({describe_fate(fate)})")
-    @judge(:sent(side, frame), now)
+    judge(edit @referee, edit @transcript, :sent(side, frame), now)
   }
 
   if @referee.have_both_sent_fin() {
@@ -56,10 +82,24 @@ pub fn Session.deliver(edit self, writer: Side, size: Size, now: Duration) {
   receiver = writer.peer().name
   @transcript.add(now, "{receiver} is handed {size.with_noun("byte", "bytes")}")
   logging.log(:debug, "chunk delivered", [("from", "{writer.name}")], [("size", size)])
-  for frame in completed {
+  spec heard = @referee
+  for at, frame in completed {
+    invariant if heard.verdict is none {
+      @referee.verdict is not some(:passed)
+    } else {
+      identical(@referee, heard)
+    }
+
+    invariant if @referee.verdict is none {
+      @referee.view(writer.peer()) == View {
+        ..heard.view(writer.peer()),
+        got: heard.view(writer.peer()).got + completed[..at],
+      } and @referee.view(writer) == heard.view(writer)
+    }
+
     log_frame("frame delivered", writer, frame)
     @transcript.add(now, "{receiver} received {describe_frame(frame)}")
-    @judge(:delivered(writer, frame), now)
+    judge(edit @referee, edit @transcript, :delivered(writer, frame), now)
   }
 }
 
@@ -86,17 +126,17 @@ pub fn Session.note_exit(edit self, side: Side, exit: Exit, now: Duration) {
 
   // A crash explains a partial frame, so it's the better thing to report.
   if exit is :code(0) and unparsed > 0 { @blame(side, :partial_frame(unparsed), now) }
-  @judge(:exited(side, exit), now)
+  judge(edit @referee, edit @transcript, :exited(side, exit), now)
 }
 
 pub fn Session.blame(edit self, side: Side, fault: Fault, now: Duration) {
-  @judge(:broke(side, fault), now)
+  judge(edit @referee, edit @transcript, :broke(side, fault), now)
 }
 
 pub fn Session.time_out(edit self, now: Duration) {
   claim @referee.verdict is not none
 
-  @judge(:timed_out, now)
+  judge(edit @referee, edit @transcript, :timed_out, now)
 }
 
 pub fn Session.render_transcript(self) -> Text {
@@ -126,16 +166,16 @@ fn Session.route(self, writer: Side) -> edit Route {
 }
 
 // Shows the referee an event, and writes down what came of it.
-fn Session.judge(edit self, event: Event, now: Duration) {
-  if @referee.verdict is not none { return }
-  before = Side.all.map(side => @referee.state_of(side))
-  @referee.observe(event)
+fn judge(edit referee: Referee, edit transcript: Transcript, event: Event, now: Duration) {
+  if referee.verdict is not none { return }
+  before = Side.all.map(side => referee.state_of(side))
+  referee.observe(event)
   for side in Side.all {
-    state = @referee.state_of(side)
-    if state != before[Int(side)] { @transcript.add(now, "{side.name} enters {state.name}") }
+    state = referee.state_of(side)
+    if state != before[Int(side)] { transcript.add(now, "{side.name} enters {state.name}") }
   }
 
-  if @referee.verdict is some(verdict) { @transcript.add(now, "VERDICT: {verdict.describe()}") }
+  if referee.verdict is some(verdict) { transcript.add(now, "VERDICT: {verdict.describe()}") }
 }
 
 fn log_frame(message: LogLine, writer: Side, frame: Frame) {
