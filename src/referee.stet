@@ -1,5 +1,10 @@
 // Follows the state of both sides of one run, and gives the verdict.
+part proofs/referee
+
 import ./frames { Frame, Kind }
+import ./protocol {
+  View, covers, end_of, has_kind, has_offset, is_intact, may_exit, keeps_protocol, may_send,
+}
 import ./scenario { Scenario, Side, byte_at }
 import ./verdict { Exit, Fault, Verdict }
 
@@ -55,26 +60,27 @@ pub type Referee {
     }
   }
 
+  // The counts and flags sum up the history, in which both sides have kept the protocol.
   claim agrees(@from_a, :a, @history) and agrees(@from_b, :b, @history)
-  claim every side: Side { @view(side).has_exited == @stream(side).writer_exited }
+  claim sums_up(@from_a, @view(:a), @view(:b)) and sums_up(@from_b, @view(:b), @view(:a))
+  claim is_sound(@scenario, :a, @view(:a), @view(:b))
+    and is_sound(@scenario, :b, @view(:b), @view(:a))
   claim (@verdict is some(:passed)) == (@from_a.writer_exited and @from_b.writer_exited)
 
-// What the referee has heard of one side: the frames that it wrote, and those that it was handed.
-pub spec data View { wrote: [Frame], got: [Frame], has_exited: Bool }
-
+// What the referee has heard of one side.
 pub spec fn Referee.view(self, side: Side) -> View { view_of(@history, side) }
 
 spec fn view_of(events: [Event], side: Side) -> View {
   last = events.last() else return View { wrote: [], got: [], has_exited: false }
-  view_of(events[..events.size - 1], side).after(side, last)
+  view_after(view_of(events[..events.size - 1], side), side, last)
 }
 
-pub spec fn View.after(self, side: Side, event: Event) -> View {
+pub spec fn view_after(view: View, side: Side, event: Event) -> View {
   match event {
-    :sent(writer, frame) if writer == side => View { ..self, wrote: @wrote + [frame] }
-    :delivered(writer, frame) if writer != side => View { ..self, got: @got + [frame] }
-    :exited(leaver, _) if leaver == side => View { ..self, has_exited: true }
-    else => self
+    :sent(writer, frame) if writer == side => View { ..view, wrote: view.wrote + [frame] }
+    :delivered(writer, frame) if writer != side => View { ..view, got: view.got + [frame] }
+    :exited(leaver, _) if leaver == side => View { ..view, has_exited: true }
+    else => view
   }
 }
 
@@ -99,36 +105,68 @@ spec fn has_delivery(events: [Event], writer: Side, kind: Kind) -> Bool {
   }
 }
 
-spec fn agrees(stream: Stream, writer: Side, events: [Event]) -> Bool {
-  has_data(events, writer, stream.bytes_delivered)
-    and (not stream.fin_delivered or has_delivery(events, writer, :fin))
-    and (not stream.final_ack_delivered or has_delivery(events, writer.peer(), :fin_ack))
-    and (not stream.writer_exited
-      or stream.final_ack_delivered and events.has(:exited(writer, :code(0))))
+// A side's frames can only be delivered in the order that it sent them.
+pub spec fn Referee.can_happen(self, event: Event) -> Bool {
+  :delivered(side, frame) = event else return true
+  @verdict is not none or (@view(side.peer()).got + [frame]).is_prefix_of(@view(side).wrote)
+}
+
+// Whether the event calls for this verdict. A side is blamed just when it breaks the protocol, and
+// never for what its peer or the relay did.
+spec fn Referee.is_fair(self, event: Event, verdict: Verdict?) -> Bool {
+  match event {
+    :sent(side, frame) => if may_send(@scenario, side, @view(side), frame) {
+      verdict is none
+    } else {
+      blames(verdict, side)
+    }
+    :delivered(_, _) => verdict is none
+    :exited(side, exit) => if not may_exit(@view(side), exit) {
+      blames(verdict, side)
+    } else if @view(side.peer()).has_exited {
+      verdict is some(:passed)
+    } else {
+      verdict is none
+    }
+    :broke(side, fault) => verdict == :failed(side, fault)
+    :timed_out => verdict is some(:timed_out)
+  }
+}
+
+pub spec fn blames(verdict: Verdict?, side: Side) -> Bool {
+  verdict is some(:failed(blamed, _)) and blamed == side
 }
 
 pub fn Referee.new(scenario: Scenario) -> Referee { Referee { scenario } }
 
 pub fn Referee.observe(edit self, event: Event) {
-  // The first verdict stands, and a timeout always gives one, which is a failure.
+  proved require @can_happen(event)
+
+  claim if old @verdict is none { (old self).is_fair(event, @verdict) }
+
+  // The first verdict stands.
   claim if old @verdict is not none { identical(self, old self) }
-  claim if old @verdict is none and event is :timed_out { @verdict is some(:timed_out) }
 
   // Unless the run has failed, nothing is left out of the history.
   claim if old @verdict is none and @verdict is none | some(:passed) {
-    @history == old @history + [event]
-      and every side: Side { @view(side) == (old self).view(side).after(side, event) }
+    @history == old @history + [event] and every side: Side {
+      @view(side) == view_after((old self).view(side), side, event)
+    }
   }
 
-  claim if old @verdict is none and @verdict is some(:passed) { event is :exited(_, _) }
   claim @scenario == old @scenario
 
   if @verdict is not none { return }
+  proof if event is :delivered(side, frame) { delivery_is_allowed(self, side, frame) }
   if @failure_at(event) is some(failure) {
     @verdict = failure
     return
   }
 
+  proof stays_sound(@scenario, :a, @view(:a), @view(:b), event)
+  proof stays_sound(@scenario, :b, @view(:b), @view(:a), event)
+  proof view_follows(@history, event, :a)
+  proof view_follows(@history, event, :b)
   @from_a.follow(:a, event, @history)
   @from_b.follow(:b, event, @history)
   @history = proof_only(@history + [event])
@@ -183,12 +221,18 @@ fn Referee.has_ended(self, writer: Side) -> Bool {
 // Takes account of an event, if it concerns the stream that `writer` writes.
 fn Stream.follow(edit self, writer: Side, event: Event, earlier: ProofOnly<List<Event>>) {
   proved require agrees(self, writer, earlier)
+  proved require sums_up(self, view_of(earlier, writer), view_of(earlier, writer.peer()))
+  proved require leaves_no_gap(self, writer, event)
   proved require if event is :delivered(_, frame) and frame.kind is :payload { is_intact(frame) }
   proved require if event is :exited(side, exit) and side == writer {
     exit is :code(0) and @final_ack_delivered
   }
 
   claim agrees(self, writer, earlier + [event])
+  claim sums_up(self, view_of(earlier + [event], writer), view_of(earlier + [event], writer.peer()))
+
+  proof view_follows(earlier, event, writer)
+  proof view_follows(earlier, event, writer.peer())
 
   match event {
     :sent(side, frame) => match frame.kind {
@@ -226,6 +270,22 @@ fn Referee.failure_at(self, event: Event) -> Verdict? {
 
 // Any frame may be repeated, and a FIN may overtake data, since it states the stream's length.
 fn Referee.fault_in_frame(self, side: Side, frame: Frame) -> Fault? {
+  claim (result is none) == may_send(@scenario, side, @view(side), frame)
+  claim if result is none and frame.kind is :payload {
+    is_intact(frame) and frame.sequence <= @stream(side).bytes_sent
+  }
+
+  proof covers_what_it_reaches(@view(side).wrote, @stream(side).bytes_sent, frame.sequence)
+  proof covers_what_it_reaches(
+    @view(side).got,
+    @stream(side.peer()).bytes_delivered,
+    frame.sequence,
+  )
+  proof covers_what_it_reaches(
+    @view(side).got,
+    @stream(side.peer()).bytes_delivered,
+    @scenario.bytes_from(side.peer()),
+  )
   if frame.kind is not :payload and not frame.payload.is_empty() {
     return :stray_payload(frame.kind)
   }
@@ -244,7 +304,10 @@ fn Referee.fault_in_turn(self, side: Side) -> Fault? {
 }
 
 fn Referee.fault_in_data(self, writer: Side, frame: Frame) -> Fault? {
-  claim if result is none { is_intact(frame) }
+  claim (result is none)
+    == (frame.sequence <= @stream(writer).bytes_sent
+      and end_of(frame) <= @scenario.bytes_from(writer)
+      and is_intact(frame))
 
   next = @stream(writer).bytes_sent
   total = @scenario.bytes_from(writer)
@@ -279,8 +342,4 @@ fn Referee.fault_in_final_ack(self, writer: Side, stated: u32) -> Fault? {
 fn Referee.fault_in_exit(self, side: Side, exit: Exit) -> Fault? {
   if exit is not :code(0) { return :bad_exit(exit) }
   if @is_closed(side) { none } else { :early_exit }
-}
-
-spec fn is_intact(frame: Frame) -> Bool {
-  every at, byte in frame.payload { byte == (frame.sequence + at) % 251 }
 }

@@ -2,7 +2,8 @@
 // It knows nothing of processes or clocks. Times are measured from the start of the run.
 import logging
 import ./frames { Frame }
-import ./referee { Event, Referee, View }
+import ./protocol { View }
+import ./referee { Event, Referee }
 import ./route { Fate, Route }
 import ./scenario { Scenario, Side }
 import ./transcript { Transcript, describe_bytes, describe_frame }
@@ -167,6 +168,8 @@ fn Session.route(self, writer: Side) -> edit Route {
 
 // Shows the referee an event, and writes down what came of it.
 fn judge(edit referee: Referee, edit transcript: Transcript, event: Event, now: Duration) {
+  proved require referee.can_happen(event)
+
   if referee.verdict is not none { return }
   before = Side.all.map(side => referee.state_of(side))
   referee.observe(event)

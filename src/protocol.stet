@@ -1,0 +1,57 @@
+// What the protocol lets one side do, written from README.md for the claims to use. None of it
+// runs, and it shares no code with the referee, which is proved to agree with it.
+import ./frames { Frame, Kind }
+import ./scenario { Scenario, Side }
+import ./verdict { Exit }
+
+// All that a side is judged by: the frames that it wrote, and those that it was handed.
+pub spec data View { wrote: [Frame], got: [Frame], has_exited: Bool }
+
+// Whether the side may write this frame next. Any size, any window and any repeat will do.
+pub spec fn may_send(scenario: Scenario, side: Side, view: View, frame: Frame) -> Bool {
+  own_length = scenario.bytes_from(side)
+  peer_length = scenario.bytes_from(side.peer())
+  has_peer_ended = has_kind(view.got, :fin) and covers(view.got, peer_length)
+  is_its_turn = scenario.turn_of(side) is :first or has_peer_ended
+  match frame.kind {
+    :payload => is_its_turn
+      and covers(view.wrote, frame.sequence)
+      and end_of(frame) <= own_length
+      and is_intact(frame)
+    :ack => frame.payload.size == 0 and covers(view.got, frame.sequence)
+    :fin => frame.payload.size == 0 and is_its_turn and frame.sequence == own_length
+    :fin_ack => frame.payload.size == 0 and has_peer_ended and frame.sequence == peer_length
+  }
+}
+
+// Whether each frame that it wrote was allowed after those before it, given what it has got.
+pub spec fn keeps_protocol(scenario: Scenario, side: Side, view: View) -> Bool {
+  every at, frame in view.wrote {
+    may_send(scenario, side, View { ..view, wrote: view.wrote[..at] }, frame)
+  }
+}
+
+pub spec fn may_exit(view: View, exit: Exit) -> Bool {
+  exit is :code(0) and has_kind(view.got, :fin_ack) and has_kind(view.wrote, :fin_ack)
+}
+
+pub spec fn has_kind(frames: [Frame], kind: Kind) -> Bool {
+  any frame in frames { frame.kind == kind }
+}
+
+// Whether the DATA among these frames has each of a stream's first `count` bytes.
+pub spec fn covers(frames: [Frame], count: Int) -> Bool {
+  every offset in 0..count { has_offset(frames, offset) }
+}
+
+pub spec fn has_offset(frames: [Frame], offset: Int) -> Bool {
+  any frame in frames {
+    frame.kind is :payload and frame.sequence <= offset < end_of(frame)
+  }
+}
+
+pub spec fn end_of(frame: Frame) -> Int { frame.sequence + frame.payload.size }
+
+pub spec fn is_intact(frame: Frame) -> Bool {
+  every at, byte in frame.payload { byte == (frame.sequence + at) % 251 }
+}
