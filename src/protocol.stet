@@ -1,6 +1,6 @@
 // What the protocol lets one side do, written from README.md for the claims to use. None of it
 // runs, and it shares no code with the referee, which is proved to agree with it.
-import ./frames { Frame, Kind }
+import ./frames { Frame, Kind, rest_of }
 import ./scenario { Scenario, Side }
 import ./verdict { Exit }
 
@@ -33,6 +33,18 @@ pub spec fn keeps_protocol(scenario: Scenario, side: Side, view: View) -> Bool {
 
 pub spec fn may_exit(view: View, exit: Exit) -> Bool {
   exit is :code(0) and has_kind(view.got, :fin_ack) and has_kind(view.wrote, :fin_ack)
+}
+
+// The spec's main rule. If a side has got its final acknowledgment, its peer has got all of its
+// data and its FIN.
+pub spec fn closes_in_order(scenario: Scenario, side: Side, own: View, peers: View) -> Bool {
+  not has_kind(own.got, :fin_ack)
+    or covers(peers.got, scenario.bytes_from(side)) and has_kind(peers.got, :fin)
+}
+
+// Whether a side's output has something other than a frame's type where a frame should begin.
+pub spec fn is_garbled(output: [u8]) -> Bool {
+  rest_of(output).first() is some(code) and code is not 1..=4
 }
 
 pub spec fn has_kind(frames: [Frame], kind: Kind) -> Bool {

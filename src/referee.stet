@@ -3,7 +3,8 @@ part proofs/referee
 
 import ./frames { Frame, Kind }
 import ./protocol {
-  View, covers, end_of, has_kind, has_offset, is_intact, may_exit, keeps_protocol, may_send,
+  View, closes_in_order, covers, end_of, has_kind, has_offset, is_intact, keeps_protocol, may_exit,
+  may_send,
 }
 import ./scenario { Scenario, Side, byte_at }
 import ./verdict { Exit, Fault, Verdict }

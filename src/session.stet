@@ -1,9 +1,11 @@
 // One run of one scenario: takes what the two sides write, and says what to hand to each, and when.
 // It knows nothing of processes or clocks. Times are measured from the start of the run.
 import logging
-import ./frames { Frame }
-import ./protocol { View }
-import ./referee { Event, Referee }
+import ./frames { Frame, rest_of }
+import ./protocol {
+  View, closes_in_order, has_kind, is_garbled, keeps_protocol, may_exit, may_send,
+}
+import ./referee { Event, Referee, blames, final_ack_comes_last }
 import ./route { Fate, Route }
 import ./scenario { Scenario, Side }
 import ./transcript { Transcript, describe_bytes, describe_frame }
@@ -28,6 +30,33 @@ spec fn has_heard(referee: Referee, side: Side, outward: Route, inward: Route) -
     and not (view.has_exited and inward.is_open)
 }
 
+// All the bytes that a side has written.
+pub spec fn Session.written(self, side: Side) -> [u8] { @route(side).as_sent.stream }
+
+// All the bytes that it has been handed.
+pub spec fn Session.handed(self, side: Side) -> [u8] { @route(side.peer()).as_delivered.stream }
+
+// The frames in those bytes.
+spec fn Session.view(self, side: Side) -> View {
+  View {
+    wrote: @route(side).as_sent.frames,
+    got: @route(side.peer()).as_delivered.frames,
+    has_exited: @referee.view(side).has_exited,
+  }
+}
+
+// These hold between any two chunks, and are about the bytes themselves.
+pub proof fn deliveries_are_in_order(session: Session, side: Side) {
+  claim session.handed(side).is_prefix_of(session.written(side.peer()))
+  claim if session.verdict() is none | some(:passed) {
+    closes_in_order(session.referee.scenario, side, session.view(side), session.view(side.peer()))
+  }
+
+  claim if session.verdict() is some(:passed) { has_kind(session.view(side).got, :fin_ack) }
+
+  final_ack_comes_last(session.referee, side)
+}
+
 pub fn Session.new(scenario: Scenario, delay: Duration, hold_time: Duration) -> Session {
   route = Route.new(scenario.pace(), delay, hold_time)
   Session { referee: Referee.new(scenario), from_a: route, from_b: route }
@@ -37,22 +66,35 @@ pub fn Session.verdict(self) -> Verdict? { @referee.verdict }
 
 // Takes bytes that a side wrote to its standard output.
 pub fn Session.receive(edit self, side: Side, bytes: [u8], now: Duration) {
+  // The run goes on if the side has kept the protocol. Otherwise it's that side that fails.
+  claim if (old self).verdict() is none {
+    if keeps_protocol(@referee.scenario, side, @view(side)) and not is_garbled(@written(side)) {
+      @verdict() is none
+    } else {
+      blames(@verdict(), side)
+    }
+  } else {
+    @verdict() == (old self).verdict()
+  }
+
   completed = @route(side).receive(bytes, now)
   spec heard = @referee
+  spec now_known = View { ..heard.view(side), wrote: @route(side).as_sent.frames }
   for at, (frame, fate) in completed {
+    invariant if heard.verdict is not none { identical(@referee, heard) }
+    invariant @referee.scenario == heard.scenario
     invariant if heard.verdict is none {
-      @referee.verdict is not some(:passed)
-    } else {
-      identical(@referee, heard)
+      if @referee.verdict is none {
+        @referee.view(side) == View {
+          ..heard.view(side),
+          wrote: now_known.wrote[..heard.view(side).wrote.size + at],
+        } and @referee.view(side.peer()) == heard.view(side.peer())
+      } else {
+        blames(@referee.verdict, side) and not keeps_protocol(heard.scenario, side, now_known)
+      }
     }
 
-    invariant if @referee.verdict is none {
-      @referee.view(side) == View {
-        ..heard.view(side),
-        wrote: heard.view(side).wrote + completed[..at].map(((each, _)) => each),
-      } and @referee.view(side.peer()) == heard.view(side.peer())
-    }
-
+    prove if heard.verdict is none { now_known.wrote[heard.view(side).wrote.size + at] == frame }
     log_frame("frame sent", side, frame)
     log_fate(side, frame, fate)
     @transcript.add(now, "{side.name} sent {describe_frame(frame)} ({describe_fate(fate)})")
@@ -79,6 +121,9 @@ pub fn Session.due_chunk(self, writer: Side, now: Duration) -> [u8] {
 pub fn Session.deliver(edit self, writer: Side, size: Size, now: Duration) {
   proved require size > 0 and size == @due_chunk(writer, now).size
 
+  // Nobody is blamed for a delivery.
+  claim @verdict() == (old self).verdict()
+
   completed = @route(writer).deliver(size, now)
   receiver = writer.peer().name
   @transcript.add(now, "{receiver} is handed {size.with_noun("byte", "bytes")}")
@@ -86,11 +131,12 @@ pub fn Session.deliver(edit self, writer: Side, size: Size, now: Duration) {
   spec heard = @referee
   for at, frame in completed {
     invariant if heard.verdict is none {
-      @referee.verdict is not some(:passed)
+      @referee.verdict is none
     } else {
       identical(@referee, heard)
     }
 
+    invariant @referee.scenario == heard.scenario
     invariant if @referee.verdict is none {
       @referee.view(writer.peer()) == View {
         ..heard.view(writer.peer()),
@@ -121,6 +167,19 @@ pub fn Session.note_input_closed(edit self, side: Side, now: Duration) {
 }
 
 pub fn Session.note_exit(edit self, side: Side, exit: Exit, now: Duration) {
+  // A side that has closed may exit with 0 after a whole frame, and the run passes once both have.
+  claim if (old self).verdict() is none {
+    if not may_exit(@view(side), exit) or rest_of(@written(side)).size > 0 {
+      blames(@verdict(), side)
+    } else if (old self).view(side.peer()).has_exited {
+      @verdict() is some(:passed)
+    } else {
+      @verdict() is none
+    }
+  } else {
+    @verdict() == (old self).verdict()
+  }
+
   @route(side.peer()).close()
   @transcript.add(now, "{side.name} {exit.describe()}")
   unparsed = @route(side).as_sent.rest.size
@@ -131,11 +190,13 @@ pub fn Session.note_exit(edit self, side: Side, exit: Exit, now: Duration) {
 }
 
 pub fn Session.blame(edit self, side: Side, fault: Fault, now: Duration) {
+  claim @verdict() == ((old self).verdict() else :failed(side, fault))
+
   judge(edit @referee, edit @transcript, :broke(side, fault), now)
 }
 
 pub fn Session.time_out(edit self, now: Duration) {
-  claim @referee.verdict is not none
+  claim @verdict() == ((old self).verdict() else :timed_out)
 
   judge(edit @referee, edit @transcript, :timed_out, now)
 }

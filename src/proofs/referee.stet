@@ -103,3 +103,20 @@ proof fn stays_sound(scenario: Scenario, side: Side, own: View, peers: View, eve
     )
   }
 }
+
+pub proof fn final_ack_comes_last(referee: Referee, side: Side) {
+  claim closes_in_order(referee.scenario, side, referee.view(side), referee.view(side.peer()))
+  claim if referee.verdict is some(:passed) { has_kind(referee.view(side).got, :fin_ack) }
+
+  peers = referee.view(side.peer())
+  prove keeps_protocol(referee.scenario, side.peer(), peers)
+  if referee.view(side).got.find_where(frame => frame.kind is :fin_ack) is some(at) {
+    prove peers.wrote[at].kind is :fin_ack
+    prove may_send(
+      referee.scenario,
+      side.peer(),
+      View { ..peers, wrote: peers.wrote[..at] },
+      peers.wrote[at],
+    )
+  }
+}
