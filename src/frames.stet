@@ -41,6 +41,8 @@ pub spec fn frames_in(stream: [u8]) -> [[u8]] {
 
 // What follows those frames.
 pub spec fn rest_of(stream: [u8]) -> [u8] {
+  claim result.size <= stream.size and result == stream[stream.size - result.size..]
+
   size = first_size(stream) else return stream
   rest_of(stream[size..])
 }

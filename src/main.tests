@@ -182,3 +182,37 @@ test "the debug log has the frames and their delays" with scenarios {
     expect logged(result, "frame delayed", ["from", "type", "delay_us"]).has("a FIN_ACK 1002000")
   })
 }
+
+// The claims take the table of scenarios as given, so this checks it against README.md.
+test "each scenario sends, holds and cuts what it's said to" with scenarios {
+  sim.set_max_delay(0ms)
+  (scenario, lengths, closes_first, held, largest_chunk): (Str, List<Text>, Bool, List<Text>, Int) =
+    each(
+      ("empty-close", ["a 0", "b 0"], false, [], 7),
+      ("half-close", ["a 100", "b 3000"], false, [], 2007),
+      ("byte-by-byte", ["a 40", "b 60"], false, ["a DATA", "b DATA"], 1),
+      ("data-with-fin", ["a 500", "b 20"], false, ["a DATA", "b DATA"], 514),
+      ("simultaneous-close", ["a 0", "b 0"], true, ["a FIN", "b FIN"], 7),
+      ("simultaneous-data", ["a 300", "b 200"], true, ["a FIN", "b FIN"], 5),
+      ("unsent-data", ["a 200000", "b 0"], false, ["a DATA"], 4096),
+      ("late-final-ack", ["a 100", "b 200"], false, ["a FIN_ACK", "b FIN_ACK"], 207),
+    )
+
+  with_tool(() => {
+    result = run_command("--log debug --delay 0s --hold 1s -s {scenario} p=plain")
+    expect result.exit_code == 0
+    fins =
+      logged(result, "frame sent", ["type", "from", "seq"]).filter(it => it.starts_with("FIN "))
+    expect fins.map(it => Text(it[4..])).sorted() == lengths
+    expect Exec.calls.size == 2 and Exec.calls[1].has("first") == closes_first
+
+    // A frame that's behind a held one may wait as long, so this takes the first in each direction.
+    waits = logged(result, "frame delayed", ["from", "type", "delay_us"])
+        .filter(it => it.ends_with(" 1000000"))
+        .map(it => Text(it.trim_suffix(" 1000000")))
+      + logged(result, "frame held until both have closed", ["from", "type"])
+    expect ["a ", "b "].filter_map(side => waits.first_where(it => it.starts_with(side))) == held
+    expect logged(result, "chunk delivered", ["size"]).filter_map(it => it.to_int()).max()
+      == largest_chunk
+  })
+}

@@ -67,3 +67,8 @@ pub spec fn end_of(frame: Frame) -> Int { frame.sequence + frame.payload.size }
 pub spec fn is_intact(frame: Frame) -> Bool {
   every at, byte in frame.payload { byte == (frame.sequence + at) % 251 }
 }
+
+pub proof fn has_kind_later(earlier: [Frame], later: [Frame], kind: Kind) {
+  require earlier.is_prefix_of(later)
+  claim if has_kind(earlier, kind) { has_kind(later, kind) }
+}

@@ -195,7 +195,11 @@ pub fn Referee.duty_of(self, side: Side) -> Duty? {
   if @is_closed(side) and not own.writer_exited { :exit } else { none }
 }
 
-pub fn Referee.have_both_sent_fin(self) -> Bool { @from_a.fin_sent and @from_b.fin_sent }
+pub fn Referee.have_both_sent_fin(self) -> Bool {
+  claim result == (has_kind(@view(:a).wrote, :fin) and has_kind(@view(:b).wrote, :fin))
+
+  @from_a.fin_sent and @from_b.fin_sent
+}
 
 pub fn Referee.is_handshake_over(self) -> Bool {
   @from_a.final_ack_delivered and @from_b.final_ack_delivered

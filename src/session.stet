@@ -3,7 +3,7 @@
 import logging
 import ./frames { Frame, rest_of }
 import ./protocol {
-  View, closes_in_order, has_kind, is_garbled, keeps_protocol, may_exit, may_send,
+  View, closes_in_order, has_kind, has_kind_later, is_garbled, keeps_protocol, may_exit, may_send,
 }
 import ./referee { Event, Referee, blames, final_ack_comes_last }
 import ./route { Fate, Route }
@@ -18,6 +18,16 @@ pub type Session {
   transcript: Transcript = Transcript.new(),
 }
   claim has_heard(@referee, :a, @from_a, @from_b) and has_heard(@referee, :b, @from_b, @from_a)
+
+  // Both directions are paced as the scenario says, and FINs that are to cross are released just
+  // when both sides have sent one.
+  claim @from_a.pacer.pace == @referee.scenario.pace()
+    and @from_b.pacer.pace == @referee.scenario.pace()
+  claim if @referee.verdict is none {
+    @from_b.pacer.both_closed == @from_a.pacer.both_closed
+      and @from_a.pacer.both_closed
+        == (has_kind(@from_a.as_sent.frames, :fin) and has_kind(@from_b.as_sent.frames, :fin))
+  }
 
 // Whether the referee has been told of just the frames that a side wrote, and just those that it
 // was handed, in order. The referee stops listening at its verdict, and after a pass nothing more
@@ -58,6 +68,11 @@ pub proof fn deliveries_are_in_order(session: Session, side: Side) {
 }
 
 pub fn Session.new(scenario: Scenario, delay: Duration, hold_time: Duration) -> Session {
+  claim result.referee.scenario == scenario and result.verdict() is none
+  claim every side: Side {
+    result.route(side).pacer.delay == delay and result.route(side).pacer.hold_time == hold_time
+  }
+
   route = Route.new(scenario.pace(), delay, hold_time)
   Session { referee: Referee.new(scenario), from_a: route, from_b: route }
 }
@@ -78,31 +93,17 @@ pub fn Session.receive(edit self, side: Side, bytes: [u8], now: Duration) {
   }
 
   completed = @route(side).receive(bytes, now)
-  spec heard = @referee
-  spec now_known = View { ..heard.view(side), wrote: @route(side).as_sent.frames }
-  for at, (frame, fate) in completed {
-    invariant if heard.verdict is not none { identical(@referee, heard) }
-    invariant @referee.scenario == heard.scenario
-    invariant if heard.verdict is none {
-      if @referee.verdict is none {
-        @referee.view(side) == View {
-          ..heard.view(side),
-          wrote: now_known.wrote[..heard.view(side).wrote.size + at],
-        } and @referee.view(side.peer()) == heard.view(side.peer())
-      } else {
-        blames(@referee.verdict, side) and not keeps_protocol(heard.scenario, side, now_known)
-      }
-    }
-
-    prove if heard.verdict is none { now_known.wrote[heard.view(side).wrote.size + at] == frame }
-    log_frame("frame sent", side, frame)
-    log_fate(side, frame, fate)
-    @transcript.add(now, "{side.name} sent {describe_frame(frame)} ({describe_fate(fate)})")
-    judge(edit @referee, edit @transcript, :sent(side, frame), now)
+  judge_sent(edit @referee, edit @transcript, side, completed, now)
+  prove if @referee.verdict is none {
+    @referee.view(:a).wrote == @from_a.as_sent.frames
+      and @referee.view(:b).wrote == @from_b.as_sent.frames
   }
 
+  proof has_kind_later((old @from_a).as_sent.frames, @from_a.as_sent.frames, :fin)
+  proof has_kind_later((old @from_b).as_sent.frames, @from_b.as_sent.frames, :fin)
   if @referee.have_both_sent_fin() {
-    for writer in Side.all { @route(writer).release_fins() }
+    @from_a.release_fins()
+    @from_b.release_fins()
   }
 
   if @route(side).as_sent.unknown_type() is some(code) { @blame(side, :unknown_type(code), now) }
@@ -128,36 +129,41 @@ pub fn Session.deliver(edit self, writer: Side, size: Size, now: Duration) {
   receiver = writer.peer().name
   @transcript.add(now, "{receiver} is handed {size.with_noun("byte", "bytes")}")
   logging.log(:debug, "chunk delivered", [("from", "{writer.name}")], [("size", size)])
-  spec heard = @referee
-  for at, frame in completed {
-    invariant if heard.verdict is none {
-      @referee.verdict is none
-    } else {
-      identical(@referee, heard)
-    }
-
-    invariant @referee.scenario == heard.scenario
-    invariant if @referee.verdict is none {
-      @referee.view(writer.peer()) == View {
-        ..heard.view(writer.peer()),
-        got: heard.view(writer.peer()).got + completed[..at],
-      } and @referee.view(writer) == heard.view(writer)
-    }
-
-    log_frame("frame delivered", writer, frame)
-    @transcript.add(now, "{receiver} received {describe_frame(frame)}")
-    judge(edit @referee, edit @transcript, :delivered(writer, frame), now)
-  }
+  judge_delivered(edit @referee, edit @transcript, writer, completed, now)
 }
 
 // When the writer's next chunk is due, or none if that depends on something other than time.
-pub fn Session.next_due(self, writer: Side) -> Duration? { @route(writer).next_due() }
+pub fn Session.next_due(self, writer: Side) -> Duration? {
+  claim every now: Duration {
+    not @due_chunk(writer, now).is_empty() == (result is some(due) and due <= now)
+  }
+
+  // While the peer takes input, every whole frame comes due, unless a FIN is waiting for the
+  // peer's.
+  claim if result is none and @verdict() is none and @route(writer).is_open {
+    @handed(writer.peer()) + rest_of(@written(writer)) == @written(writer)
+      or @referee.scenario.hold is :fins_cross
+        and has_kind(@view(writer).wrote, :fin)
+        and not has_kind(@view(writer.peer()).wrote, :fin)
+  }
+
+  @route(writer).next_due()
+}
 
 // Whether to stop reading from the writer.
 pub fn Session.is_backed_up(self, writer: Side) -> Bool { @route(writer).is_backed_up() }
 
 // Whether it's time to close a side's input, which tells one that lingers that it may exit.
 pub fn Session.should_close_input(self, side: Side) -> Bool {
+  // That never cuts off a byte or a handshake, and is never put off once both are complete.
+  claim if @verdict() is none {
+    result
+      == (@route(side.peer()).is_open
+        and @handed(side) == @written(side.peer())
+        and has_kind(@view(:a).got, :fin_ack)
+        and has_kind(@view(:b).got, :fin_ack))
+  }
+
   @route(side.peer()).is_caught_up() and @referee.is_handshake_over()
 }
 
@@ -224,6 +230,84 @@ fn Session.route(self, writer: Side) -> edit Route {
   match writer {
     :a => @from_a
     :b => @from_b
+  }
+}
+
+// Records the frames that a side has just written, and shows them to the referee.
+fn judge_sent(
+  edit referee: Referee,
+  edit transcript: Transcript,
+  side: Side,
+  completed: [(Frame, Fate)],
+  now: Duration,
+) {
+  spec before = (old referee).view(side)
+  spec after = View { ..before, wrote: before.wrote + completed.map(((frame, _)) => frame) }
+  claim referee.scenario == old referee.scenario
+  claim if old referee.verdict is not none {
+    identical(referee, old referee)
+  } else if keeps_protocol(referee.scenario, side, after) {
+    referee.verdict is none
+      and referee.view(side) == after
+      and referee.view(side.peer()) == (old referee).view(side.peer())
+  } else {
+    blames(referee.verdict, side)
+  }
+
+  for at, (frame, fate) in completed {
+    invariant referee.scenario == old referee.scenario
+    invariant if old referee.verdict is not none {
+      identical(referee, old referee)
+    } else if referee.verdict is none {
+      referee.view(side) == View { ..before, wrote: after.wrote[..before.wrote.size + at] }
+        and referee.view(side.peer()) == (old referee).view(side.peer())
+    } else {
+      blames(referee.verdict, side) and not keeps_protocol(referee.scenario, side, after)
+    }
+
+    prove after.wrote[before.wrote.size + at] == frame
+    log_frame("frame sent", side, frame)
+    log_fate(side, frame, fate)
+    transcript.add(now, "{side.name} sent {describe_frame(frame)} ({describe_fate(fate)})")
+    judge(edit referee, edit transcript, :sent(side, frame), now)
+  }
+}
+
+// The same, for the writer's frames that its peer has just been handed.
+fn judge_delivered(
+  edit referee: Referee,
+  edit transcript: Transcript,
+  writer: Side,
+  completed: [Frame],
+  now: Duration,
+) {
+  proved require if referee.verdict is none {
+    (referee.view(writer.peer()).got + completed).is_prefix_of(referee.view(writer).wrote)
+  }
+
+  spec before = (old referee).view(writer.peer())
+  claim referee.scenario == old referee.scenario
+  claim if old referee.verdict is not none {
+    identical(referee, old referee)
+  } else {
+    referee.verdict is none
+      and referee.view(writer) == (old referee).view(writer)
+      and referee.view(writer.peer()) == View { ..before, got: before.got + completed }
+  }
+
+  for at, frame in completed {
+    invariant referee.scenario == old referee.scenario
+    invariant if old referee.verdict is not none {
+      identical(referee, old referee)
+    } else {
+      referee.verdict is none
+        and referee.view(writer) == (old referee).view(writer)
+        and referee.view(writer.peer()) == View { ..before, got: before.got + completed[..at] }
+    }
+
+    log_frame("frame delivered", writer, frame)
+    transcript.add(now, "{writer.peer().name} received {describe_frame(frame)}")
+    judge(edit referee, edit transcript, :delivered(writer, frame), now)
   }
 }
 
