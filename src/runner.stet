@@ -21,6 +21,18 @@ type Runner {
 }
 
 pub fn run(a: Implementation, b: Implementation, scenario: Scenario, timing: Timing) -> Report {
+  claim Runner.relay(_, timing.timeout) returned result.verdict
+  claim before Session.new(played, delay, hold) {
+    played == scenario and delay == timing.delay and hold == timing.hold
+  }
+
+  // Only `feed` writes to a process, and only `handle` tells the session what a process did.
+  claim never uses Children.send except [Runner.feed]
+  claim never uses Session.deliver except [Runner.feed]
+  claim never uses Session.receive except [Runner.handle]
+  claim never uses Session.note_exit except [Runner.handle]
+  claim never uses Session.blame except [Runner.handle]
+
   session = Session.new(scenario, timing.delay, timing.hold)
   var runner = Runner { session, began: Clock.monotonic() }
   runner.add(:a, a.start(scenario.arguments(:a)))
@@ -55,8 +67,12 @@ fn Runner.add(edit self, side: Side, take started: exec.StartResult) {
 }
 
 fn Runner.relay(edit self, timeout: Duration) -> Verdict {
+  claim @session.verdict() == result
+  claim before Session.time_out(_, now) { now >= timeout }
+
   loop {
-    if @now() >= timeout { @session.time_out(@now()) }
+    now = @now()
+    if now >= timeout { @session.time_out(now) }
     if @session.verdict() is some(verdict) { return verdict }
     for side in Side.all { @feed(side) }
     for side in Side.all { @processes.pause(side, :output, @session.is_backed_up(side)) }
@@ -70,6 +86,17 @@ fn Runner.relay(edit self, timeout: Duration) -> Verdict {
 
 // Hands a side the chunk that's due to it, if there is one.
 fn Runner.feed(edit self, side: Side) {
+  // What the session counts as handed over is just what the process's input took.
+  claim Children<Side>.send.calls.size <= 1
+  claim every Children<Side>.send(_, to, bytes) returned sent {
+    to == side
+      and (sent is not :queued or @session.handed(side) == (old @session).handed(side) + bytes)
+  }
+
+  claim Children<Side>.send returned :queued or @session.handed(side) == (old @session).handed(side)
+  claim @session.handed(side.peer()) == (old @session).handed(side.peer())
+  claim @session.has_same_written(old @session) and @session.verdict() == (old @session).verdict()
+
   now = @now()
   chunk = @session.due_chunk(side.peer(), now)
   size = chunk.size
@@ -88,6 +115,12 @@ fn Runner.feed(edit self, side: Side) {
 }
 
 fn Runner.next_wake(self, timeout: Duration) -> Duration {
+  // The relay never sleeps past the timeout, or past a chunk that a side could take.
+  claim result <= timeout
+  claim every side: Side {
+    if not @blocked.has(side) and @session.next_due(side.peer()) is some(due) { result <= due }
+  }
+
   var wake = timeout
   for side in Side.all {
     if not @blocked.has(side) and @session.next_due(side.peer()) is some(due) {
@@ -99,6 +132,21 @@ fn Runner.next_wake(self, timeout: Duration) -> Duration {
 }
 
 fn Runner.handle(edit self, event: children.Event<Side>) {
+  // What the session counts as written is just what the process wrote to its standard output.
+  claim if event is :output(side, bytes) {
+    @session.written(side) == (old @session).written(side) + bytes
+      and @session.written(side.peer()) == (old @session).written(side.peer())
+  } else {
+    @session.has_same_written(old @session)
+  }
+
+  claim @session.has_same_handed(old @session)
+
+  // A fault names the side whose output or exit it was.
+  claim if (old @session).verdict() is none and @session.verdict() is some(:failed(blamed, _)) {
+    event is :output(side, _) | :exited(side, _) and side == blamed
+  }
+
   match event {
     :output(side, bytes) => @session.receive(side, bytes, @now())
     :error(side, bytes) => @session.receive_error_output(side, bytes)

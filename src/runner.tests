@@ -1,17 +1,36 @@
 // Simulated runs, watched from inside the two processes, so that nothing here trusts the relay's
 // own account of what it delivered.
+import exec { Script }
 import sim
 import server/scenarios
 import ./fake_peer { Style }
 import ./frames { Parser }
 
-shared port Tap = Streams { note_write, note_read, is_faithful, is_complete, closes_in_order }
+shared port Tap = Streams {
+  note_write,
+  note_read,
+  reads_of,
+  is_faithful,
+  is_complete,
+  closes_in_order,
+}
 
 // What each side has written and read, by `Int(side)`.
-type Streams { written: [List<u8>; 2] = [[], []], read: [List<u8>; 2] = [[], []] }
+type Streams {
+  written: [List<u8>; 2] = [[], []],
+  read: [List<u8>; 2] = [[], []],
+  reads: [List<(MonotonicTime, Int)>; 2] = [[], []],
+}
 
 fn Streams.note_write(edit self, side: Side, bytes: [u8]) { @written[Int(side)].extend(bytes) }
-fn Streams.note_read(edit self, side: Side, bytes: [u8]) { @read[Int(side)].extend(bytes) }
+
+fn Streams.note_read(edit self, side: Side, bytes: [u8], at: MonotonicTime) {
+  @read[Int(side)].extend(bytes)
+  @reads[Int(side)].push((at, bytes.size))
+}
+
+// The time and the size of each read.
+fn Streams.reads_of(self, side: Side) -> List<(MonotonicTime, Int)> { @reads[Int(side)] }
 
 fn Streams.is_faithful(self) -> Bool {
   @written[0].starts_with(@read[1]) and @written[1].starts_with(@read[0])
@@ -42,7 +61,7 @@ fn tapped_peer(program: Str) -> u8 {
   fake_peer.run_tapped(
     style,
     bytes => Tap.note_write(side, bytes),
-    bytes => Tap.note_read(side, bytes),
+    bytes => Tap.note_read(side, bytes, Clock.monotonic()),
   )
 }
 
@@ -127,4 +146,26 @@ test "a hasty peer that's slow to start is caught by a hold that outlasts the wa
         == :failed(:b, :final_ack_before_data(0, 40))
     },
   )
+}
+
+test "a process feels the hold and the cuts" with scenarios {
+  sim.set_max_delay(0ms)
+  with_peers(() => {
+    began = Clock.monotonic()
+    expect run_pair(:plain, :plain, :byte_by_byte, hold: 1s).verdict == :passed
+
+    // a's DATA and FIN have 54 bytes, and the first waits for the delay and the hold.
+    reads = Tap.reads_of(:b).map(((at, size)) => (at - began, size))
+    expect reads[..54] == List.filled_by(54, at => (1002ms + 1ms * at, 1))
+  })
+}
+
+test "a chunk isn't counted as delivered while the pipe to its reader is full" with scenarios {
+  with_peers(() => {
+    Exec.register("b-plain", Script { steps: [:sleep(24h)] })
+    report = run_pair(:plain, :plain, :unsent_data)
+    expect report.verdict == :timed_out
+    expect report.transcript.contains("b received DATA seq=0 ")
+    expect not report.transcript.contains("b received FIN")
+  })
 }

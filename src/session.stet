@@ -46,6 +46,14 @@ pub spec fn Session.written(self, side: Side) -> [u8] { @route(side).as_sent.str
 // All the bytes that it has been handed.
 pub spec fn Session.handed(self, side: Side) -> [u8] { @route(side.peer()).as_delivered.stream }
 
+pub spec fn Session.has_same_written(self, other: Session) -> Bool {
+  @written(:a) == other.written(:a) and @written(:b) == other.written(:b)
+}
+
+pub spec fn Session.has_same_handed(self, other: Session) -> Bool {
+  @handed(:a) == other.handed(:a) and @handed(:b) == other.handed(:b)
+}
+
 // The frames in those bytes.
 spec fn Session.view(self, side: Side) -> View {
   View {
@@ -81,6 +89,9 @@ pub fn Session.verdict(self) -> Verdict? { @referee.verdict }
 
 // Takes bytes that a side wrote to its standard output.
 pub fn Session.receive(edit self, side: Side, bytes: [u8], now: Duration) {
+  claim @written(side) == (old self).written(side) + bytes
+  claim @written(side.peer()) == (old self).written(side.peer()) and @has_same_handed(old self)
+
   // The run goes on if the side has kept the protocol. Otherwise it's that side that fails.
   claim if (old self).verdict() is none {
     if keeps_protocol(@referee.scenario, side, @view(side)) and not is_garbled(@written(side)) {
@@ -121,6 +132,10 @@ pub fn Session.due_chunk(self, writer: Side, now: Duration) -> [u8] {
 // Notes that the peer was handed the chunk that `due_chunk` returned, which had this size.
 pub fn Session.deliver(edit self, writer: Side, size: Size, now: Duration) {
   proved require size > 0 and size == @due_chunk(writer, now).size
+
+  claim @handed(writer.peer())
+    == (old self).handed(writer.peer()) + (old self).due_chunk(writer, now)
+  claim @handed(writer) == (old self).handed(writer) and @has_same_written(old self)
 
   // Nobody is blamed for a delivery.
   claim @verdict() == (old self).verdict()
@@ -168,11 +183,16 @@ pub fn Session.should_close_input(self, side: Side) -> Bool {
 }
 
 pub fn Session.note_input_closed(edit self, side: Side, now: Duration) {
+  claim @has_same_written(old self) and @has_same_handed(old self)
+  claim @verdict() == (old self).verdict()
+
   @route(side.peer()).close()
   @transcript.add(now, "{side.name}'s input is closed")
 }
 
 pub fn Session.note_exit(edit self, side: Side, exit: Exit, now: Duration) {
+  claim @has_same_written(old self) and @has_same_handed(old self)
+
   // A side that has closed may exit with 0 after a whole frame, and the run passes once both have.
   claim if (old self).verdict() is none {
     if not may_exit(@view(side), exit) or rest_of(@written(side)).size > 0 {
