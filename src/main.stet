@@ -42,6 +42,8 @@ fn chosen_scenarios(asked: [Scenario]) -> List<Scenario> {
       == if asked.is_empty() or asked.has(scenario) { 1 } else { 0 }
   }
 
+  claim result.size > 0
+
   prove every scenario: Scenario { Scenario.all.count(it => it == scenario) == 1 }
   Scenario.all.filter(scenario => asked.is_empty() or asked.has(scenario))
 }
@@ -109,6 +111,27 @@ fn keep_transcript(file: Path, report: Report) {
   }
 }
 
+// Whether there's one run for each pair and scenario, in the matrix's order.
+spec fn is_complete(runs: [Finished], count: Int, scenarios: [Scenario]) -> Bool {
+  matrix.is_in_order(runs.map(run => run.outcome.combination), count, scenarios)
+}
+
+fn run_all(
+  implementations: [Implementation],
+  scenarios: [Scenario],
+  timing: Timing,
+  folder: Path,
+  jobs: Jobs,
+) -> List<Finished> {
+  claim is_complete(result, implementations.size, scenarios)
+
+  tasks.map(
+    matrix.combinations(implementations.size, scenarios),
+    max_tasks: jobs,
+    combination => run_one(implementations, combination, timing, folder),
+  )
+}
+
 fn main() -> u8 {
   options = cli.read<Options>("close-relay") catch e { return cli.report(e) }
   implementations = read_implementations(options.implementations) catch e { return cli.report(e) }
@@ -118,11 +141,7 @@ fn main() -> u8 {
   scenarios = chosen_scenarios(options.scenarios)
   timing = Timing { delay: options.delay, hold: options.hold, timeout: options.timeout }
   runs = with Log = logging.JsonLogger.new(min_level: options.log) {
-    tasks.map(
-      matrix.combinations(implementations.size, scenarios),
-      max_tasks: options.jobs,
-      combination => run_one(implementations, combination, timing, folder),
-    )
+    run_all(implementations, scenarios, timing, folder, options.jobs)
   }
 
   outcomes = runs.map(run => run.outcome)

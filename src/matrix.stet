@@ -13,19 +13,24 @@ pub fn combinations(count: Size, scenarios: [Scenario]) -> List<Combination> {
     times(result, wanted) == times_if(wanted.a < count and wanted.b < count, scenarios, wanted)
   }
 
+  claim is_in_order(result, count, scenarios)
+
   var all = List<Combination>()
   for a in 0..count {
+    invariant has_pairs(all, a * count, count, scenarios)
     invariant every wanted: Combination {
       times(all, wanted) == times_if(wanted.a < a and wanted.b < count, scenarios, wanted)
     }
 
     spec earlier = all
     for b in 0..count {
+      invariant has_pairs(all, a * count + b, count, scenarios)
       invariant every wanted: Combination {
         times(all, wanted)
           == times(earlier, wanted) + times_if(wanted.a == a and wanted.b < b, scenarios, wanted)
       }
 
+      proof adds_pair(all, a, b, count, scenarios)
       all.append(runs_of_pair(a, b, scenarios))
     }
   }
@@ -41,6 +46,36 @@ fn runs_of_pair(a: Size, b: Size, scenarios: [Scenario]) -> List<Combination> {
   scenarios.map(scenario => Combination { a, b, scenario })
 }
 
+// Whether the runs go by side a, then by side b, and then by scenario.
+pub spec fn is_in_order(all: [Combination], count: Int, scenarios: [Scenario]) -> Bool {
+  has_pairs(all, count * count, count, scenarios)
+}
+
+spec fn has_pairs(all: [Combination], pairs: Int, count: Int, scenarios: [Scenario]) -> Bool {
+  all.size == pairs * scenarios.size and every at, run in all {
+    run.a < count
+      and run.b < count
+      and scenarios.size > 0
+      and run.a * count + run.b == at / scenarios.size
+      and run.scenario == scenarios[at % scenarios.size]
+  }
+}
+
+proof fn adds_pair(all: [Combination], a: Size, b: Size, count: Size, scenarios: [Scenario]) {
+  require a < count and b < count and has_pairs(all, a * count + b, count, scenarios)
+  claim has_pairs(
+    all + scenarios.map(scenario => Combination { a, b, scenario }),
+    a * count + b + 1,
+    count,
+    scenarios,
+  )
+
+  prove every column in 0..scenarios.size {
+    (all.size + column) / scenarios.size == a * count + b
+      and (all.size + column) % scenarios.size == column
+  }
+}
+
 spec fn times(all: [Combination], wanted: Combination) -> Int { all.count(it => it == wanted) }
 
 spec fn times_if(is_included: Bool, scenarios: [Scenario], wanted: Combination) -> Int {
@@ -49,23 +84,61 @@ spec fn times_if(is_included: Bool, scenarios: [Scenario], wanted: Combination) 
 
 pub data Outcome { combination: Combination, verdict: Verdict }
 
-// A row for each pair and a column for each scenario. `outcomes` are in `combinations`' order.
 pub fn render(names: [Text], scenarios: [Scenario], outcomes: [Outcome]) -> Text {
-  require not scenarios.is_empty()
+  proved require scenarios.size > 0
+    and is_in_order(outcomes.map(it => it.combination), names.size, scenarios)
+  claim result == unicode.format_table(rows(names, scenarios, outcomes), [])
 
-  var heading: List<Text> = ["a", "b"]
-  for scenario in scenarios { heading.push(scenario.label()) }
-  var rows: List<List<Text>> = [heading]
-  for pair in outcomes.chunks(scenarios.size) {
-    var row: List<Text> = [names[pair[0].combination.a], names[pair[0].combination.b]]
-    for outcome in pair { row.push(cell(outcome.verdict)) }
-    rows.push(row)
+  unicode.format_table(rows(names, scenarios, outcomes), [])
+}
+
+// A heading, and then a row for each pair, with a column for each scenario.
+fn rows(names: [Text], scenarios: [Scenario], outcomes: [Outcome]) -> List<List<Text>> {
+  proved require scenarios.size > 0
+    and is_in_order(outcomes.map(it => it.combination), names.size, scenarios)
+  claim result.size == 1 + names.size * names.size
+  claim every row in result { row.size == 2 + scenarios.size }
+  claim result[0][0] == "a" and result[0][1] == "b"
+
+  // Each verdict has a cell of its own, beside its pair's names and below its scenario's.
+  claim every at, outcome in outcomes {
+    is_shown(outcome, names, result[0], result[1 + at / scenarios.size], 2 + at % scenarios.size)
   }
 
-  unicode.format_table(rows, [])
+  var heading: List<Text> = ["a", "b"]
+  heading.append(scenarios.map(scenario => scenario.label()))
+  width = scenarios.size
+  [heading] + List.filled_by(
+    names.size * names.size,
+    pair => row_of(names, outcomes[pair * width..(pair + 1) * width]),
+  )
+}
+
+spec fn is_shown(
+  outcome: Outcome,
+  names: [Text],
+  heading: [Text],
+  row: [Text],
+  column: Int,
+) -> Bool {
+  row.get(0) == names.get(outcome.combination.a)
+    and row.get(1) == names.get(outcome.combination.b)
+    and heading.get(column) == outcome.combination.scenario.label()
+    and row.get(column) == cell(outcome.verdict)
+}
+
+fn row_of(names: [Text], pair: [Outcome]) -> List<Text> {
+  first = pair[0].combination
+  var row: List<Text> = [names[first.a], names[first.b]]
+  row.append(pair.map(outcome => Text(cell(outcome.verdict))))
+  row
 }
 
 pub fn summary(outcomes: [Outcome]) -> Text {
+  spec passes = outcomes.count(outcome => outcome.verdict is :passed)
+  spec failures = outcomes.count(outcome => outcome.verdict is :failed(_, _) | :timed_out)
+  claim result == "{passes} passed, {failures} failed"
+
   passed = outcomes.count(outcome => outcome.verdict.is_pass())
   "{passed} passed, {outcomes.size - passed} failed"
 }
@@ -75,3 +148,5 @@ table cell(verdict: Verdict) -> Str {
   :failed(_, _) => "FAIL"
   :timed_out    => "TIMEOUT"
 }
+
+claim every verdict: Verdict { (cell(verdict) == "pass") == (verdict is :passed) }
