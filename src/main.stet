@@ -49,6 +49,8 @@ fn chosen_scenarios(asked: [Scenario]) -> List<Scenario> {
 }
 
 fn read_implementations(operands: [Text]) -> List<Implementation> {
+  claim if succeeds { result.size == operands.size }
+
   var all = List<Implementation>()
   for operand in operands {
     next = implementation.parse(operand) catch e {
@@ -81,6 +83,22 @@ fn run_one(
   folder: Path,
 ) -> Finished {
   claim result.outcome.combination == combination
+
+  // The verdict is that of one run of this pair and scenario. If it's a failure, that run's
+  // transcript has been saved, or else is to be printed.
+  claim runner.run.calls.size == 1
+  claim every runner.run(a, b, scenario, _) returned report {
+    a == implementations[combination.a]
+      and b == implementations[combination.b]
+      and scenario == combination.scenario
+      and result.outcome.verdict == report.verdict
+  }
+
+  claim after runner.run(_, _, _, _) returned report {
+    report.verdict is :passed
+      or io.save(_, report.transcript, _) returned _
+      or result.had_file_error and result.notice.ends_with(report.transcript)
+  }
 
   a = implementations[combination.a]
   b = implementations[combination.b]
@@ -124,6 +142,9 @@ fn run_all(
   jobs: Jobs,
 ) -> List<Finished> {
   claim is_complete(result, implementations.size, scenarios)
+  claim every run in result {
+    any run_one(given, _, _, _) returned finished { given == implementations and finished == run }
+  }
 
   tasks.map(
     matrix.combinations(implementations.size, scenarios),
@@ -132,7 +153,63 @@ fn run_all(
   )
 }
 
+// Prints the matrix, the notices and the totals, and returns the exit code.
+fn show_results(names: [Text], scenarios: [Scenario], runs: [Finished]) -> u8 {
+  proved require scenarios.size > 0 and is_complete(runs, names.size, scenarios)
+  claim result
+    == if io.write_stdout failed _ or any run in runs { run.had_file_error } {
+      3
+    } else if every run in runs { run.outcome.verdict is :passed } {
+      0
+    } else {
+      1
+    }
+
+  claim io.write_stdout.calls.size == 1
+  claim before io.write_stdout(output) {
+    output
+      == matrix.render(names, scenarios, runs.map(run => run.outcome)).bytes
+        + runs.flat_map(run => run.notice.bytes)
+        + "\n".bytes
+        + matrix.summary(runs.map(run => run.outcome)).bytes
+        + "\n".bytes
+  }
+
+  outcomes = runs.map(run => run.outcome)
+  var output = matrix.render(names, scenarios, outcomes)
+  spec grid = output
+  for at, run in runs {
+    invariant output == grid.bytes + runs[..at].flat_map(earlier => earlier.notice.bytes)
+
+    output.add(run.notice)
+  }
+
+  output.add("\n{matrix.summary(outcomes)}\n")
+  io.write_stdout(output) catch e { return io.report(3, "close-relay: the matrix was lost: {e}") }
+
+  if runs.any(run => run.had_file_error) { return 3 }
+  if outcomes.all(outcome => outcome.verdict.is_pass()) { 0 } else { 1 }
+}
+
 fn main() -> u8 {
+  // It only exits with 0 after --help, or if every pair passed every scenario that was asked for.
+  claim if result == 0 {
+    cli.read<Options> failed cli.Error { reason: :help, .. }
+      or any cli.read<Options>(_, _, _, _, _) returned options {
+        any run_all(_, _, _, _, _) returned runs {
+          is_complete(runs, options.implementations.size, chosen_scenarios(options.scenarios))
+            and every run in runs { run.outcome.verdict is :passed }
+        }
+      }
+  }
+
+  // What it shows is those runs, under the names of the implementations that were run.
+  claim before show_results(names, _, shown) {
+    any run_all(implementations, _, _, _, _) returned runs {
+      shown == runs and names == implementations.map(it => Text(it.name))
+    }
+  }
+
   options = cli.read<Options>("close-relay") catch e { return cli.report(e) }
   implementations = read_implementations(options.implementations) catch e { return cli.report(e) }
   folder: Path = if options.out is some(named) { named.path() } else { "transcripts" }
@@ -144,12 +221,5 @@ fn main() -> u8 {
     run_all(implementations, scenarios, timing, folder, options.jobs)
   }
 
-  outcomes = runs.map(run => run.outcome)
-  var output = matrix.render(implementations.map(it => Text(it.name)), scenarios, outcomes)
-  for run in runs { output.add(run.notice) }
-  output.add("\n{matrix.summary(outcomes)}\n")
-  io.write_stdout(output) catch e { return io.report(3, "close-relay: the matrix was lost: {e}") }
-
-  if runs.any(run => run.had_file_error) { return 3 }
-  if outcomes.all(outcome => outcome.verdict.is_pass()) { 0 } else { 1 }
+  show_results(implementations.map(it => Text(it.name)), scenarios, runs)
 }

@@ -216,3 +216,21 @@ test "each scenario sends, holds and cuts what it's said to" with scenarios {
       == largest_chunk
   })
 }
+
+test "a folder that can't be made exits with 2, and starts nothing" with scenarios {
+  with_tool(() => {
+    write_file("taken", "")
+    result = run_command("--out taken/logs p=plain")
+    expect result.exit_code == 2 and result.stdout == "" and result.stderr.contains("taken")
+    expect Exec.calls.is_empty()
+  })
+}
+
+test "a pass whose old transcript can't be removed exits with 3" with scenarios {
+  with_tool(() => {
+    write_file("transcripts/p.p.half-close.txt/in-the-way", "")
+    result = run_command("-s half-close p=plain")
+    expect result.stdout == "a  b  half-close\np  p  pass\n\n1 passed, 0 failed\n"
+    expect result.exit_code == 3 and result.stderr.contains("p.p.half-close.txt")
+  })
+}

@@ -87,7 +87,6 @@ pub data Outcome { combination: Combination, verdict: Verdict }
 pub fn render(names: [Text], scenarios: [Scenario], outcomes: [Outcome]) -> Text {
   proved require scenarios.size > 0
     and is_in_order(outcomes.map(it => it.combination), names.size, scenarios)
-  claim result == unicode.format_table(rows(names, scenarios, outcomes), [])
 
   unicode.format_table(rows(names, scenarios, outcomes), [])
 }

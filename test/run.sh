@@ -24,6 +24,12 @@ expect_text out usage
 expect_exit 1 "$PROGRAM" -s half-close quits=true
 expect_text out '0 passed, 1 failed'
 
+# A matrix that can't be written isn't taken for a result.
+if [ -w /dev/full ]; then
+  expect_exit 3 sh -c '"$0" -s half-close quits=true > /dev/full' "$PROGRAM"
+  expect_text err 'the matrix was lost'
+fi
+
 # The example peer, with the smallest and largest frames and windows that finish quickly.
 peer="python3 '$(dirname "$0")/../examples/peer.py'"
 expect_exit 0 "$PROGRAM" --timeout 60s \
