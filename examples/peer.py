@@ -6,18 +6,27 @@ With --bug it misbehaves, so that you can see what a failure looks like.
 import argparse
 import struct
 import sys
+from concurrent.futures import ThreadPoolExecutor
 
 DATA, ACK, FIN, FIN_ACK = 1, 2, 3, 4
 HEADER = struct.Struct(">BIH")
+
+# Frames are written by a thread of their own, which Python waits for before it exits. If both sides
+# stopped reading while a write was blocked, they could wait for each other forever.
+WRITER = ThreadPoolExecutor(max_workers=1)
 
 
 def pattern(size):
     return bytes(offset % 251 for offset in range(size))
 
 
-def write_frame(kind, sequence, payload=b""):
-    sys.stdout.buffer.write(HEADER.pack(kind, sequence, len(payload)) + payload)
+def write_bytes(data):
+    sys.stdout.buffer.write(data)
     sys.stdout.buffer.flush()
+
+
+def write_frame(kind, sequence, payload=b""):
+    WRITER.submit(write_bytes, HEADER.pack(kind, sequence, len(payload)) + payload)
 
 
 def read_exactly(size):

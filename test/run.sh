@@ -36,6 +36,11 @@ expect_exit 0 "$PROGRAM" --timeout 60s \
   small="$peer --frame-size 500 --window 1000" large="$peer --frame-size 65535 --window 1000000"
 expect_text out '32 passed, 0 failed'
 
+# With tiny frames and no window to speak of, the ACKs fill every buffer on the way back, unless the
+# sender reads them while it still has data to write.
+expect_exit 0 "$PROGRAM" --timeout 60s -s unsent-data tiny="$peer --frame-size 4 --window 1000000"
+expect_text out '1 passed, 0 failed'
+
 # A peer that's slow to start lets its input pipe fill, and the relay has to wait for room.
 expect_exit 0 "$PROGRAM" --timeout 60s -s unsent-data \
   eager="$peer --window 1000000" slow="sh -c 'sleep 1; exec \"\$@\"' sh $peer"
