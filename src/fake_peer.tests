@@ -15,12 +15,15 @@ pub type Style =
   | impatient  // exits without waiting for its final acknowledgment
   | deaf       // ignores a FIN once it has sent its own, unless that has been acknowledged
 
-const frame_size = 2000
+pub type FrameSize = Int where 1 <= it <= 0xffff
+
+pub const usual_frame_size = 2000
 
 type Amount = Int where 0 <= it <= 1_000_000  // more than any scenario has
 
 type Peer {
   style: Style,
+  frame_size: FrameSize,
   to_send: Int,
   waits_for_peer: Bool,
   sent: Int = 0,
@@ -48,7 +51,7 @@ fn Peer.send_what_it_can(edit self) {
   if @style is :repeating { @close(@to_send) }
   has_window = @style is :windowed | :lossy
   while @sent < @to_send and (not has_window or @acknowledged == @sent) {
-    end = min(@sent + frame_size, @to_send)
+    end = min(@sent + @frame_size, @to_send)
     @emit(data_frame(@sent, end))
     @sent = end
   }
@@ -82,15 +85,21 @@ fn Peer.is_done(self) -> Bool {
 
 pub fn run(program: Str) -> u8 {
   style = Style.from_name(program) else panic("the test named an unknown peer")
-  run_tapped(style, _ => {}, _ => {})
+  run_tapped(style, usual_frame_size, _ => {}, _ => {})
 }
 
 // Also passes on each chunk that the peer is about to write, and each that it has read.
-pub fn run_tapped(style: Style, on_write: fn([u8]), on_read: fn([u8])) -> u8 {
+pub fn run_tapped(
+  style: Style,
+  frame_size: FrameSize,
+  on_write: fn([u8]),
+  on_read: fn([u8]),
+) -> u8 {
   [_, send, _, wanted, _, turn] = Env.args() else return 2
   to_send = Amount.of(send.to_int() else return 2) else return 2
   to_expect = Amount.of(wanted.to_int() else return 2) else return 2
-  var peer = Peer { style, to_send, waits_for_peer: turn == "after-peer" }, parser = Parser.new()
+  var peer = Peer { style, frame_size, to_send, waits_for_peer: turn == "after-peer" }
+  var parser = Parser.new()
   loop {
     peer.send_what_it_can()
     on_write(peer.output)

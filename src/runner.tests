@@ -3,7 +3,7 @@
 import exec { Script }
 import sim
 import server/scenarios
-import ./fake_peer { Style }
+import ./fake_peer { FrameSize, Style, usual_frame_size }
 import ./frames { Parser }
 
 shared port Tap = Streams {
@@ -55,11 +55,12 @@ fn Streams.closes_in_order(self, scenario: Scenario) -> Bool {
 with Tap = Streams {}
 
 // A peer's program is named for its side and its style, as in "a-plain".
-fn tapped_peer(program: Str) -> u8 {
+fn tapped_peer(program: Str, frame_sizes: [FrameSize; 2] = [usual_frame_size; 2]) -> u8 {
   side = Side.from_name(program[..1]) else panic("the name begins with a side")
   style = Style.from_name(program[2..]) else panic("the name ends with a style")
   fake_peer.run_tapped(
     style,
+    frame_sizes[Int(side)],
     bytes => Tap.note_write(side, bytes),
     bytes => Tap.note_read(side, bytes, Clock.monotonic()),
   )
@@ -86,6 +87,29 @@ test "a correct pair gets every byte, and only ever a prefix of what was sent" w
     report = always(() => Tap.is_faithful(), () => run_pair(a, b, scenario))
     expect report.verdict == :passed and Tap.is_complete()
   })
+}
+
+type CorrectStyle = Style where it is :plain | :windowed | :repeating
+type FrameCount = Int where 1 <= it <= 60
+
+// src/protocol.stet could be too strict, and the referee would still be proved to agree with it.
+test "a correct pair passes whatever its frames' sizes" (
+  a: (CorrectStyle, FrameCount),
+  b: (CorrectStyle, FrameCount),
+  scenario: Scenario,
+) with scenarios {
+  sizes: [FrameSize; 2] = [
+    Int(scenario.a_sends).ceil_div(a.1).clamp(1, 0xffff),
+    Int(scenario.b_sends).ceil_div(b.1).clamp(1, 0xffff),
+  ]
+  scenarios.run(
+    () => 0,
+    autostart: false,
+    other_programs: program => tapped_peer(program, sizes),
+    () => {
+      expect run_pair(a.0, b.0, scenario).verdict == :passed and Tap.is_faithful()
+    },
+  )
 }
 
 test "whatever fails, the bytes stay a prefix, and no data arrives after its final acknowledgment"
