@@ -42,6 +42,9 @@ pub type Pacer {
   // Where each chunk is to be a whole frame, no frame has partly gone.
   claim if @pace.cut is :by_frame and @waiting.first() is some(next) { next.start == @bytes_gone }
   claim @has_held == (@pace.hold is :first(kind) and @kinds.has(kind))
+  claim every method {
+    @pace == old @pace and @delay == old @delay and @hold_time == old @hold_time
+  }
 
 // Whether the slots follow each other up to `end`, and the first of them has the byte at `from`.
 spec fn spans(slots: [Slot], from: Int, end: Int) -> Bool {

@@ -62,6 +62,20 @@ for pid in $(cat pids); do
   if kill -0 "$pid" 2> /dev/null; then echo "process $pid was left running"; exit 1; fi
 done
 
+# Nor does it outlive Ctrl-C, after which there's no matrix.
+expect_exit 124 timeout -s INT 2 "$PROGRAM" --timeout 60s -s half-close \
+  wrapper="sh -c 'sleep 60 & echo \$! >> interrupted; wait'"
+test ! -s out
+for pid in $(cat interrupted); do
+  tries=0
+  while kill -0 "$pid" 2> /dev/null; do
+    tries=$((tries + 1))
+    if [ "$tries" -gt 100 ]; then echo "process $pid outlived Ctrl-C"; exit 1; fi
+    sleep 0.1
+  done
+done
+test -s interrupted
+
 # One that writes valid frames without end is timed out, and its transcript stays small.
 cat > flood.py <<'PYTHON'
 import sys
