@@ -90,7 +90,6 @@ pub fn Parser.feed(edit self, chunk: [u8]) -> List<Frame> {
   loop {
     invariant at <= @rest.size and rest_of(@rest[at..]) == rest_of(@rest)
     invariant frames.map(frame => encoded(frame)) + frames_in(@rest[at..]) == frames_in(@rest)
-    invariant at == frames.sum(frame => frame.wire_size())
 
     frame = first_frame(@rest[at..]) else break
     at += frame.wire_size()
@@ -120,22 +119,5 @@ pub proof fn frames_follow_bytes(behind: Parser, ahead: Parser) {
   require behind.stream.is_prefix_of(ahead.stream)
   claim behind.frames.is_prefix_of(ahead.frames)
 
-  prove ahead.stream == behind.stream + ahead.stream[behind.stream.size..]
-
   parsing_resumes(behind.stream, ahead.stream[behind.stream.size..])
-  prove behind.frames.size <= ahead.frames.size
-  prove every at, frame in behind.frames { frame == ahead.frames[at] } by {
-    prove frames_in(behind.stream)[at] == frames_in(ahead.stream)[at]
-    encoding_is_unique(frame, ahead.frames[at])
-  }
-}
-
-proof fn encoding_is_unique(one: Frame, other: Frame) {
-  require encoded(one) == encoded(other)
-  claim one == other
-
-  prove encoded(one)[0] == one.kind.code and encoded(other)[0] == other.kind.code
-  prove encoded(one)[1..5] == one.sequence.be_bytes()
-    and encoded(other)[1..5] == other.sequence.be_bytes()
-  prove encoded(one)[7..] == one.payload and encoded(other)[7..] == other.payload
 }

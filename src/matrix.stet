@@ -17,14 +17,12 @@ pub fn combinations(count: Size, scenarios: [Scenario]) -> List<Combination> {
 
   var all = List<Combination>()
   for a in 0..count {
-    invariant has_pairs(all, a * count, count, scenarios)
     invariant every wanted: Combination {
       times(all, wanted) == times_if(wanted.a < a and wanted.b < count, scenarios, wanted)
     }
 
     spec earlier = all
     for b in 0..count {
-      invariant has_pairs(all, a * count + b, count, scenarios)
       invariant every wanted: Combination {
         times(all, wanted)
           == times(earlier, wanted) + times_if(wanted.a == a and wanted.b < b, scenarios, wanted)
@@ -69,11 +67,6 @@ proof fn adds_pair(all: [Combination], a: Size, b: Size, count: Size, scenarios:
     count,
     scenarios,
   )
-
-  prove every column in 0..scenarios.size {
-    (all.size + column) / scenarios.size == a * count + b
-      and (all.size + column) % scenarios.size == column
-  }
 }
 
 spec fn times(all: [Combination], wanted: Combination) -> Int { all.count(it => it == wanted) }

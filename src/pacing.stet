@@ -144,7 +144,6 @@ pub fn Pacer.due_size(self, now: Duration) -> Size {
   var size: Size = 0
   for at, frame in @waiting {
     invariant size == if at == 0 { 0 } else { @waiting[at - 1].end - @bytes_gone }
-    invariant every earlier in 0..at { @is_free(@waiting[earlier], now) }
     invariant match @pace.cut {
       :by_frame => at == 0
       :up_to(limit) => size < limit
@@ -172,13 +171,5 @@ pub fn Pacer.advance(edit self, size: Size, now: Duration) {
 
   @next_chunk_at = now + chunk_gap
   @bytes_gone += size
-  while @waiting.first() is some(frame) and frame.end <= @bytes_gone {
-    invariant @waiting.size <= old @waiting.size
-      and @waiting.items() == (old @waiting).items()[old @waiting.size - @waiting.size..]
-    invariant every at in 0..old @waiting.size - @waiting.size {
-      (old @waiting)[at].end <= @bytes_gone
-    }
-
-    @waiting.pop_front()
-  }
+  while @waiting.first() is some(frame) and frame.end <= @bytes_gone { @waiting.pop_front() }
 }

@@ -3,8 +3,7 @@ part proofs/referee
 
 import ./frames { Frame, Kind }
 import ./protocol {
-  View, closes_in_order, covers, end_of, has_kind, has_offset, is_intact, keeps_protocol, may_exit,
-  may_send,
+  View, covers, end_of, has_kind, has_offset, is_intact, keeps_protocol, may_exit, may_send,
 }
 import ./scenario { Scenario, Side, byte_at }
 import ./verdict { Exit, Fault, Verdict }
@@ -280,12 +279,6 @@ fn Referee.fault_in_frame(self, side: Side, frame: Frame) -> Fault? {
     is_intact(frame) and frame.sequence <= @stream(side).bytes_sent
   }
 
-  proof covers_what_it_reaches(@view(side).wrote, @stream(side).bytes_sent, frame.sequence)
-  proof covers_what_it_reaches(
-    @view(side).got,
-    @stream(side.peer()).bytes_delivered,
-    frame.sequence,
-  )
   proof covers_what_it_reaches(
     @view(side).got,
     @stream(side.peer()).bytes_delivered,

@@ -65,7 +65,6 @@ pub fn Route.receive(edit self, bytes: [u8], now: Duration) -> List<(Frame, Fate
     invariant scheduled.map(((each, _)) => each) == all[..at]
     invariant is_pacing(@pacer, old @as_sent.frames + all[..at])
     invariant @pacer.bytes_added == old @pacer.bytes_added + all[..at].sum(each => each.wire_size())
-    invariant @pacer.bytes_gone == old @pacer.bytes_gone
 
     delay = @pacer.add(frame.kind, frame.wire_size(), now)
     fate: Fate = if @pacer.waits_for_peer(frame.kind) { :held(delay) } else { :delayed(delay) }

@@ -5,7 +5,7 @@ import ./frames { Frame, rest_of }
 import ./protocol {
   View, closes_in_order, has_kind, has_kind_later, is_garbled, keeps_protocol, may_exit, may_send,
 }
-import ./referee { Event, Referee, blames, final_ack_comes_last }
+import ./referee { Event, Referee, blames }
 import ./route { Fate, Route }
 import ./scenario { Scenario, Side }
 import ./transcript { Transcript, describe_bytes, describe_frame }
@@ -71,8 +71,6 @@ pub proof fn deliveries_are_in_order(session: Session, side: Side) {
   }
 
   claim if session.verdict() is some(:passed) { has_kind(session.view(side).got, :fin_ack) }
-
-  final_ack_comes_last(session.referee, side)
 }
 
 pub fn Session.new(scenario: Scenario, delay: Duration, hold_time: Duration) -> Session {

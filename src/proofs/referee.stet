@@ -44,8 +44,6 @@ spec fn leaves_no_gap(stream: Stream, writer: Side, event: Event) -> Bool {
 proof fn covers_what_it_reaches(frames: [Frame], reached: Int, count: Int) {
   require reached >= 0 and reaches(frames, reached)
   claim covers(frames, count) == (count <= reached)
-
-  prove not has_offset(frames, reached)
 }
 
 proof fn view_follows(events: [Event], event: Event, side: Side) {
@@ -66,10 +64,7 @@ proof fn delivery_is_allowed(referee: Referee, side: Side, frame: Frame) {
 
   own = referee.view(side)
   gone = referee.view(side.peer()).got
-  prove own.wrote[gone.size] == frame and own.wrote[..gone.size] == gone
-  prove keeps_protocol(referee.scenario, side, own)
   stays_allowed(referee.scenario, side, View { ..own, wrote: gone }, own, frame)
-  covers_what_it_reaches(gone, referee.stream(side).bytes_delivered, frame.sequence)
 }
 
 proof fn stays_sound(scenario: Scenario, side: Side, own: View, peers: View, event: Event) {
@@ -88,35 +83,4 @@ proof fn stays_sound(scenario: Scenario, side: Side, own: View, peers: View, eve
     view_after(own, side, event),
     view_after(peers, side.peer(), event),
   )
-
-  next = view_after(own, side, event)
-  prove every at, frame in next.wrote {
-    may_send(scenario, side, View { ..next, wrote: next.wrote[..at] }, frame)
-  } by {
-    prove next.wrote[..at] == own.wrote[..at]
-    stays_allowed(
-      scenario,
-      side,
-      View { ..own, wrote: own.wrote[..at] },
-      View { ..next, wrote: next.wrote[..at] },
-      frame,
-    )
-  }
-}
-
-pub proof fn final_ack_comes_last(referee: Referee, side: Side) {
-  claim closes_in_order(referee.scenario, side, referee.view(side), referee.view(side.peer()))
-  claim if referee.verdict is some(:passed) { has_kind(referee.view(side).got, :fin_ack) }
-
-  peers = referee.view(side.peer())
-  prove keeps_protocol(referee.scenario, side.peer(), peers)
-  if referee.view(side).got.find_where(frame => frame.kind is :fin_ack) is some(at) {
-    prove peers.wrote[at].kind is :fin_ack
-    prove may_send(
-      referee.scenario,
-      side.peer(),
-      View { ..peers, wrote: peers.wrote[..at] },
-      peers.wrote[at],
-    )
-  }
 }
