@@ -156,6 +156,9 @@ fn Runner.handle(edit self, event: children.Event<Side>) {
 }
 
 fn Runner.handle_exit(edit self, side: Side, status: exec.ExitStatus) {
+  // A clean exit is reported as one, and nothing else is.
+  claim (status is :exited(0)) == Session.note_exit(_, side, :code(0), _) called
+
   now = @now()
   match status {
     :exited(code) => @session.note_exit(side, :code(code), now)

@@ -3,7 +3,7 @@
 import logging
 import ./frames { Frame, rest_of }
 import ./protocol {
-  View, closes_in_order, has_kind, has_kind_later, is_garbled, keeps_protocol, may_exit, may_send,
+  View, closes_in_order, has_kind, has_kind_later, is_garbled, keeps_protocol, may_exit,
 }
 import ./referee { Event, Referee, blames }
 import ./route { Fate, Route }
@@ -198,7 +198,7 @@ pub fn Session.note_exit(edit self, side: Side, exit: Exit, now: Duration) {
     } else if (old self).view(side.peer()).has_exited {
       @verdict() is some(:passed)
     } else {
-      @verdict() is none
+      @verdict() is none and @view(side).has_exited
     }
   } else {
     @verdict() == (old self).verdict()
