@@ -13,8 +13,9 @@
 4. **Should the relay enforce delivery before the final acknowledgment, or judge it?** It judges.
    Holding an early acknowledgment back until it was due would hide the bug.
 5. **Must an implementation keep reading while it waits to write?** Assumed so. The relay's buffers
-   are finite, which `unsent-data` relies on. One that sends tiny frames with no window, and reads no
-   ACKs meanwhile, deadlocks and times out, as it would over plain pipes. Rule 6 doesn't excuse that.
+   are finite, which `unsent-data` relies on. One that sends tiny frames with no window, and reads
+   no ACKs meanwhile, deadlocks and times out, as it would over plain pipes. That isn't finishing in
+   time.
 
 ## What must always hold
 1. A run never passes unless all the data that a side sent before it closed reached the peer before

@@ -2,6 +2,7 @@
 // It knows nothing of processes or clocks. Times are measured from the start of the run.
 import logging
 import ./frames { Frame, rest_of }
+import ./pacing { Pacer }
 import ./protocol {
   View, closes_in_order, has_kind, has_kind_later, is_garbled, keeps_protocol, may_exit,
 }
@@ -89,6 +90,9 @@ pub fn Session.verdict(self) -> Verdict? { @referee.verdict }
 pub fn Session.receive(edit self, side: Side, bytes: [u8], now: Duration) {
   claim @written(side) == (old self).written(side) + bytes
   claim @written(side.peer()) == (old self).written(side.peer()) and @has_same_handed(old self)
+
+  // A frame's wait is counted from when it was read.
+  claim before Pacer.add(_, _, _, read_at) { read_at == now }
 
   // The run goes on if the side has kept the protocol. Otherwise it's that side that fails.
   claim if (old self).verdict() is none {
