@@ -4,7 +4,8 @@
 1. **What exactly is a frame?** SPEC.md names the fields, but not their sizes or the types. Assumed:
    a type byte (DATA 1, ACK 2, FIN 3, FIN_ACK 4), a 32-bit sequence number that counts payload bytes
    from 0, and a 16-bit length, both big-endian. FIN_ACK is "the final acknowledgment". There's no
-   opening handshake. If the group's layout differs, src/frames.stet is the one place that has it.
+   opening handshake. If the group's layout differs, src/frames.stet is the code that has it,
+   and src/protocol.stet repeats the range of type bytes.
 2. **How does an implementation learn what to do in a scenario?** Its standard streams carry the
    protocol, so the relay appends `--send N --expect N --close first|after-peer` to its command.
 3. **What is "delivered"?** The relay can't see inside a process. It counts a frame as delivered once
