@@ -53,6 +53,21 @@ expect_text transcripts/lossy.lossy.unsent-data.txt 'a sent FIN seq=8192'
 expect_exit 1 "$PROGRAM" --timeout 1s -s simultaneous-close deaf="$peer --bug ignore-crossed-fin"
 expect_text out TIMEOUT
 
+# A side that shuts its input at its peer's FIN can't be given its own final acknowledgment. A
+# simulated process can't close its input, so this needs a real one. Side a is the example peer.
+cat > shut.py <<'PYTHON'
+import os, sys, time
+if sys.argv[-1] == "first":
+    os.execvp(sys.argv[1], sys.argv[1:])
+os.read(0, 7)
+os.close(0)
+os.write(1, b"\x04\0\0\0\0\0\0" + b"\x03\0\0\0\0\0\0")
+time.sleep(2)
+PYTHON
+expect_exit 1 "$PROGRAM" --timeout 60s -s empty-close shut="python3 shut.py $peer"
+expect_text out 'b exited before the close handshake was complete'
+if grep 'b received FIN_ACK' transcripts/shut.shut.empty-close.txt; then exit 1; fi
+
 expect_exit 1 "$PROGRAM" -s half-close missing=./missing
 expect_text out "couldn't be started"
 
