@@ -2,6 +2,7 @@
 import children { Children }
 import exec
 import logging
+import net
 import tasks
 import ./implementation { Implementation }
 import ./scenario { Scenario, Side }
@@ -86,6 +87,9 @@ fn Runner.relay(edit self, timeout: Duration) -> Verdict {
 
 // Hands a side the chunk that's due to it, if there is one.
 fn Runner.feed(edit self, side: Side) {
+  // Nothing counts as handed over until the system has taken it for the process's input.
+  claim before Session.deliver(_, _, size, _) { last Net.write_some(_, _) returned :sent(size) }
+
   // What the session counts as handed over is just what the process's input took.
   claim Children<Side>.send.calls.size <= 1
   claim every Children<Side>.send(_, to, bytes) returned sent {
