@@ -1,5 +1,6 @@
 // An implementation under test, as the command line names it, and how to start it.
 import exec
+import net
 import shlex
 
 // A name goes into the names of transcript files, where dots separate the parts.
@@ -32,9 +33,9 @@ pub fn Implementation.command_line(self, part: [Text]) -> Text {
   ([@program] + @arguments + part).map(word => shlex.quote(word)).join(" ")
 }
 
-pub fn Implementation.start(self, part: [Text]) -> exec.StartResult {
+pub fn Implementation.start(self, part: [Text], input: net.Conn) -> exec.StartResult {
   // It may be a wrapper script, and a tree also ends whatever that has started.
-  options = exec.Start { input: :pipe, output: :pipe, error: :pipe, group: :tree(0s) }
+  options = exec.Start { input: :conn(input.id()), output: :pipe, error: :pipe, group: :tree(0s) }
   exec.start(exec.any_program(@program, @arguments + part), options)
 }
 

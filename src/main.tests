@@ -34,10 +34,19 @@ test "the matrix has the scenarios that were asked for, once each" with scenario
   })
 }
 
-test "each bug is caught by the scenarios that provoke it" with scenarios {
+// Where no DATA is held, it's only 2 ms behind the FIN, and a side that wakes late finds it there.
+test "a hasty peer that answers at once is caught wherever a FIN overtakes data" with scenarios {
+  sim.set_max_delay(0ms)
   with_tool(() => {
     expect row(run_command("-- r=repeating x=hasty"), "r", "x")
       == "pass FAIL FAIL FAIL pass FAIL FAIL FAIL"
+  })
+}
+
+test "each bug is caught by the scenarios that provoke it" with scenarios {
+  with_tool(() => {
+    held = "-s byte-by-byte -s data-with-fin -s unsent-data"
+    expect row(run_command("{held} r=repeating x=hasty"), "r", "x") == "FAIL FAIL FAIL"
     lossy = run_command("-- p=plain x=lossy")
     expect row(lossy, "x", "p") == "pass pass pass pass pass pass FAIL pass"
     expect row(lossy, "p", "x") == "pass FAIL pass pass pass pass pass pass"

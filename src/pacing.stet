@@ -38,9 +38,6 @@ pub type Pacer {
 }
   // Every byte that hasn't gone is in a waiting frame.
   claim spans(@waiting.items(), @bytes_gone, @bytes_added)
-
-  // Where each chunk is to be a whole frame, no frame has partly gone.
-  claim if @pace.cut is :by_frame and @waiting.first() is some(next) { next.start == @bytes_gone }
   claim @has_held == (@pace.hold is :first(kind) and @kinds.has(kind))
   claim every method {
     @pace == old @pace and @delay == old @delay and @hold_time == old @hold_time
@@ -129,10 +126,11 @@ pub fn Pacer.due_size(self, now: Duration) -> Size {
     if result > 0 and slot.start < end { @is_free(slot, now) }
   }
 
-  // A chunk is one whole frame, or else as many bytes as are free to go, up to the limit.
+  // A chunk is all that's left of one frame, or else as many bytes as are free to go, up to the
+  // limit.
   claim if result > 0 {
     match @pace.cut {
-      :by_frame => @waiting[0].start == @bytes_gone and @waiting[0].end == end
+      :by_frame => @waiting[0].end == end
       :up_to(limit) => result == limit
         or result < limit
           and (end == @bytes_added
@@ -160,9 +158,9 @@ pub fn Pacer.due_size(self, now: Duration) -> Size {
   size
 }
 
-// Notes that the chunk that's due has gone.
+// Notes that this many bytes of the chunk that's due have gone.
 pub fn Pacer.advance(edit self, size: Size, now: Duration) {
-  proved require size == @due_size(now)
+  proved require size <= @due_size(now)
   claim @bytes_gone == old @bytes_gone + size and @next_chunk_at == now + chunk_gap
 
   // The frames that are left keep their places and times.

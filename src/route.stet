@@ -83,10 +83,11 @@ pub fn Route.due_chunk(self, now: Duration) -> [u8] {
   @link.in_transit[..if @is_open { @pacer.due_size(now) } else { 0 }]
 }
 
-// Notes that the peer was handed the chunk that's due, and returns the frames that it completes.
+// Notes that the peer was handed this many bytes of the chunk that's due, and returns the frames
+// that they complete.
 pub fn Route.deliver(edit self, size: Size, now: Duration) -> List<Frame> {
-  proved require size > 0 and size == @due_chunk(now).size
-  claim @as_delivered.stream == old @as_delivered.stream + (old self).due_chunk(now)
+  proved require 0 < size <= @due_chunk(now).size
+  claim @as_delivered.stream == old @as_delivered.stream + (old self).due_chunk(now)[..size]
   claim @as_delivered.frames == old @as_delivered.frames + result
   claim @as_sent == old @as_sent and @is_open
   claim @pacer.pace == old @pacer.pace and @pacer.both_closed == old @pacer.both_closed

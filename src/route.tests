@@ -18,3 +18,11 @@ test "a frame is told whether it's held, or too late" {
   expect route.receive(encode(fin(0)), 1ms) == [(fin(0), :too_late)]
   expect route.due_chunk(1h) == [] and route.next_due() is none
 }
+
+test "what a full pipe left of a chunk goes next" {
+  var route = Route.new(Pace { cut: :by_frame, hold: :nothing }, 2ms, 300ms)
+  frame = data_frame(0, 3)
+  _ = route.receive(encode(frame) + encode(fin(3)), 0ms)
+  expect route.deliver(4, 2ms) == [] and route.due_chunk(3ms) == encode(frame)[4..]
+  expect route.deliver(6, 3ms) == [frame] and route.due_chunk(4ms) == encode(fin(3))
+}

@@ -12,12 +12,16 @@ import ./verdict { Verdict }
 pub data Timing { delay: Duration, hold: Duration, timeout: Duration }
 pub data Report { verdict: Verdict, transcript: Text }
 
+// How soon to try again an input whose pipe was full.
+const retry_pause = 1ms
+
 type Runner {
   session: Session,
-  // With no room to queue, a chunk is only taken once the one before it is in the pipe.
   processes: Children<Side> = Children<Side>.new(0),
+  // The relay writes to the inputs itself, since `Children.send` can't say what reached the pipe.
+  inputs: Map<Side, net.Conn> = Map(),
   began: MonotonicTime,
-  // The sides whose input can't take a chunk until it's reported as writable.
+  // The sides whose input had no room for the chunk that's due.
   blocked: Set<Side> = Set(),
 }
 
@@ -28,7 +32,8 @@ pub fn run(a: Implementation, b: Implementation, scenario: Scenario, timing: Tim
   }
 
   // Only `feed` writes to a process, and only `handle` tells the session what a process did.
-  claim never uses Children.send except [Runner.feed]
+  claim never uses Children.send
+  claim never uses Net.write_some except [Runner.feed, Children.wait, Children.stop_all]
   claim never uses Session.deliver except [Runner.feed]
   claim never uses Session.receive except [Runner.handle]
   claim never uses Session.note_exit except [Runner.handle]
@@ -36,8 +41,8 @@ pub fn run(a: Implementation, b: Implementation, scenario: Scenario, timing: Tim
 
   session = Session.new(scenario, timing.delay, timing.hold)
   var runner = Runner { session, began: Clock.monotonic() }
-  runner.add(:a, a.start(scenario.arguments(:a)))
-  runner.add(:b, b.start(scenario.arguments(:b)))
+  runner.start(:a, a, scenario)
+  runner.start(:b, b, scenario)
   fields: List<(LogLine, LogLine)> = [
     ("a", "{a.name}"),
     ("b", "{b.name}"),
@@ -63,7 +68,15 @@ pub fn run(a: Implementation, b: Implementation, scenario: Scenario, timing: Tim
 
 fn Runner.now(self) -> Duration { Clock.monotonic() - @began }
 
-fn Runner.add(edit self, side: Side, take started: exec.StartResult) {
+fn Runner.start(edit self, side: Side, player: Implementation, scenario: Scenario) {
+  started: exec.StartResult = match Exec.pipe() {
+    :ok(read_end, write_end) => {
+      @inputs[side] = write_end
+      player.start(scenario.arguments(side), read_end)
+    }
+    :failed(cause) => :failed(cause)
+  }
+
   if not @processes.add(side, started) { panic("each side is only started once") }
 }
 
@@ -79,57 +92,63 @@ fn Runner.relay(edit self, timeout: Duration) -> Verdict {
     for side in Side.all { @processes.pause(side, :output, @session.is_backed_up(side)) }
 
     // A time that has passed still lets `wait` poll once.
-    time_left = max(@next_wake(timeout) - @now(), 0s)
+    time_left = max(@next_wake(now, timeout) - @now(), 0s)
     tasks.limit_waits(time_left, () => @processes.wait())
     while @processes.next() is some(event) { @handle(event) }
   }
 }
 
-// Hands a side the chunk that's due to it, if there is one.
+// Hands a side the chunk that's due to it, or as much of that as its input has room for.
 fn Runner.feed(edit self, side: Side) {
   // Nothing counts as handed over until the system has taken it for the process's input.
   claim before Session.deliver(_, _, size, _) { last Net.write_some(_, _) returned :sent(size) }
 
   // What the session counts as handed over is just what the process's input took.
-  claim Children<Side>.send.calls.size <= 1
-  claim every Children<Side>.send(_, to, bytes) returned sent {
-    to == side
-      and (sent is not :queued or @session.handed(side) == (old @session).handed(side) + bytes)
+  claim Net.write_some.calls.size <= 1
+  claim before Net.write_some(pipe, _) {
+    (old @inputs).get(side) is some(own) and identical(pipe, own)
   }
 
-  claim Children<Side>.send returned :queued or @session.handed(side) == (old @session).handed(side)
+  claim every Net.write_some(_, bytes) returned answer {
+    @session.handed(side)
+      == (old @session).handed(side) + bytes[..if answer is :sent(size) { size } else { 0 }]
+  }
+
+  claim Net.write_some called or @session.handed(side) == (old @session).handed(side)
   claim @session.handed(side.peer()) == (old @session).handed(side.peer())
   claim @session.has_same_written(old @session) and @session.verdict() == (old @session).verdict()
 
   now = @now()
   chunk = @session.due_chunk(side.peer(), now)
-  size = chunk.size
-  if size > 0 and not @blocked.has(side) {
-    match @processes.send(side, chunk) {
-      :queued => @session.deliver(side.peer(), size, now)
-      :full => @blocked.add(side)
+  @blocked.swap_remove(side)
+  if not chunk.is_empty() and @inputs.get(side) is some(input) {
+    match Net.write_some(input, chunk) {
+      :sent(0) => @blocked.add(side)
+      :sent(size) => @session.deliver(side.peer(), size, now)
       :closed => @session.note_input_closed(side, now)
+      :secured => panic("a pipe has no TLS")
     }
   }
 
   if @session.should_close_input(side) {
-    @processes.close(side)
+    _ = @inputs.swap_remove(side)  // Dropping it closes it.
     @session.note_input_closed(side, now)
   }
 }
 
-fn Runner.next_wake(self, timeout: Duration) -> Duration {
+fn Runner.next_wake(self, now: Duration, timeout: Duration) -> Duration {
   // The relay never sleeps past the timeout, or past a chunk that a side could take.
   claim result <= timeout
   claim every side: Side {
-    if not @blocked.has(side) and @session.next_due(side.peer()) is some(due) { result <= due }
+    if @session.next_due(side.peer()) is some(due) {
+      result <= if @blocked.has(side) { now + retry_pause } else { due }
+    }
   }
 
   var wake = timeout
   for side in Side.all {
-    if not @blocked.has(side) and @session.next_due(side.peer()) is some(due) {
-      wake = min(wake, due)
-    }
+    due = @session.next_due(side.peer()) else continue
+    wake = min(wake, if @blocked.has(side) { now + retry_pause } else { due })
   }
 
   wake
@@ -154,7 +173,7 @@ fn Runner.handle(edit self, event: children.Event<Side>) {
   match event {
     :output(side, bytes) => @session.receive(side, bytes, @now())
     :error(side, bytes) => @session.receive_error_output(side, bytes)
-    :writable(side) => @blocked.swap_remove(side)
+    :writable(_) => panic("nothing is sent through `processes`")
     :exited(side, result) => @handle_exit(side, result.status)
   }
 }

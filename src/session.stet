@@ -131,12 +131,12 @@ pub fn Session.due_chunk(self, writer: Side, now: Duration) -> [u8] {
   @route(writer).due_chunk(now)
 }
 
-// Notes that the peer was handed the chunk that `due_chunk` returned, which had this size.
+// Notes that the peer was handed this many bytes of the chunk that `due_chunk` returned.
 pub fn Session.deliver(edit self, writer: Side, size: Size, now: Duration) {
-  proved require size > 0 and size == @due_chunk(writer, now).size
+  proved require 0 < size <= @due_chunk(writer, now).size
 
   claim @handed(writer.peer())
-    == (old self).handed(writer.peer()) + (old self).due_chunk(writer, now)
+    == (old self).handed(writer.peer()) + (old self).due_chunk(writer, now)[..size]
   claim @handed(writer) == (old self).handed(writer) and @has_same_written(old self)
 
   // Nobody is blamed for a delivery.
