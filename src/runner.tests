@@ -1,10 +1,12 @@
 // Simulated runs, watched from inside the two processes, so that nothing here trusts the relay's
 // own account of what it delivered.
 import exec { Script }
+import io
 import sim
 import server/scenarios
 import ./fake_peer { FrameSize, Style, usual_frame_size }
 import ./frames { Parser }
+import ./helpers { ack, encode }
 
 shared port Tap = Streams {
   note_write,
@@ -70,12 +72,18 @@ fn with_peers(scene: fn()) {
   scenarios.run(() => 0, autostart: false, other_programs: program => tapped_peer(program), scene)
 }
 
-fn run_pair(a: Style, b: Style, scenario: Scenario, hold: Duration = 300ms) -> Report {
+fn run_pair(
+  a: Style,
+  b: Style,
+  scenario: Scenario,
+  hold: Duration = 300ms,
+  delay: Duration = 2ms,
+) -> Report {
   run(
     Implementation { name: "a", program: "a-{a.name}", arguments: [] },
     Implementation { name: "b", program: "b-{b.name}", arguments: [] },
     scenario,
-    Timing { delay: 2ms, hold, timeout: 10s + hold * 3 },
+    Timing { delay, hold, timeout: 10s + hold * 3 },
   )
 }
 
@@ -191,5 +199,44 @@ test "a chunk isn't counted as delivered while the pipe to its reader is full" w
     expect report.verdict == :timed_out
     expect report.transcript.contains("b received DATA seq=0 ")
     expect not report.transcript.contains("b received FIN")
+  })
+}
+
+// A correct peer that lingers until its input ends, and then takes `last_wait` more to exit. Until
+// its input ends, it also repeats an ACK with this period.
+fn lingering_peer(program: Str, period: Duration, last_wait: Duration) -> u8 {
+  (code, _) = tasks.race(
+    () => {
+      outcome = tapped_peer(program)
+      _ = io.read_stdin() catch _ { return 3 }
+      outcome
+    },
+    () => while tasks.sleep(period) is :woke {
+      io.write_stdout(encode(ack(0))) catch _ {}
+    },
+  )
+  _ = tasks.sleep(last_wait)
+  code
+}
+
+fn with_lingering_peers(period: Duration, last_wait: Duration, scene: fn()) {
+  scenarios.run(
+    () => 0,
+    autostart: false,
+    other_programs: program => lingering_peer(program, period, last_wait),
+    scene,
+  )
+}
+
+test "sides that keep repeating a frame still see their inputs end" with scenarios {
+  with_lingering_peers(50ms, 0s, () => {
+    expect run_pair(:plain, :plain, :empty_close, delay: 100ms).verdict == :passed
+  })
+}
+
+// The run has time for one such wait, but not for one after the other.
+test "neither side's input stays open until the other exits" with scenarios {
+  with_lingering_peers(24h, 6s, () => {
+    expect run_pair(:plain, :plain, :empty_close).verdict == :passed
   })
 }
