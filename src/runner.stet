@@ -89,13 +89,21 @@ fn Runner.relay(edit self, timeout: Duration) -> Verdict {
     if now >= timeout { @session.time_out(now) }
     if @session.verdict() is some(verdict) { return verdict }
     for side in Side.all { @feed(side) }
-    for side in Side.all { @processes.pause(side, :output, @session.is_backed_up(side)) }
-
-    // A time that has passed still lets `wait` poll once.
-    time_left = max(@next_wake(now, timeout) - @now(), 0s)
-    tasks.limit_waits(time_left, () => @processes.wait())
+    @wait(now, timeout)
     while @processes.next() is some(event) { @handle(event) }
   }
+}
+
+// Waits until a process does something, or the relay has something to do.
+fn Runner.wait(edit self, now: Duration, timeout: Duration) {
+  // No side is left waiting for an end of input that's already due.
+  proved require every side: Side { not @session.should_close_input(side) }
+
+  for side in Side.all { @processes.pause(side, :output, @session.is_backed_up(side)) }
+
+  // A time that has passed still lets `wait` poll once.
+  time_left = max(@next_wake(now, timeout) - @now(), 0s)
+  tasks.limit_waits(time_left, () => @processes.wait())
 }
 
 // Hands a side the chunk that's due to it, or as much of that as its input has room for.

@@ -240,3 +240,17 @@ test "neither side's input stays open until the other exits" with scenarios {
     expect run_pair(:plain, :plain, :empty_close).verdict == :passed
   })
 }
+
+// A shorter period would take all of byte-by-byte's chunks.
+type PeriodMs = Int where 10 <= it <= 200
+type DelayMs = Int where 0 <= it <= 200
+
+test "a lingering pair passes whatever the delay, and however often it repeats itself" (
+  scenario: Scenario,
+  period: PeriodMs,
+  delay: DelayMs,
+) with scenarios {
+  with_lingering_peers(1ms * period, 6s, () => {
+    expect run_pair(:plain, :plain, scenario, delay: 1ms * delay).verdict == :passed
+  })
+}

@@ -64,6 +64,10 @@ spec fn Session.view(self, side: Side) -> View {
   }
 }
 
+spec fn Session.have_both_got_final_ack(self) -> Bool {
+  has_kind(@view(:a).got, :fin_ack) and has_kind(@view(:b).got, :fin_ack)
+}
+
 // These hold between any two chunks, and are about the bytes themselves.
 pub proof fn deliveries_are_in_order(session: Session, side: Side) {
   claim session.handed(side).is_prefix_of(session.written(side.peer()))
@@ -168,7 +172,14 @@ pub fn Session.next_due(self, writer: Side) -> Duration? {
 }
 
 // Whether to stop reading from the writer.
-pub fn Session.is_backed_up(self, writer: Side) -> Bool { @route(writer).is_backed_up() }
+pub fn Session.is_backed_up(self, writer: Side) -> Bool {
+  // After the handshake, nothing more is read that could put off the end of the peer's input.
+  claim if @verdict() is none and @route(writer).is_open and @have_both_got_final_ack() {
+    result or @should_close_input(writer.peer())
+  }
+
+  @route(writer).is_backed_up()
+}
 
 // Whether it's time to close a side's input, which tells one that lingers that it may exit.
 pub fn Session.should_close_input(self, side: Side) -> Bool {
@@ -177,8 +188,7 @@ pub fn Session.should_close_input(self, side: Side) -> Bool {
     result
       == (@route(side.peer()).is_open
         and @handed(side) == @written(side.peer())
-        and has_kind(@view(:a).got, :fin_ack)
-        and has_kind(@view(:b).got, :fin_ack))
+        and @have_both_got_final_ack())
   }
 
   @route(side.peer()).is_caught_up() and @referee.is_handshake_over()
