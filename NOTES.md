@@ -37,6 +37,8 @@
   running out of open files under a very large `--jobs`.
 - A frame starts on its way only once the relay has read all of it. Chunks are at least 1 ms apart,
   but a receiver that's busy may still read several together.
+- Once both final acknowledgments are delivered, a side is handed the whole frames that are already on
+  their way to it, and then its input ends. Whatever its peer writes later is too late.
 - Frames for a side that takes no more input can't be delivered. They're still judged and recorded.
 - A transcript is named `A.B.SCENARIO.txt`, and a pass removes the one from an earlier failure. One
   that can't be saved is printed below the matrix.

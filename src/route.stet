@@ -115,11 +115,11 @@ pub fn Route.is_backed_up(self) -> Bool {
   @is_open and @link.in_transit.size - @as_sent.rest.size >= read_ahead
 }
 
-// Whether the peer still takes input, and has had every byte so far.
+// Whether the peer still takes input, and has had every whole frame so far.
 pub fn Route.is_caught_up(self) -> Bool {
-  claim result == (@is_open and @as_delivered.stream == @as_sent.stream)
+  claim result == (@is_open and @as_delivered.stream + @as_sent.rest == @as_sent.stream)
 
-  @is_open and @link.in_transit.is_empty()
+  @is_open and @pacer.is_empty()
 }
 
 pub fn Route.release_fins(edit self) { @pacer.release_fins() }

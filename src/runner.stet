@@ -88,7 +88,12 @@ fn Runner.relay(edit self, timeout: Duration) -> Verdict {
     now = @now()
     if now >= timeout { @session.time_out(now) }
     if @session.verdict() is some(verdict) { return verdict }
-    for side in Side.all { @feed(side) }
+
+    // Either delivery may end the handshake, so both come before either input is closed.
+    @feed(:a)
+    @feed(:b)
+    @close_if_due(:a)
+    @close_if_due(:b)
     @wait(now, timeout)
     while @processes.next() is some(event) { @handle(event) }
   }
@@ -99,7 +104,7 @@ fn Runner.wait(edit self, now: Duration, timeout: Duration) {
   // No side is left waiting for an end of input that's already due.
   proved require every side: Side { not @session.should_close_input(side) }
 
-  for side in Side.all { @processes.pause(side, :output, @session.is_backed_up(side)) }
+  for side in Side.all { @processes.pause(side, :output, @session.should_pause(side)) }
 
   // A time that has passed still lets `wait` poll once.
   time_left = max(@next_wake(now, timeout) - @now(), 0s)
@@ -137,11 +142,15 @@ fn Runner.feed(edit self, side: Side) {
       :secured => panic("a pipe has no TLS")
     }
   }
+}
 
-  if @session.should_close_input(side) {
-    _ = @inputs.swap_remove(side)  // Dropping it closes it.
-    @session.note_input_closed(side, now)
-  }
+fn Runner.close_if_due(edit self, side: Side) {
+  claim not @session.should_close_input(side)
+  claim @session.should_close_input(side.peer()) == (old @session).should_close_input(side.peer())
+
+  if not @session.should_close_input(side) { return }
+  _ = @inputs.swap_remove(side)  // Dropping it closes it.
+  @session.note_input_closed(side, @now())
 }
 
 fn Runner.next_wake(self, now: Duration, timeout: Duration) -> Duration {

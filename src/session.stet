@@ -172,22 +172,27 @@ pub fn Session.next_due(self, writer: Side) -> Duration? {
 }
 
 // Whether to stop reading from the writer.
-pub fn Session.is_backed_up(self, writer: Side) -> Bool {
+pub fn Session.should_pause(self, writer: Side) -> Bool {
   // After the handshake, nothing more is read that could put off the end of the peer's input.
   claim if @verdict() is none and @route(writer).is_open and @have_both_got_final_ack() {
     result or @should_close_input(writer.peer())
   }
 
-  @route(writer).is_backed_up()
+  // Only frames that are waiting can hold a writer up.
+  claim if result { @route(writer).is_open and not @route(writer).is_caught_up() }
+
+  route = @route(writer)
+  route.is_backed_up()
+    or @referee.is_handshake_over() and route.is_open and not route.is_caught_up()
 }
 
 // Whether it's time to close a side's input, which tells one that lingers that it may exit.
 pub fn Session.should_close_input(self, side: Side) -> Bool {
-  // That never cuts off a byte or a handshake, and is never put off once both are complete.
+  // That never cuts off a whole frame or a handshake, and is never put off once both are complete.
   claim if @verdict() is none {
     result
       == (@route(side.peer()).is_open
-        and @handed(side) == @written(side.peer())
+        and @handed(side) + rest_of(@written(side.peer())) == @written(side.peer())
         and @have_both_got_final_ack())
   }
 
@@ -197,6 +202,8 @@ pub fn Session.should_close_input(self, side: Side) -> Bool {
 pub fn Session.note_input_closed(edit self, side: Side, now: Duration) {
   claim @has_same_written(old self) and @has_same_handed(old self)
   claim @verdict() == (old self).verdict()
+  claim not @should_close_input(side)
+  claim @should_close_input(side.peer()) == (old self).should_close_input(side.peer())
 
   @route(side.peer()).close()
   @transcript.add(now, "{side.name}'s input is closed")

@@ -78,10 +78,10 @@ test "reading stops while whole frames are waiting, but never for a partial one"
   var session = Session.new(:unsent_data, 2ms, 300ms)
   largest = encode(data_frame(0, 0xffff))
   session.receive(:a, largest[..0xffff], 0s)
-  expect not session.is_backed_up(:a)
+  expect not session.should_pause(:a)
   session.receive(:a, largest[0xffff..], 0s)
-  expect session.is_backed_up(:a)
-  expect session.flush(:a) == largest and not session.is_backed_up(:a)
+  expect session.should_pause(:a)
+  expect session.flush(:a) == largest and not session.should_pause(:a)
 }
 
 test "a side's input is closed after the handshake, once it has had everything" {
@@ -110,4 +110,12 @@ test "output that isn't a whole frame fails, even after the handshake" {
   crashed.receive(:a, [2, 0], 40ms)
   crashed.note_exit(:a, :signal(11), 41ms)
   expect crashed.verdict() == :failed(:a, :bad_exit(:signal(11)))
+}
+
+test "after the handshake, reading waits for the frames on their way, but not for part of one" {
+  var session = closed_session()
+  session.receive(:a, encode(fin(0)) + [3, 0], 40ms)
+  expect session.should_pause(:a) and not session.should_pause(:b)
+  expect session.flush(:a) == encode(fin(0))
+  expect session.should_close_input(:b) and not session.should_pause(:a)
 }
