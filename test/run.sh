@@ -101,3 +101,18 @@ PYTHON
 expect_exit 1 "$PROGRAM" --timeout 3s -s unsent-data flood='python3 flood.py'
 expect_text out TIMEOUT
 test "$(wc -l < transcripts/flood.flood.unsent-data.txt)" -lt 100100
+
+# One that goes on writing when its peer takes no more input leaves the relay's time to other pairs.
+cat > spin.py <<'PYTHON'
+import os
+os.close(0)
+while True:
+    os.write(1, b"\x02\0\0\0\0\0\0" * 500)
+PYTHON
+python3 - "$PROGRAM" <<'PYTHON'
+import os, subprocess, sys
+command = [sys.argv[1], "--timeout", "4s", "-s", "half-close", "spin=python3 spin.py"]
+assert b"TIMEOUT" in subprocess.run(command, capture_output=True).stdout
+busy = os.times().children_user + os.times().children_system
+assert busy < 2, f"a run of 4 s used {busy:.1f} s of processor time"
+PYTHON
