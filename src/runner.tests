@@ -254,3 +254,37 @@ test "a lingering pair passes whatever the delay, and however often it repeats i
     expect run_pair(:plain, :plain, scenario, delay: 1ms * delay).verdict == :passed
   })
 }
+
+type PauseMs = Int where 1 <= it <= 50
+
+// Runs share a core, so one that's read without a pause takes the time that the others need.
+test "frames that can't be delivered are read ten times a second, and none is missed" (
+  spinner: Side,
+  pause: PauseMs,
+) with scenarios {
+  sim.set_max_delay(0ms)  // The transcript has exact times.
+  count = 1000 / pause
+  scenarios.run(
+    () => 0,
+    autostart: false,
+    other_programs: program => {
+      code = tapped_peer(program)
+      if program.starts_with(spinner.name) {
+        _ = io.read_stdin() catch _ { return 3 }
+        for _ in 0..count {
+          _ = tasks.sleep(1ms * pause)
+          io.write_stdout(encode(ack(0))) catch _ { return 3 }
+        }
+      }
+
+      code
+    },
+    () => {
+      report = run_pair(:plain, :plain, :half_close)
+      times =
+        report.transcript.lines().filter(it => it.contains("too late")).map(it => Text(it[..8]))
+      expect report.verdict == :passed and times.size == count
+      expect Set.of(times).size is 10 | 11
+    },
+  )
+}
