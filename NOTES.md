@@ -39,7 +39,8 @@
   but a receiver that's busy may still read several together.
 - Once both final acknowledgments are delivered, a side is handed the whole frames that are already on
   their way to it, and then its input ends. Whatever its peer writes later is too late.
-- Frames for a side that takes no more input can't be delivered. They're still judged and recorded.
+- Frames for a side that takes no more input can't be delivered. They're still judged and recorded,
+  but their writer is only read every 100 ms, or when it exits.
 - A transcript is named `A.B.SCENARIO.txt`, and a pass removes the one from an earlier failure. One
   that can't be saved is printed below the matrix.
 - A transcript shows 12 bytes of each payload, the first and last 50,000 lines, and the last 16 KiB

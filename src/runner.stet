@@ -15,6 +15,10 @@ pub data Report { verdict: Verdict, transcript: Text }
 // How soon to try again an input whose pipe was full.
 const retry_pause = 1ms
 
+// How long to leave a side's output unread after bytes that can't be delivered. No waiting frames
+// hold such a side up, and one that spins would take the core that all the runs share.
+const discard_pause = 100ms
+
 type Runner {
   session: Session,
   processes: Children<Side> = Children<Side>.new(0),
@@ -23,6 +27,8 @@ type Runner {
   began: MonotonicTime,
   // The sides whose input had no room for the chunk that's due.
   blocked: Set<Side> = Set(),
+  // When each side's output may next be read, by `Int(side)`.
+  read_from: [Duration; 2] = [0s, 0s],
 }
 
 pub fn run(a: Implementation, b: Implementation, scenario: Scenario, timing: Timing) -> Report {
@@ -104,7 +110,9 @@ fn Runner.wait(edit self, now: Duration, timeout: Duration) {
   // No side is left waiting for an end of input that's already due.
   proved require every side: Side { not @session.should_close_input(side) }
 
-  for side in Side.all { @processes.pause(side, :output, @session.should_pause(side)) }
+  for side in Side.all {
+    @processes.pause(side, :output, @session.should_pause(side) or now < @read_from[Int(side)])
+  }
 
   // A time that has passed still lets `wait` poll once.
   time_left = max(@next_wake(now, timeout) - @now(), 0s)
@@ -154,8 +162,9 @@ fn Runner.close_if_due(edit self, side: Side) {
 }
 
 fn Runner.next_wake(self, now: Duration, timeout: Duration) -> Duration {
-  // The relay never sleeps past the timeout, or past a chunk that a side could take.
+  // The relay never sleeps past the timeout, the end of a pause, or a chunk that a side could take.
   claim result <= timeout
+  claim every at in @read_from { at <= now or result <= at }
   claim every side: Side {
     if @session.next_due(side.peer()) is some(due) {
       result <= if @blocked.has(side) { now + retry_pause } else { due }
@@ -163,6 +172,10 @@ fn Runner.next_wake(self, now: Duration, timeout: Duration) -> Duration {
   }
 
   var wake = timeout
+  for at in @read_from {
+    if at > now { wake = min(wake, at) }
+  }
+
   for side in Side.all {
     due = @session.next_due(side.peer()) else continue
     wake = min(wake, if @blocked.has(side) { now + retry_pause } else { due })
@@ -188,7 +201,10 @@ fn Runner.handle(edit self, event: children.Event<Side>) {
   }
 
   match event {
-    :output(side, bytes) => @session.receive(side, bytes, @now())
+    :output(side, bytes) => {
+      @session.receive(side, bytes, @now())
+      if not @session.takes_input(side.peer()) { @read_from[Int(side)] = @now() + discard_pause }
+    }
     :error(side, bytes) => @session.receive_error_output(side, bytes)
     :writable(_) => panic("nothing is sent through `processes`")
     :exited(side, result) => @handle_exit(side, result.status)

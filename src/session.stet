@@ -186,6 +186,8 @@ pub fn Session.should_pause(self, writer: Side) -> Bool {
     or @referee.is_handshake_over() and route.is_open and not route.is_caught_up()
 }
 
+pub fn Session.takes_input(self, side: Side) -> Bool { @route(side.peer()).is_open }
+
 // Whether it's time to close a side's input, which tells one that lingers that it may exit.
 pub fn Session.should_close_input(self, side: Side) -> Bool {
   // That never cuts off a whole frame or a handshake, and is never put off once both are complete.
