@@ -116,3 +116,10 @@ assert b"TIMEOUT" in subprocess.run(command, capture_output=True).stdout
 busy = os.times().children_user + os.times().children_system
 assert busy < 2, f"a run of 4 s used {busy:.1f} s of processor time"
 PYTHON
+
+# The relay's own shortage of open files isn't held against an implementation.
+(
+  ulimit -n 128
+  expect_exit 0 "$PROGRAM" --timeout 60s --jobs 16 -s empty-close -s half-close -s data-with-fin \
+    one="$peer" two="$peer"
+)
