@@ -123,3 +123,14 @@ PYTHON
   expect_exit 0 "$PROGRAM" --timeout 60s --jobs 16 -s empty-close -s half-close -s data-with-fin \
     one="$peer" two="$peer"
 )
+
+# Under any limit that has room for one run, each of 72 runs starts and has its transcript saved.
+slow="sh -c 'sleep 0.05; exit 7'"
+for limit in 48 61 100 128 256 777; do
+  (
+    ulimit -n "$limit"
+    expect_exit 1 "$PROGRAM" --timeout 60s --jobs 1000 x="$slow" y="$slow" z="$slow"
+    count=$(grep -c 'exited with code 7' out)
+    test "$count" = 72 || { echo "under a limit of $limit, only $count runs started"; exit 1; }
+  )
+done
