@@ -34,7 +34,7 @@
 - A side also fails if it skips ahead in its data, acknowledges bytes that weren't delivered, writes
   anything but whole frames, or sends DATA or FIN while it's meant to be waiting for its peer.
 - A program that can't be started fails each of its runs, with the system's reason. That includes
-  running out of open files under a very large `--jobs`.
+  a limit on processes, and a limit on open files that leaves no room for even one run.
 - A frame starts on its way only once the relay has read all of it. Chunks are at least 1 ms apart,
   but a receiver that's busy may still read several together.
 - Once both final acknowledgments are delivered, a side is handed the whole frames that are already on

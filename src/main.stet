@@ -5,6 +5,7 @@ import cli
 import io
 import logging
 import tasks
+import unix
 import ./implementation { Implementation }
 import ./matrix { Combination, Outcome }
 import ./runner { Report, Timing }
@@ -66,6 +67,17 @@ fn read_implementations(operands: [Text]) -> List<Implementation> {
   }
 
   all
+}
+
+// A run keeps about 14 files open, and the relay itself about 10. These leave room to spare.
+const files_per_run = 20
+const files_reserved = 32
+
+// A run that found no files to spare would fail its implementations for the relay's shortage.
+fn jobs_that_fit(asked: Jobs) -> Jobs {
+  :ok(limit, _) = Process.resource_limit(:files) else return asked
+  if limit <= files_reserved + files_per_run { return 1 }
+  min(asked, (limit - files_reserved) / files_per_run)
 }
 
 // What became of one combination.
@@ -218,7 +230,7 @@ fn main() -> u8 {
   scenarios = chosen_scenarios(options.scenarios)
   timing = Timing { delay: options.delay, hold: options.hold, timeout: options.timeout }
   runs = with Log = logging.JsonLogger.new(min_level: options.log) {
-    run_all(implementations, scenarios, timing, folder, options.jobs)
+    run_all(implementations, scenarios, timing, folder, jobs_that_fit(options.jobs))
   }
 
   show_results(implementations.map(it => Text(it.name)), scenarios, runs)
