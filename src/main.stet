@@ -112,6 +112,8 @@ fn run_one(
       or result.had_file_error and result.notice.ends_with(report.transcript)
   }
 
+  claim result.had_file_error == (io.save failed _ or io.remove failed _)
+
   a = implementations[combination.a]
   b = implementations[combination.b]
   report = runner.run(a, b, combination.scenario, timing)
@@ -214,6 +216,9 @@ fn main() -> u8 {
         }
       }
   }
+
+  // Once the runs are over, their results are shown, and decide the exit code.
+  claim after run_all(_, _, _, _, _) returned _ { show_results returned result }
 
   // What it shows is those runs, under the names of the implementations that were run.
   claim before show_results(names, _, shown) {

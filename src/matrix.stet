@@ -80,6 +80,9 @@ pub data Outcome { combination: Combination, verdict: Verdict }
 pub fn render(names: [Text], scenarios: [Scenario], outcomes: [Outcome]) -> Text {
   proved require scenarios.size > 0
     and is_in_order(outcomes.map(it => it.combination), names.size, scenarios)
+  claim any unicode.format_table(cells, _) returned text {
+    text == result and has_cells(cells, names, scenarios, outcomes)
+  }
 
   unicode.format_table(rows(names, scenarios, outcomes), [])
 }
@@ -91,11 +94,7 @@ fn rows(names: [Text], scenarios: [Scenario], outcomes: [Outcome]) -> List<List<
   claim result.size == 1 + names.size * names.size
   claim every row in result { row.size == 2 + scenarios.size }
   claim result[0][0] == "a" and result[0][1] == "b"
-
-  // Each verdict has a cell of its own, beside its pair's names and below its scenario's.
-  claim every at, outcome in outcomes {
-    is_shown(outcome, names, result[0], result[1 + at / scenarios.size], 2 + at % scenarios.size)
-  }
+  claim has_cells(result, names, scenarios, outcomes)
 
   var heading: List<Text> = ["a", "b"]
   heading.append(scenarios.map(scenario => scenario.label()))
@@ -104,6 +103,25 @@ fn rows(names: [Text], scenarios: [Scenario], outcomes: [Outcome]) -> List<List<
     names.size * names.size,
     pair => row_of(names, outcomes[pair * width..(pair + 1) * width]),
   )
+}
+
+// Whether each verdict has a cell of its own, beside its pair's names and below its scenario's.
+spec fn has_cells(
+  cells: [List<Text>],
+  names: [Text],
+  scenarios: [Scenario],
+  outcomes: [Outcome],
+) -> Bool {
+  scenarios.size > 0 and every at, outcome in outcomes {
+    1 + at / scenarios.size < cells.size
+      and is_shown(
+        outcome,
+        names,
+        cells[0],
+        cells[1 + at / scenarios.size],
+        2 + at % scenarios.size,
+      )
+  }
 }
 
 spec fn is_shown(
