@@ -124,6 +124,11 @@ fn Runner.feed(edit self, side: Side) {
   // Nothing counts as handed over until the system has taken it for the process's input.
   claim before Session.deliver(_, _, size, _) { last Net.write_some(_, _) returned :sent(size) }
 
+  // A side is only given up on once it has really closed its input.
+  claim before Session.note_input_closed(_, closed, _) {
+    closed == side and last Net.write_some(_, _) returned :closed
+  }
+
   // What the session counts as handed over is just what the process's input took.
   claim Net.write_some.calls.size <= 1
   claim before Net.write_some(pipe, _) {
@@ -153,6 +158,7 @@ fn Runner.feed(edit self, side: Side) {
 }
 
 fn Runner.close_if_due(edit self, side: Side) {
+  claim Session.note_input_closed called == (old @session).should_close_input(side)
   claim not @session.should_close_input(side)
   claim @session.should_close_input(side.peer()) == (old @session).should_close_input(side.peer())
 

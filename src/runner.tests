@@ -288,3 +288,27 @@ test "frames that can't be delivered are read ten times a second, and none is mi
     },
   )
 }
+
+test "a sender isn't read to its end while its first DATA is held" with scenarios {
+  with_peers(() => {
+    lines = run_pair(:plain, :plain, :unsent_data).transcript.lines()
+    expect lines.find_where(it => it.contains("b received DATA")) is some(released)
+      and lines.find_where(it => it.contains("a sent FIN")) is some(closed)
+      and released < closed
+  })
+}
+
+test "a reader that lets its pipe fill still gets every byte" with scenarios {
+  scenarios.run(
+    () => 0,
+    autostart: false,
+    other_programs: program => {
+      if program.starts_with("b") { _ = tasks.sleep(1s) }
+      tapped_peer(program)
+    },
+    () => {
+      report = always(() => Tap.is_faithful(), () => run_pair(:plain, :plain, :unsent_data))
+      expect report.verdict == :passed and Tap.is_complete()
+    },
+  )
+}
