@@ -10,13 +10,23 @@
    protocol, so the relay appends `--send N --expect N --close first|after-peer` to its command.
 3. **What is "delivered"?** The relay can't see inside a process. It counts a frame as delivered once
    it has handed the last byte to the peer's standard input, and it relies on the peer's exit code to
-   say that the application got the data.
+   say that the application got the data. So one that never reads, and writes the right frames after
+   a sleep, can pass.
 4. **Should the relay enforce delivery before the final acknowledgment, or judge it?** It judges.
    Holding an early acknowledgment back until it was due would hide the bug.
 5. **Must an implementation keep reading while it waits to write?** Assumed so. The relay's buffers
    are finite, which `unsent-data` relies on. One that sends tiny frames with no window, and reads
    no ACKs meanwhile, deadlocks and times out, as it would over plain pipes. That isn't finishing in
    time.
+6. **Should the relay bring a peer of its own?** It never reorders bytes, so a side that acknowledges
+   a FIN without waiting for the data is only caught by a peer that sends its FIN first. If no
+   implementation does, that bug passes everywhere. Built: only the given implementations run.
+7. **Can an implementation say when it's ready?** Assumed not, so a hold is timed from the held frame.
+   One that starts more slowly than `--hold` finds everything waiting, and that same bug passes. With
+   an opening frame, the relay could start the hold from there.
+8. **Should a timeout allow for load?** Built: it's by the clock, and the runs share one core. Several
+   pairs that flood each other, or a very large `--jobs`, can slow a correct pair past it. Running
+   each timeout again by itself would settle that, but takes longer and would hide a rare hang.
 
 ## What must always hold
 1. A run never passes unless all the data that a side sent before it closed reached the peer before

@@ -1,5 +1,6 @@
 // What the protocol lets one side do, written from README.md for the claims to use. None of it
-// runs, and it shares no code with the referee, which is proved to agree with it.
+// runs. It shares only the scenarios and the frames' layout with the referee, which is proved to
+// agree with it.
 import ./frames { Frame, Kind, rest_of }
 import ./scenario { Scenario, Side }
 import ./verdict { Exit }
