@@ -1,32 +1,7 @@
 # Notes
 
 ## Open questions about the spec
-1. **What exactly is a frame?** SPEC.md names the fields, but not their sizes or the types. Assumed:
-   a type byte (DATA 1, ACK 2, FIN 3, FIN_ACK 4), a 32-bit sequence number that counts payload bytes
-   from 0, and a 16-bit length, both big-endian. FIN_ACK is "the final acknowledgment". There's no
-   opening handshake. If the group's layout differs, src/frames.stet is the code that has it,
-   and src/protocol.stet repeats the range of type bytes.
-2. **How does an implementation learn what to do in a scenario?** Its standard streams carry the
-   protocol, so the relay appends `--send N --expect N --close first|after-peer` to its command.
-3. **What is "delivered"?** The relay can't see inside a process. It counts a frame as delivered once
-   it has handed the last byte to the peer's standard input, and it relies on the peer's exit code to
-   say that the application got the data. So one that never reads, and writes the right frames after
-   a sleep, can pass.
-4. **Should the relay enforce delivery before the final acknowledgment, or judge it?** It judges.
-   Holding an early acknowledgment back until it was due would hide the bug.
-5. **Must an implementation keep reading while it waits to write?** Assumed so. The relay's buffers
-   are finite, which `unsent-data` relies on. One that sends tiny frames with no window, and reads
-   no ACKs meanwhile, deadlocks and times out, as it would over plain pipes. That isn't finishing in
-   time.
-6. **Should the relay bring a peer of its own?** It never reorders bytes, so a side that acknowledges
-   a FIN without waiting for the data is only caught by a peer that sends its FIN first. If no
-   implementation does, that bug passes everywhere. Built: only the given implementations run.
-7. **Can an implementation say when it's ready?** Assumed not, so a hold is timed from the held frame.
-   One that starts more slowly than `--hold` finds everything waiting, and that same bug passes. With
-   an opening frame, the relay could start the hold from there.
-8. **Should a timeout allow for load?** Built: it's by the clock, and the runs share one core. Several
-   pairs that flood each other, or a very large `--jobs`, can slow a correct pair past it. Running
-   each timeout again by itself would settle that, but takes longer and would hide a rare hang.
+None.
 
 ## What must always hold
 1. A run never passes unless all the data that a side sent before it closed reached the peer before
@@ -38,8 +13,16 @@
 5. Every failure comes with a transcript of its frames.
 6. A correct implementation that finishes in time is never failed for a choice that the protocol
    leaves to it, such as its frame size, its window or when it retransmits.
+7. Unless the probe is left out, an implementation that answers a FIN within `--hold`, without
+   waiting for the data, fails `byte-by-byte` and `data-with-fin` as side a, even when it's the only
+   one given and is slow to start.
+8. The probe keeps the protocol, whatever its peer does. It's never blamed for a frame, and a correct
+   implementation that finishes in time passes against it.
 
 ## Other rules
+- The relay judges a final acknowledgment, and never holds an early one back until it's due.
+- A side that never reads, and writes the right frames after a sleep, can pass.
+- A run that timed out isn't run again, whatever the load was.
 - A run ends at its first fault, and both processes are killed, along with whatever they started.
 - A side also fails if it skips ahead in its data, acknowledges bytes that weren't delivered, writes
   anything but whole frames, or sends DATA or FIN while it's meant to be waiting for its peer.
