@@ -51,11 +51,17 @@ pub fn Scenario.turn_of(self, side: Side) -> Turn {
   }
 }
 
+// All that a side is told about a scenario.
+pub data Role { sends: u32, expects: u32, turn: Turn }
+
+pub fn Scenario.role_of(self, side: Side) -> Role {
+  Role { sends: @bytes_from(side), expects: @bytes_from(side.peer()), turn: @turn_of(side) }
+}
+
 // The words that follow an implementation's command, to tell it its part.
 pub fn Scenario.arguments(self, side: Side) -> List<Text> {
-  sends = @bytes_from(side)
-  expects = @bytes_from(side.peer())
-  ["--send", "{sends}", "--expect", "{expects}", "--close", @turn_of(side).word]
+  role = @role_of(side)
+  ["--send", "{role.sends}", "--expect", "{role.expects}", "--close", role.turn.word]
 }
 
 // The byte that an application writes at this offset. The period is prime, so that a block which is
