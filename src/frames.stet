@@ -51,6 +51,15 @@ pub spec fn encoded(frame: Frame) -> [u8] {
   [frame.kind.code] + frame.sequence.be_bytes() + u16(frame.payload.size).be_bytes() + frame.payload
 }
 
+pub fn Frame.encode(self) -> List<u8> {
+  claim result == encoded(self)
+
+  var bytes: List<u8> = [@kind.code]
+  bytes.put_be32(@sequence)
+  bytes.put_be16(u16(@payload.size))
+  bytes + @payload
+}
+
 fn first_frame(bytes: [u8]) -> Frame? {
   claim (result is none) == (first_size(bytes) is none)
   claim if result is some(frame) {

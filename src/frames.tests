@@ -27,6 +27,10 @@ test "frames read back wherever they're split" (frames: List<Frame>, sizes: List
   expect parse_in_chunks(frames.flat_map(frame => encode(frame)), sizes) == (frames, [])
 }
 
+test "a frame is written as README.md says" (frame: Frame) {
+  expect frame.encode() == encode(frame)
+}
+
 test "any bytes parse the same whole and split" (stream: List<u8>, sizes: List<u8>) {
   expect parse_in_chunks(stream, sizes) == parse_in_chunks(stream, [])
 }

@@ -8,6 +8,7 @@ import tasks
 import unix
 import ./implementation { Implementation }
 import ./matrix { Combination, Outcome }
+import ./probe_process
 import ./runner { Report, Timing }
 import ./scenario { Scenario }
 
@@ -206,15 +207,22 @@ fn show_results(names: [Text], scenarios: [Scenario], runs: [Finished]) -> u8 {
 }
 
 fn main() -> u8 {
-  // It only exits with 0 after --help, or if every pair passed every scenario that was asked for.
+  // It only exits with 0 after --help, as the probe, or if every pair passed every scenario that
+  // was asked for.
   claim if result == 0 {
     cli.read<Options> failed cli.Error { reason: :help, .. }
+      or probe_process.run called
       or any cli.read<Options>(_, _, _, _, _) returned options {
         any run_all(_, _, _, _, _) returned runs {
           is_complete(runs, options.implementations.size, chosen_scenarios(options.scenarios))
             and every run in runs { run.outcome.verdict is :passed }
         }
       }
+  }
+
+  // It's only the probe if its first argument says so.
+  claim before probe_process.run(_) {
+    any Env.args() returned words { words.size > 0 and words[0] == "--as-probe" }
   }
 
   // Once the runs are over, their results are shown, and decide the exit code.
@@ -226,6 +234,8 @@ fn main() -> u8 {
       shown == runs and names == implementations.map(it => Text(it.name))
     }
   }
+
+  if probe_process.requested_role(Env.args()) is some(role) { return probe_process.run(role) }
 
   options = cli.read<Options>("close-relay") catch e { return cli.report(e) }
   implementations = read_implementations(options.implementations) catch e { return cli.report(e) }

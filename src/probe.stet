@@ -11,6 +11,11 @@ pub table WrongStream | message: LogLine {
   gap                 | "some data was skipped"
   wrong_byte          | "a byte was wrong"
   wrong_length        | "the stream had the wrong length"
+  unfinished          | "the input ended before the connection was closed"
+}
+
+pub WrongStream is Shown {
+  fn text(self) -> LogLine { @message }
 }
 
 pub type Probe {
