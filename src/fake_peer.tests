@@ -14,6 +14,9 @@ pub type Style =
   | lossy      // discards what's outside its window when it closes
   | impatient  // exits without waiting for its final acknowledgment
   | deaf       // ignores a FIN once it has sent its own, unless that has been acknowledged
+  | doubling   // hands repeated DATA to its application again
+  | strict     // takes a repeated FIN for an error
+  | forgetful  // forgets a FIN that overtook data
 
 pub type FrameSize = Int where 1 <= it <= 0xffff
 
@@ -31,6 +34,7 @@ type Peer {
   fin_sent: Bool = false,
   fin_acknowledged: Bool = false,
   received: List<u8> = [],
+  has_failed: Bool = false,
   peer_length: Int? = none,
   final_ack_sent: Bool = false,
   output: List<u8> = [],
@@ -62,12 +66,16 @@ fn Peer.send_what_it_can(edit self) {
 fn Peer.take_frame(edit self, frame: Frame) {
   match frame.kind {
     :payload => {
+      if @style is :doubling and frame.sequence < @received.size { @has_failed = true }
       if frame.sequence == @received.size { @received.extend(frame.payload) }
       @emit(ack(@received.size))
     }
     :ack => @acknowledged = frame.sequence
-    :fin => if @style is not :deaf or not @fin_sent or @fin_acknowledged {
-      @peer_length = Int(frame.sequence)
+    :fin => match @style {
+      :deaf if @fin_sent and not @fin_acknowledged => {}
+      :forgetful if @received.size < frame.sequence => {}
+      :strict if @peer_length is not none => @has_failed = true
+      else => @peer_length = Int(frame.sequence)
     }
     :fin_ack => @fin_acknowledged = true
   }
@@ -111,5 +119,5 @@ pub fn run_tapped(
   }
 
   is_intact = peer.received == List.filled_by(to_expect, at => u8(at % 251))
-  if is_intact { 0 } else { 1 }
+  if is_intact and not peer.has_failed { 0 } else { 1 }
 }

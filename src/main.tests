@@ -4,11 +4,20 @@ import exec { Script }
 import json
 import sim
 import server/scenarios { CommandResult, read_file, run_command, set_disk_fault, write_file }
-import ./fake_peer
+import ./fake_peer { FrameSize, Style }
+import ./frames { Parser }
 
-fn with_tool(scene: fn()) {
-  scenarios.run(main, autostart: false, other_programs: program => fake_peer.run(program), scene)
+// The relay may start a copy of itself. Any other program is a peer.
+fn with_peer(peer: concurrent fn(Str) -> u8, scene: fn()) {
+  scenarios.run(
+    main,
+    autostart: false,
+    other_programs: program => if program == "/proc/self/exe" { main() } else { peer(program) },
+    scene,
+  )
 }
+
+fn with_tool(scene: fn()) { with_peer(program => fake_peer.run(program), scene) }
 
 // The verdicts in one pair's row, in the order of the scenarios.
 fn row(result: CommandResult, a: Str, b: Str) -> Text {
@@ -55,6 +64,50 @@ test "each bug is caught by the scenarios that provoke it" with scenarios {
     expect row(deaf, "x", "p") == "pass pass pass pass TIMEOUT TIMEOUT pass pass"
     expect row(deaf, "p", "p") == "pass pass pass pass pass pass pass pass" and deaf.exit_code == 1
   })
+}
+
+test "an implementation that's given alone passes just if it's correct" with scenarios {
+  style = each(Style.all)
+  with_tool(() => {
+    expect run_command("-- x={style.name}").exit_code
+      == if style is :plain | :windowed | :repeating { 0 } else { 1 }
+  })
+}
+
+type Ms = Int where 0 <= it <= 3000
+type SmallFrameSize = FrameSize where it <= 500
+
+test "a side that answers a FIN too soon fails alone, however slowly it starts" (
+  start: Ms,
+  answer: Ms,
+  spare: Ms,
+  delay: Ms,
+  frame_size: SmallFrameSize,
+) with scenarios {
+  sim.set_max_delay(0ms)  // A peer that woke late might not answer within the hold.
+  hold = answer + 1 + spare
+  with_peer(
+    _ => {
+      _ = tasks.sleep(1ms * start)
+      fake_peer.run_tapped(
+        :hasty,
+        frame_size,
+        output => {
+          var parser = Parser.new()
+          if parser.feed(output).any(it => it.kind is :fin_ack) { _ = tasks.sleep(1ms * answer) }
+        },
+        _ => {},
+      )
+    },
+    () => {
+      times = "--delay {delay}ms --hold {hold}ms --timeout 1h"
+      lines = run_command("{times} -s byte-by-byte -s data-with-fin x=hasty").stdout.lines()
+      for scenario in ["byte-by-byte", "data-with-fin"] {
+        reason = "{scenario}: a gave the final acknowledgment when"
+        expect lines.any(line => line.starts_with("a=x ") and line.contains(reason))
+      }
+    },
+  )
 }
 
 test "a run that hangs is stopped at the timeout, and --jobs says how many wait at once"
