@@ -2,6 +2,7 @@
 import exec
 import net
 import shlex
+import ./probe_process
 
 // A name goes into the names of transcript files, where dots separate the parts.
 pub type Name = Text where not it.is_empty() and it.bytes.all(byte => is_name_byte(byte))
@@ -10,7 +11,15 @@ fn is_name_byte(byte: u8) -> Bool {
   byte.is_letter() or byte.is_digit() or byte is '-' | '_' | '+'
 }
 
-pub data Implementation { name: Name, program: Text, arguments: List<Text> }
+pub data Implementation { name: Name, program: Text, arguments: List<Text>, is_probe: Bool = false }
+
+// This path finds the relay's own program from any folder, even if its file is replaced meanwhile.
+pub const probe = Implementation {
+  name: "probe",
+  program: "/proc/self/exe",
+  arguments: [probe_process.flag],
+  is_probe: true,
+}
 
 pub table Invalid | message: LogLine {
   no_name         | "expected NAME=COMMAND"
@@ -28,8 +37,17 @@ pub fn parse(operand: Str) -> Implementation {
   Implementation { name, program, arguments: words[1..] }
 }
 
+// Says who played a part, for a transcript's heading.
+pub fn Implementation.describe(self, part: [Text]) -> Text {
+  if @is_probe {
+    return "{@name}, the relay's own probe, given {part.join(" ")}"
+  }
+
+  "{@name}, run as {@command_line(part)}"
+}
+
 // The command that plays a part, as it could be typed into a shell.
-pub fn Implementation.command_line(self, part: [Text]) -> Text {
+fn Implementation.command_line(self, part: [Text]) -> Text {
   ([@program] + @arguments + part).map(word => shlex.quote(word)).join(" ")
 }
 

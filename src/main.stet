@@ -16,6 +16,7 @@ import ./scenario { Scenario }
 data Options {
   implementations: Operands,  // NAME=COMMAND, as in py='python3 peer.py'
   scenarios: List<Scenario>,  // run only these scenarios
+  no_probe: Bool,  // leave out the relay's own implementation, which is named probe
   out: cli.File?,  // the folder for the transcripts of failures (transcripts by default)
   jobs: Jobs = 4,  // how many pairs to run at once
   delay: Delay = 2ms,  // how long every frame is delayed
@@ -50,8 +51,13 @@ fn chosen_scenarios(asked: [Scenario]) -> List<Scenario> {
   Scenario.all.filter(scenario => asked.is_empty() or asked.has(scenario))
 }
 
-fn read_implementations(operands: [Text]) -> List<Implementation> {
-  claim if succeeds { result.size == operands.size }
+// Those that the operands name, and then the probe if it takes part.
+fn read_implementations(operands: [Text], has_probe: Bool) -> List<Implementation> {
+  claim if succeeds {
+    result.size == operands.size + if has_probe { 1 } else { 0 }
+  }
+
+  claim if succeeds and has_probe { result.last() == implementation.probe }
 
   var all = List<Implementation>()
   for operand in operands {
@@ -60,6 +66,13 @@ fn read_implementations(operands: [Text]) -> List<Implementation> {
     }
 
     // Some file systems ignore case, and two runs mustn't share a transcript's name.
+    if has_probe and next.name.equals_no_case_ascii(implementation.probe.name) {
+      fail cli.invalid(
+        "close-relay",
+        "the name {next.name} is taken by the relay's own probe: choose another, or pass --no-probe",
+      )
+    }
+
     if all.any(earlier => earlier.name.equals_no_case_ascii(next.name)) {
       fail cli.invalid("close-relay", "two implementations are named {next.name}")
     }
@@ -67,6 +80,7 @@ fn read_implementations(operands: [Text]) -> List<Implementation> {
     all.push(next)
   }
 
+  if has_probe { all.push(implementation.probe) }
   all
 }
 
@@ -208,13 +222,15 @@ fn show_results(names: [Text], scenarios: [Scenario], runs: [Finished]) -> u8 {
 
 fn main() -> u8 {
   // It only exits with 0 after --help, as the probe, or if every pair passed every scenario that
-  // was asked for.
+  // was asked for. The probe is one of those that are paired, unless it was left out.
   claim if result == 0 {
     cli.read<Options> failed cli.Error { reason: :help, .. }
       or probe_process.run called
       or any cli.read<Options>(_, _, _, _, _) returned options {
-        any run_all(_, _, _, _, _) returned runs {
-          is_complete(runs, options.implementations.size, chosen_scenarios(options.scenarios))
+        any run_all(players, _, _, _, _) returned runs {
+          players.size == options.implementations.size + (if options.no_probe { 0 } else { 1 })
+            and (options.no_probe or players.last() == implementation.probe)
+            and is_complete(runs, players.size, chosen_scenarios(options.scenarios))
             and every run in runs { run.outcome.verdict is :passed }
         }
       }
@@ -238,7 +254,10 @@ fn main() -> u8 {
   if probe_process.requested_role(Env.args()) is some(role) { return probe_process.run(role) }
 
   options = cli.read<Options>("close-relay") catch e { return cli.report(e) }
-  implementations = read_implementations(options.implementations) catch e { return cli.report(e) }
+  implementations = read_implementations(options.implementations, not options.no_probe) catch e {
+    return cli.report(e)
+  }
+
   folder: Path = if options.out is some(named) { named.path() } else { "transcripts" }
   io.make_folders(folder) catch e { return io.report(2, "close-relay: {e}") }
 

@@ -30,16 +30,17 @@ fn row(result: CommandResult, a: Str, b: Str) -> Text {
 test "correct implementations pass with each other, whatever their style" with scenarios {
   with_tool(() => {
     result = run_command("-- p=plain w=windowed r=repeating")
-    expect result.stdout.ends_with("\n72 passed, 0 failed\n")
+    expect result.stdout.ends_with("\n128 passed, 0 failed\n")
     expect result.exit_code == 0 and result.stderr == ""
   })
 }
 
 test "the matrix has the scenarios that were asked for, once each" with scenarios {
   with_tool(() => {
-    expect run_command("-s unsent-data -s half-close -s unsent-data p=plain") == CommandResult {
-      stdout: "a  b  half-close  unsent-data\np  p  pass        pass\n\n2 passed, 0 failed\n",
-    }
+    expect run_command("--no-probe -s unsent-data -s half-close -s unsent-data p=plain")
+      == CommandResult {
+        stdout: "a  b  half-close  unsent-data\np  p  pass        pass\n\n2 passed, 0 failed\n",
+      }
   })
 }
 
@@ -116,7 +117,7 @@ test "a run that hangs is stopped at the timeout, and --jobs says how many wait 
     Exec.register("stuck", Script { steps: [:sleep(24h)], ignores_signals: true })
     (jobs, expected) = each((1, 8m), (4, 2m), (100, 1m))
     began = Clock.monotonic()
-    result = run_command("--timeout 1m --jobs {jobs} s=stuck")
+    result = run_command("--no-probe --timeout 1m --jobs {jobs} s=stuck")
     expect expected <= Clock.monotonic() - began < expected + 1s
     expect row(result, "s", "s") == ["TIMEOUT"; 8].join(" ") and result.exit_code == 1
   })
@@ -128,6 +129,9 @@ test "a wrong command line exits with 2, and starts nothing" with scenarios {
       ("", "IMPLEMENTATION"),
       ("plain", "expected NAME=COMMAND"),
       ("-- p=plain P=windowed", "two implementations are named"),
+      ("-- p=plain probe=plain", "--no-probe"),
+      ("-- PrObE=plain probe=plain", "--no-probe"),
+      ("--no-probe", "IMPLEMENTATION"),
       ("-s sideways p=plain", "--scenario has to be one of"),
       ("--jobs 0 p=plain", "--jobs"),
       ("--timeout 0s p=plain", "--timeout"),
@@ -148,7 +152,7 @@ test "a failure is explained, and its transcript is saved" with scenarios {
       ["first"],
     )
     Exec.register("crash", Script { steps: [:read_to_end] }, ["after-peer"])
-    result = run_command("-s empty-close --delay 5ms --out logs c=crash")
+    result = run_command("--no-probe -s empty-close --delay 5ms --out logs c=crash")
     expect result.exit_code == 1
       and result.stdout.lines() == [
         "a  b  empty-close",
@@ -197,7 +201,7 @@ test "just the failures have transcripts, timeouts included" with scenarios {
 test "a program that can't be started fails its own pairs" with scenarios {
   with_tool(() => {
     Exec.register("notes.txt", Script { runnable: false })
-    result = run_command("-s half-close p=plain n=notes.txt")
+    result = run_command("--no-probe -s half-close p=plain n=notes.txt")
     expect result.stdout.contains("a=p b=n half-close: b couldn't be started: it isn't a program\n")
     expect result.stdout.ends_with("\n1 passed, 3 failed\n") and result.exit_code == 1
   })
@@ -223,7 +227,7 @@ fn logged(result: CommandResult, message: Str, fields: [Str]) -> List<Text> {
 
 test "each combination logs one verdict" with scenarios {
   with_tool(() => {
-    result = run_command("--log info -s simultaneous-close p=plain x=deaf")
+    result = run_command("--no-probe --log info -s simultaneous-close p=plain x=deaf")
     expect result.stderr.lines().size == 4
     expect logged(result, "verdict", ["a", "b", "scenario", "result", "reason"]).sorted() == [
       "p p simultaneous-close pass passed",
@@ -234,9 +238,33 @@ test "each combination logs one verdict" with scenarios {
   })
 }
 
+test "the probe's runs are logged, and a transcript says which side it was" with scenarios {
+  with_tool(() => {
+    result = run_command("--log info -s data-with-fin x=doubling")
+    expect logged(result, "verdict", ["a", "b", "result"]).sorted()
+      == ["probe probe pass", "probe x fail", "x probe fail", "x x pass"]
+    expect read_file("transcripts/x.probe.data-with-fin.txt")?.lines() is some(lines)
+      and lines[1..3] == [
+        "Side a:   x, run as doubling --send 500 --expect 20 --close first",
+        "Side b:   probe, the relay's own probe, given --send 20 --expect 500 --close after-peer",
+      ]
+    expect read_file("transcripts/probe.x.data-with-fin.txt") is some(text)
+      and text.contains("Side a:   probe, the relay's own probe, given --send 500 ")
+  })
+}
+
+test "with --no-probe, an implementation named probe is like any other" with scenarios {
+  with_tool(() => {
+    expect row(run_command("--no-probe -s simultaneous-close probe=deaf"), "probe", "probe")
+      == "TIMEOUT"
+    expect read_file("transcripts/probe.probe.simultaneous-close.txt") is some(text)
+      and text.contains("Side a:   probe, run as deaf --send 0 ")
+  })
+}
+
 test "the debug log has the frames and their delays" with scenarios {
   with_tool(() => {
-    result = run_command("--log debug --hold 1s -s late-final-ack p=plain")
+    result = run_command("--no-probe --log debug --hold 1s -s late-final-ack p=plain")
     fields: [Str] = ["from", "type", "seq", "length"]
     sent = logged(result, "frame sent", fields)
     expect sent[..2] == ["a DATA 0 100", "a FIN 100 0"] and sent.size == 8
@@ -261,7 +289,7 @@ test "each scenario sends, holds and cuts what it's said to" with scenarios {
     )
 
   with_tool(() => {
-    result = run_command("--log debug --delay 0s --hold 1s -s {scenario} p=plain")
+    result = run_command("--no-probe --log debug --delay 0s --hold 1s -s {scenario} p=plain")
     expect result.exit_code == 0
     fins =
       logged(result, "frame sent", ["type", "from", "seq"]).filter(it => it.starts_with("FIN "))
@@ -291,7 +319,7 @@ test "a folder that can't be made exits with 2, and starts nothing" with scenari
 test "a pass whose old transcript can't be removed exits with 3" with scenarios {
   with_tool(() => {
     write_file("transcripts/p.p.half-close.txt/in-the-way", "")
-    result = run_command("-s half-close p=plain")
+    result = run_command("--no-probe -s half-close p=plain")
     expect result.stdout == "a  b  half-close\np  p  pass\n\n1 passed, 0 failed\n"
     expect result.exit_code == 3 and result.stderr.contains("p.p.half-close.txt")
   })

@@ -65,8 +65,8 @@ pub fn run(a: Implementation, b: Implementation, scenario: Scenario, timing: Tim
 
   heading = """
     Scenario: {scenario.label()}, with --delay {timing.delay} --hold {timing.hold} --timeout {timing.timeout}
-    Side a:   {a.name}, run as {a.command_line(scenario.arguments(:a))}
-    Side b:   {b.name}, run as {b.command_line(scenario.arguments(:b))}
+    Side a:   {a.describe(scenario.arguments(:a))}
+    Side b:   {b.describe(scenario.arguments(:b))}
     Verdict:  {verdict.describe()}
     """
   Report { verdict, transcript: "{heading}\n\n{runner.session.render_transcript()}" }

@@ -22,7 +22,7 @@ expect_exit 0 "$PROGRAM" --help
 expect_text out usage
 
 expect_exit 1 "$PROGRAM" -s half-close quits=true
-expect_text out '0 passed, 1 failed'
+expect_text out '1 passed, 3 failed'
 
 # A matrix that can't be written isn't taken for a result.
 if [ -w /dev/full ]; then
@@ -34,17 +34,17 @@ fi
 peer="python3 '$(dirname "$0")/../examples/peer.py'"
 expect_exit 0 "$PROGRAM" --timeout 60s \
   small="$peer --frame-size 500 --window 1000" large="$peer --frame-size 65535 --window 1000000"
-expect_text out '32 passed, 0 failed'
+expect_text out '72 passed, 0 failed'
 
 # With tiny frames and no window to speak of, the ACKs fill every buffer on the way back, unless the
 # sender reads them while it still has data to write.
 expect_exit 0 "$PROGRAM" --timeout 60s -s unsent-data tiny="$peer --frame-size 4 --window 1000000"
-expect_text out '1 passed, 0 failed'
+expect_text out '4 passed, 0 failed'
 
 # A peer that's slow to start lets its input pipe fill, and the relay has to wait for room.
 expect_exit 0 "$PROGRAM" --timeout 60s -s unsent-data \
   eager="$peer --window 1000000" slow="sh -c 'sleep 1; exec \"\$@\"' sh $peer"
-expect_text out '4 passed, 0 failed'
+expect_text out '9 passed, 0 failed'
 
 expect_exit 1 "$PROGRAM" --timeout 60s -s unsent-data lossy="$peer --bug drop-unsent"
 expect_text out 'a closed its stream at 8192 bytes, but had 200000 to send'
@@ -98,7 +98,7 @@ while True:
     sys.stdout.buffer.write(b"\x02\0\0\0\0\0\0" * 10000)
     sys.stderr.write("x" * 10000)
 PYTHON
-expect_exit 1 "$PROGRAM" --timeout 3s -s unsent-data flood='python3 flood.py'
+expect_exit 1 "$PROGRAM" --no-probe --timeout 3s -s unsent-data flood='python3 flood.py'
 expect_text out TIMEOUT
 test "$(wc -l < transcripts/flood.flood.unsent-data.txt)" -lt 100100
 
@@ -111,7 +111,7 @@ while True:
 PYTHON
 python3 - "$PROGRAM" <<'PYTHON'
 import os, subprocess, sys
-command = [sys.argv[1], "--timeout", "4s", "-s", "half-close", "spin=python3 spin.py"]
+command = [sys.argv[1], "--no-probe", "--timeout", "4s", "-s", "half-close", "spin=python3 spin.py"]
 assert b"TIMEOUT" in subprocess.run(command, capture_output=True).stdout
 busy = os.times().children_user + os.times().children_system
 assert busy < 2, f"a run of 4 s used {busy:.1f} s of processor time"
@@ -129,7 +129,7 @@ slow="sh -c 'sleep 0.05; exit 7'"
 for limit in 48 61 100 128 256 777; do
   (
     ulimit -n "$limit"
-    expect_exit 1 "$PROGRAM" --timeout 60s --jobs 1000 x="$slow" y="$slow" z="$slow"
+    expect_exit 1 "$PROGRAM" --no-probe --timeout 60s --jobs 1000 x="$slow" y="$slow" z="$slow"
     count=$(grep -c 'exited with code 7' out)
     test "$count" = 72 || { echo "under a limit of $limit, only $count runs started"; exit 1; }
   )
