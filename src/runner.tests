@@ -7,6 +7,7 @@ import server/scenarios
 import ./fake_peer { FrameSize, Style, usual_frame_size }
 import ./frames { Parser }
 import ./helpers { ack, encode }
+import ./probe_process
 
 shared port Tap = Streams {
   note_write,
@@ -309,6 +310,80 @@ test "a reader that lets its pipe fill still gets every byte" with scenarios {
     () => {
       report = always(() => Tap.is_faithful(), () => run_pair(:plain, :plain, :unsent_data))
       expect report.verdict == :passed and Tap.is_complete()
+    },
+  )
+}
+
+// Runs the probe on one side, and a peer of this style on the other.
+fn run_with_probe(side: Side, style: Style, scenario: Scenario) -> Report {
+  peer = Implementation { name: "peer", program: "{side.peer().name}-{style.name}", arguments: [] }
+  timing = Timing { delay: 2ms, hold: 300ms, timeout: 10s }
+  match side {
+    :a => run(implementation.probe, peer, scenario, timing)
+    :b => run(peer, implementation.probe, scenario, timing)
+  }
+}
+
+fn with_probe(peer: concurrent fn(Str) -> u8, scene: fn()) {
+  scenarios.run(
+    () => 0,
+    autostart: false,
+    other_programs: program => {
+      role = probe_process.requested_role(Env.args()) else return peer(program)
+      probe_process.run(role)
+    },
+    scene,
+  )
+}
+
+test "a correct peer passes against the probe whatever its frames' size" (
+  side: Side,
+  style: CorrectStyle,
+  frames: FrameCount,
+  scenario: Scenario,
+) with scenarios {
+  size: FrameSize = Int(scenario.bytes_from(side.peer())).ceil_div(frames).clamp(1, 0xffff)
+  with_probe(
+    program => tapped_peer(program, [size; 2]),
+    () => {
+      expect run_with_probe(side, style, scenario).verdict == :passed
+    },
+  )
+}
+
+test "a peer that lingers and repeats itself passes against the probe" with scenarios {
+  with_probe(
+    program => lingering_peer(program, 50ms, 6s),
+    () => {
+      expect run_with_probe(each(Side.all), :plain, each(Scenario.all)).verdict == :passed
+    },
+  )
+}
+
+test "whatever fails, the probe isn't blamed for a frame" with scenarios {
+  (side, scenario): (Side, Scenario) = each((:a, :simultaneous_data), (:b, :half_close))
+  with_probe(
+    program => tapped_peer(program),
+    () => {
+      report = simulate(() => run_with_probe(side, :repeating, scenario))
+
+      // If the simulation breaks its streams, the probe exits with 1, and a fake peer with 3.
+      if report.verdict is :failed(blamed, fault) {
+        expect fault is :bad_exit(:signal(9 | 15)) | :not_started(_)
+          or fault == :bad_exit(:code(if blamed == side { 1 } else { 3 }))
+      }
+
+      if not Sim.has_faults() { expect report.verdict == :passed }
+    },
+  )
+}
+
+test "no order of events fails a correct peer of the probe" with scenarios {
+  (side, scenario): (Side, Scenario) = each((:a, :half_close), (:b, :simultaneous_data))
+  with_probe(
+    program => tapped_peer(program),
+    () => {
+      expect simulate(only: [], () => run_with_probe(side, :repeating, scenario)).verdict == :passed
     },
   )
 }
