@@ -1,7 +1,11 @@
 # Notes
 
 ## Open questions about the spec
-None.
+1. **Should the relay keep reading a side that's backed up, to see an early answer in time?** Rule 7
+   goes by when the relay reads the answer, and it stops reading a side while 16 KiB of its frames
+   wait. With `--delay 500ms`, a hasty side that repeated its DATA every 10 ms and answered after
+   100 ms passed `data-with-fin`, though it still failed `byte-by-byte`. Built: the buffers stay
+   finite, and are the same in the probe's runs as in any others.
 
 ## What must always hold
 1. A run never passes unless all the data that a side sent before it closed reached the peer before
@@ -22,6 +26,7 @@ None.
 ## Other rules
 - The relay judges a final acknowledgment, and never holds an early one back until it's due.
 - A side that never reads, and writes the right frames after a sleep, can pass.
+- Once the probe has closed, it doesn't acknowledge repeats that it reads later, and doesn't linger.
 - A run that timed out isn't run again, whatever the load was.
 - A run ends at its first fault, and both processes are killed, along with whatever they started.
 - A side also fails if it skips ahead in its data, acknowledges bytes that weren't delivered, writes

@@ -36,6 +36,17 @@ expect_exit 0 "$PROGRAM" --timeout 60s \
   small="$peer --frame-size 500 --window 1000" large="$peer --frame-size 65535 --window 1000000"
 expect_text out '72 passed, 0 failed'
 
+# README.md's example prints what it shows.
+root=$(dirname "$0")/..
+expect_exit 1 "$PROGRAM" -s half-close -s unsent-data good="$peer" lossy="$peer --bug drop-unsent"
+sed -n '/^    a  *b  *half-close/,/ passed, /s/^\(    \)\{0,1\}//p' "$root/README.md" | diff - out
+
+# The probe needs no other file, and no particular folder, name or PATH.
+mkdir bin elsewhere
+cp "$PROGRAM" bin/renamed
+expect_exit 1 sh -c 'cd elsewhere && PATH=../bin renamed -s half-close missing=./missing'
+expect_text out 'probe    probe    pass'
+
 # With tiny frames and no window to speak of, the ACKs fill every buffer on the way back, unless the
 # sender reads them while it still has data to write.
 expect_exit 0 "$PROGRAM" --timeout 60s -s unsent-data tiny="$peer --frame-size 4 --window 1000000"
