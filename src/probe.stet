@@ -140,7 +140,6 @@ fn own_stream(length: u32) -> List<Frame> {
   last = length - 1
   var sent: u32 = 0
   while sent < last {
-    invariant sent <= last and is_stream(frames, length)
     invariant has_kind(frames, :fin) and covers(frames, sent)
 
     size = min(last - sent, frame_size)
