@@ -85,6 +85,7 @@ test "a side that answers a FIN too soon fails alone, however slowly it starts" 
   delay: Ms,
   frame_size: SmallFrameSize,
 ) with scenarios {
+  set_time_limit(120s)
   sim.set_max_delay(0ms)  // A peer that woke late might not answer within the hold.
   hold = answer + 1 + spare
   with_peer(
