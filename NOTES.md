@@ -1,11 +1,7 @@
 # Notes
 
 ## Open questions about the spec
-1. **Should the relay keep reading a side that's backed up, to see an early answer in time?** Rule 7
-   goes by when the relay reads the answer, and it stops reading a side while 16 KiB of its frames
-   wait. With `--delay 500ms`, a hasty side that repeated its DATA every 10 ms and answered after
-   100 ms passed `data-with-fin`, though it still failed `byte-by-byte`. Built: the buffers stay
-   finite, and are the same in the probe's runs as in any others.
+None.
 
 ## What must always hold
 1. A run never passes unless all the data that a side sent before it closed reached the peer before
@@ -19,9 +15,15 @@
    leaves to it, such as its frame size, its window or when it retransmits.
 7. Unless the probe is left out, an implementation that answers a FIN within `--hold`, without
    waiting for the data, fails `byte-by-byte` and `data-with-fin` as side a, even when it's the only
-   one given and is slow to start.
+   one given and is slow to start. That goes by when the relay reads the answer, and the relay stops
+   reading a side while 16 KiB of its frames wait.
 8. The probe keeps the protocol, whatever its peer does. It's never blamed for a frame, and a correct
    implementation that finishes in time passes against it.
+9. However a side's writes are cut, no byte is handed over before its holds and splits allow, no
+   chunk runs across a split, and every wait ends by itself.
+10. Every rule for the built-in scenarios' bytes, verdicts, blame and transcripts holds for any
+    scenario that a file can describe.
+11. Without a scenario file, nothing that files add shows in a run or its answer.
 
 ## Other rules
 - The relay judges a final acknowledgment, and never holds an early one back until it's due.
@@ -42,7 +44,15 @@
 - A transcript is named `A.B.SCENARIO.txt`, and a pass removes the one from an earlier failure. One
   that can't be saved is printed below the matrix.
 - A transcript shows 12 bytes of each payload, the first and last 50,000 lines, and the last 16 KiB
-  of each side's standard error. It marks what it leaves out.
+  of each side's standard error. It marks what it leaves out, which is never a file's hold or split.
 - A name has only ASCII letters, digits, `-`, `_` and `+`, and two can't differ just in case.
 - A command is split into words as a shell would, but no shell runs it and nothing is expanded.
 - Ctrl-C kills the implementations and prints no matrix. Transcripts that were saved stay.
+- `-s` takes a name as it's written, capitals included. A built-in one may also have `_` for `-`,
+  unless a file has a scenario of just that name.
+- A scenario file's numbers are plain digits, and its TIME is one word. Its lines may end in CR LF,
+  and a comment may have any bytes. Only the first mistake that's found is reported.
+- A hold is timed from when the relay read its frame, so it also runs while frames ahead of it wait.
+- A frame that's written too late to be delivered still uses its holds and splits. So does one that
+  has a longer wait at the same place. A run that fails doesn't list its unused lines.
+- A transcript gives a file's lines without their comments, and with each default TIME written out.
