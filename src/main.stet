@@ -10,12 +10,12 @@ import ./implementation { Implementation }
 import ./matrix { Combination, Outcome }
 import ./probe_process
 import ./runner { Report, Timing }
-import ./scenario { Scenario }
+import ./scenario { BuiltIn, Scenario }
 
 // Checks that implementations of the stream protocol close connections correctly with each other.
 data Options {
   implementations: Operands,  // NAME=COMMAND, as in py='python3 peer.py'
-  scenarios: List<Scenario>,  // run only these scenarios
+  scenarios: List<BuiltIn>,  // run only these scenarios
   no_probe: Bool,  // leave out the relay's own implementation, which is named probe
   out: cli.File?,  // the folder for the transcripts of failures (transcripts by default)
   jobs: Jobs = 4,  // how many pairs to run at once
@@ -39,16 +39,15 @@ type Delay = Duration where it >= 0s
 type Timeout = Duration where it > 0s
 
 // The scenarios that were asked for, each once, or all of them if none was.
-fn chosen_scenarios(asked: [Scenario]) -> List<Scenario> {
-  claim every scenario: Scenario {
-    result.count(it => it == scenario)
-      == if asked.is_empty() or asked.has(scenario) { 1 } else { 0 }
+fn chosen_scenarios(asked: [BuiltIn]) -> List<Scenario> {
+  claim every built_in: BuiltIn {
+    result.count(it => it == built_in.scenario())
+      == if asked.is_empty() or asked.has(built_in) { 1 } else { 0 }
   }
 
   claim result.size > 0
 
-  prove every scenario: Scenario { Scenario.all.count(it => it == scenario) == 1 }
-  Scenario.all.filter(scenario => asked.is_empty() or asked.has(scenario))
+  BuiltIn.all.filter(it => asked.is_empty() or asked.has(it)).map(it => it.scenario())
 }
 
 // Those that the operands name, and then the probe if it takes part.
@@ -133,7 +132,7 @@ fn run_one(
   b = implementations[combination.b]
   report = runner.run(a, b, combination.scenario, timing)
   outcome = Outcome { combination, verdict: report.verdict }
-  scenario = combination.scenario.label()
+  scenario = combination.scenario.name
   name = "{a.name}.{b.name}.{scenario}.txt"
   file: Path = "{folder}/{name}"
   failure = "\na={a.name} b={b.name} {scenario}: {report.verdict.describe()}\n"

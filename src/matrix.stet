@@ -97,7 +97,7 @@ fn rows(names: [Text], scenarios: [Scenario], outcomes: [Outcome]) -> List<List<
   claim has_cells(result, names, scenarios, outcomes)
 
   var heading: List<Text> = ["a", "b"]
-  heading.append(scenarios.map(scenario => scenario.label()))
+  heading.append(scenarios.map(scenario => Text(scenario.name)))
   width = scenarios.size
   [heading] + List.filled_by(
     names.size * names.size,
@@ -133,7 +133,7 @@ spec fn is_shown(
 ) -> Bool {
   row.get(0) == names.get(outcome.combination.a)
     and row.get(1) == names.get(outcome.combination.b)
-    and heading.get(column) == outcome.combination.scenario.label()
+    and heading.get(column) == outcome.combination.scenario.name
     and row.get(column) == cell(outcome.verdict)
 }
 

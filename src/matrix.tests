@@ -1,9 +1,11 @@
+import ./scenario { BuiltIn }
+
 test "the matrix has a row for each ordered pair, and counts a timeout as a failure" {
-  scenarios: List<Scenario> = [:half_close, :unsent_data]
+  scenarios = [BuiltIn.half_close.scenario(), BuiltIn.unsent_data.scenario()]
   outcomes = combinations(2, scenarios).map(combination => {
-    verdict: Verdict = match (combination.a, combination.b, combination.scenario) {
-      (0, 1, :unsent_data) => :timed_out
-      (1, 0, :half_close) => :failed(:a, :early_exit)
+    verdict: Verdict = match (combination.a, combination.b, combination.scenario.name[..]) {
+      (0, 1, "unsent-data") => :timed_out
+      (1, 0, "half-close") => :failed(:a, :early_exit)
       else => :passed
     }
 

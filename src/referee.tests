@@ -1,4 +1,5 @@
 import ./helpers { ack, data_frame, fin, fin_ack }
+import ./scenario { BuiltIn }
 
 // Each of these frames is sent, and then delivered before the next.
 fn relayed(side: Side, frames: [Frame]) -> List<Event> {
@@ -7,8 +8,8 @@ fn relayed(side: Side, frames: [Frame]) -> List<Event> {
   events
 }
 
-fn judge(scenario: Scenario, events: [Event]) -> Verdict? {
-  var referee = Referee.new(scenario)
+fn judge(built_in: BuiltIn, events: [Event]) -> Verdict? {
+  var referee = Referee.new(built_in.scenario())
   for event in events { referee.observe(event) }
   referee.verdict
 }
@@ -29,7 +30,7 @@ test "a half-close passes once both sides have exited" {
 }
 
 test "each side's state follows the frames" {
-  var referee = Referee.new(:half_close), states = List<Text>()
+  var referee = Referee.new(BuiltIn.half_close.scenario()), states = List<Text>()
   for event in half_close() {
     referee.observe(event)
     states.push("{referee.state_of(:a).name} {referee.state_of(:b).name}")
@@ -49,7 +50,7 @@ test "each side's state follows the frames" {
 }
 
 test "each side's next duty follows the frames" {
-  var referee = Referee.new(:half_close), duties: List<(Duty?, Duty?)> = []
+  var referee = Referee.new(BuiltIn.half_close.scenario()), duties: List<(Duty?, Duty?)> = []
   for event in half_close() + exits {
     duties.push((referee.duty_of(:a), referee.duty_of(:b)))
     referee.observe(event)

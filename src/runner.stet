@@ -52,7 +52,7 @@ pub fn run(a: Implementation, b: Implementation, scenario: Scenario, timing: Tim
   fields: List<(LogLine, LogLine)> = [
     ("a", "{a.name}"),
     ("b", "{b.name}"),
-    ("scenario", "{scenario.label()}"),
+    ("scenario", "{scenario.name}"),
   ]
   verdict = with Log = logging.ExtraFields { fields } {
     reached = runner.relay(timing.timeout)
@@ -64,7 +64,7 @@ pub fn run(a: Implementation, b: Implementation, scenario: Scenario, timing: Tim
   runner.processes.stop_all()
 
   heading = """
-    Scenario: {scenario.label()}, with --delay {timing.delay} --hold {timing.hold} --timeout {timing.timeout}
+    Scenario: {scenario.name}, with --delay {timing.delay} --hold {timing.hold} --timeout {timing.timeout}
     Side a:   {a.describe(scenario.arguments(:a))}
     Side b:   {b.describe(scenario.arguments(:b))}
     Verdict:  {verdict.describe()}

@@ -8,6 +8,7 @@ import ./fake_peer { FrameSize, Style, usual_frame_size }
 import ./frames { Parser }
 import ./helpers { ack, encode }
 import ./probe_process
+import ./scenario { BuiltIn }
 
 shared port Tap = Streams {
   note_write,
@@ -76,14 +77,14 @@ fn with_peers(scene: fn()) {
 fn run_pair(
   a: Style,
   b: Style,
-  scenario: Scenario,
+  built_in: BuiltIn,
   hold: Duration = 300ms,
   delay: Duration = 2ms,
 ) -> Report {
   run(
     Implementation { name: "a", program: "a-{a.name}", arguments: [] },
     Implementation { name: "b", program: "b-{b.name}", arguments: [] },
-    scenario,
+    built_in.scenario(),
     Timing { delay, hold, timeout: 10s + hold * 3 },
   )
 }
@@ -91,7 +92,7 @@ fn run_pair(
 test "a correct pair gets every byte, and only ever a prefix of what was sent" with scenarios {
   a: Style = each(:plain, :windowed)
   b: Style = each(:plain, :windowed)
-  scenario = each(Scenario.all)
+  scenario = each(BuiltIn.all)
   with_peers(() => {
     report = always(() => Tap.is_faithful(), () => run_pair(a, b, scenario))
     expect report.verdict == :passed and Tap.is_complete()
@@ -105,7 +106,7 @@ type FrameCount = Int where 1 <= it <= 60
 test "a correct pair passes whatever its frames' sizes" (
   a: (CorrectStyle, FrameCount),
   b: (CorrectStyle, FrameCount),
-  scenario: Scenario,
+  scenario: BuiltIn,
 ) with scenarios {
   sizes: [FrameSize; 2] = [
     Int(scenario.a_sends).ceil_div(a.1).clamp(1, 0xffff),
@@ -123,10 +124,10 @@ test "a correct pair passes whatever its frames' sizes" (
 
 test "whatever fails, the bytes stay a prefix, and no data arrives after its final acknowledgment"
     with scenarios {
-  scenario: Scenario = each(:half_close, :simultaneous_close, :data_with_fin)
+  scenario: BuiltIn = each(:half_close, :simultaneous_close, :data_with_fin)
   with_peers(() => {
     report = always(
-      () => Tap.is_faithful() and Tap.closes_in_order(scenario),
+      () => Tap.is_faithful() and Tap.closes_in_order(scenario.scenario()),
       () => simulate(() => run_pair(:repeating, :windowed, scenario)),
     )
 
@@ -145,7 +146,7 @@ test "whatever fails, the bytes stay a prefix, and no data arrives after its fin
 }
 
 test "no order of events fails a correct pair" with scenarios {
-  scenario: Scenario = each(:half_close, :simultaneous_close, :simultaneous_data)
+  scenario: BuiltIn = each(:half_close, :simultaneous_close, :simultaneous_data)
   with_peers(() => {
     expect simulate(only: [], () => run_pair(:repeating, :plain, scenario)).verdict == :passed
   })
@@ -153,7 +154,7 @@ test "no order of events fails a correct pair" with scenarios {
 
 // The hold has to outlast any freeze, or a hasty peer would wake to find the data already there.
 test "no fault lets a buggy peer pass" with scenarios {
-  (b, scenario): (Style, Scenario) =
+  (b, scenario): (Style, BuiltIn) =
     each((:hasty, :byte_by_byte), (:lossy, :half_close), (:deaf, :simultaneous_close))
 
   with_peers(() => {
@@ -247,7 +248,7 @@ type PeriodMs = Int where 10 <= it <= 200
 type DelayMs = Int where 0 <= it <= 200
 
 test "a lingering pair passes whatever the delay, and however often it repeats itself" (
-  scenario: Scenario,
+  scenario: BuiltIn,
   period: PeriodMs,
   delay: DelayMs,
 ) with scenarios {
@@ -315,7 +316,8 @@ test "a reader that lets its pipe fill still gets every byte" with scenarios {
 }
 
 // Runs the probe on one side, and a peer of this style on the other.
-fn run_with_probe(side: Side, style: Style, scenario: Scenario) -> Report {
+fn run_with_probe(side: Side, style: Style, built_in: BuiltIn) -> Report {
+  scenario = built_in.scenario()
   peer = Implementation { name: "peer", program: "{side.peer().name}-{style.name}", arguments: [] }
   timing = Timing { delay: 2ms, hold: 300ms, timeout: 10s }
   match side {
@@ -340,9 +342,10 @@ test "a correct peer passes against the probe whatever its frames' size" (
   side: Side,
   style: CorrectStyle,
   frames: FrameCount,
-  scenario: Scenario,
+  scenario: BuiltIn,
 ) with scenarios {
-  size: FrameSize = Int(scenario.bytes_from(side.peer())).ceil_div(frames).clamp(1, 0xffff)
+  size: FrameSize =
+    Int(scenario.scenario().bytes_from(side.peer())).ceil_div(frames).clamp(1, 0xffff)
   with_probe(
     program => tapped_peer(program, [size; 2]),
     () => {
@@ -355,13 +358,13 @@ test "a peer that lingers and repeats itself passes against the probe" with scen
   with_probe(
     program => lingering_peer(program, 50ms, 6s),
     () => {
-      expect run_with_probe(each(Side.all), :plain, each(Scenario.all)).verdict == :passed
+      expect run_with_probe(each(Side.all), :plain, each(BuiltIn.all)).verdict == :passed
     },
   )
 }
 
 test "whatever fails, the probe isn't blamed for a frame" with scenarios {
-  (side, scenario): (Side, Scenario) = each((:a, :simultaneous_data), (:b, :half_close))
+  (side, scenario): (Side, BuiltIn) = each((:a, :simultaneous_data), (:b, :half_close))
   with_probe(
     program => tapped_peer(program),
     () => {
@@ -379,7 +382,7 @@ test "whatever fails, the probe isn't blamed for a frame" with scenarios {
 }
 
 test "no order of events fails a correct peer of the probe" with scenarios {
-  (side, scenario): (Side, Scenario) = each((:a, :half_close), (:b, :simultaneous_data))
+  (side, scenario): (Side, BuiltIn) = each((:a, :half_close), (:b, :simultaneous_data))
   with_probe(
     program => tapped_peer(program),
     () => {

@@ -1,4 +1,5 @@
 // What each side is told to do in each scenario, and how the relay paces their frames.
+import ./implementation { Name }
 import ./pacing { Cut, Hold, Pace }
 
 // Side a is the first of a pair, and always closes as soon as it has written its data.
@@ -19,9 +20,14 @@ pub table Turn | word: Str {
   after_peer   | "after-peer"
 }
 
+// How much one side writes, and how that's paced on the way to its peer.
+pub data Direction { sends: u32, pace: Pace }
+
+pub data Scenario { name: Name, from_a: Direction, from_b: Direction, b_closes: Turn }
+
 // `unsent_data` has more than a pipe and the relay's read-ahead can hold between them, so even a
 // sender with no window still has some left when its application closes.
-pub table Scenario   | a_sends: u32 | b_sends: u32 | b_closes: Turn | cut: Cut     | hold: Hold {
+pub table BuiltIn    | a_sends: u32 | b_sends: u32 | b_closes: Turn | cut: Cut     | hold: Hold {
   empty_close        | 0            | 0            | :after_peer    | :by_frame    | :nothing
   half_close         | 100          | 3000         | :after_peer    | :by_frame    | :nothing
   byte_by_byte       | 40           | 60           | :after_peer    | :up_to(1)    | :first(:payload)
@@ -32,17 +38,27 @@ pub table Scenario   | a_sends: u32 | b_sends: u32 | b_closes: Turn | cut: Cut  
   late_final_ack     | 100          | 200          | :after_peer    | :by_frame    | :first(:fin_ack)
 }
 
-// Its name as the command line spells it.
-pub fn Scenario.label(self) -> Text { @name.replace("_", "-") }
-
-pub fn Scenario.pace(self) -> Pace { Pace { cut: @cut, hold: @hold } }
-
-pub fn Scenario.bytes_from(self, side: Side) -> u32 {
-  match side {
-    :a => @a_sends
-    :b => @b_sends
+// A built-in scenario paces both sides alike.
+pub fn BuiltIn.scenario(self) -> Scenario {
+  pace = Pace { cut: @cut, hold: @hold }
+  Scenario {
+    name: @name.replace("_", "-"),
+    from_a: Direction { sends: @a_sends, pace },
+    from_b: Direction { sends: @b_sends, pace },
+    b_closes: @b_closes,
   }
 }
+
+pub fn Scenario.direction(self, writer: Side) -> edit Direction {
+  match writer {
+    :a => @from_a
+    :b => @from_b
+  }
+}
+
+pub fn Scenario.pace(self, side: Side) -> Pace { @direction(side).pace }
+
+pub fn Scenario.bytes_from(self, side: Side) -> u32 { @direction(side).sends }
 
 pub fn Scenario.turn_of(self, side: Side) -> Turn {
   match side {
@@ -69,15 +85,15 @@ pub fn Scenario.arguments(self, side: Side) -> List<Text> {
 pub fn byte_at(offset: Size) -> u8 { u8(offset % 251) }
 
 test "each side is told its own part" {
-  expect Scenario.half_close.arguments(:a).join(" ") == "--send 100 --expect 3000 --close first"
-  expect Scenario.half_close.arguments(:b).join(" ")
-    == "--send 3000 --expect 100 --close after-peer"
+  scenario = BuiltIn.half_close.scenario()
+  expect scenario.arguments(:a).join(" ") == "--send 100 --expect 3000 --close first"
+  expect scenario.arguments(:b).join(" ") == "--send 3000 --expect 100 --close after-peer"
 }
 
 // A correct side may wait for its data to be acknowledged before it sends a FIN, and that ACK could
 // be stuck behind the FIN that's waiting for it.
 test "FINs are only made to wait for each other if neither side needs anything first" {
-  for scenario in Scenario.all.filter(scenario => scenario.hold is :fins_cross) {
+  for scenario in BuiltIn.all.filter(scenario => scenario.hold is :fins_cross) {
     expect scenario.a_sends == 0 and scenario.b_sends == 0 and scenario.b_closes == :first
   }
 }

@@ -22,8 +22,8 @@ pub type Session {
 
   // Both directions are paced as the scenario says, and FINs that are to cross are released just
   // when both sides have sent one.
-  claim @from_a.pacer.pace == @referee.scenario.pace()
-    and @from_b.pacer.pace == @referee.scenario.pace()
+  claim @from_a.pacer.pace == @referee.scenario.pace(:a)
+    and @from_b.pacer.pace == @referee.scenario.pace(:b)
   claim if @referee.verdict is none {
     @from_b.pacer.both_closed == @from_a.pacer.both_closed
       and @from_a.pacer.both_closed
@@ -84,8 +84,11 @@ pub fn Session.new(scenario: Scenario, delay: Duration, hold_time: Duration) -> 
     result.route(side).pacer.delay == delay and result.route(side).pacer.hold_time == hold_time
   }
 
-  route = Route.new(scenario.pace(), delay, hold_time)
-  Session { referee: Referee.new(scenario), from_a: route, from_b: route }
+  Session {
+    referee: Referee.new(scenario),
+    from_a: Route.new(scenario.pace(:a), delay, hold_time),
+    from_b: Route.new(scenario.pace(:b), delay, hold_time),
+  }
 }
 
 pub fn Session.verdict(self) -> Verdict? { @referee.verdict }
@@ -163,7 +166,7 @@ pub fn Session.next_due(self, writer: Side) -> Duration? {
   // peer's.
   claim if result is none and @verdict() is none and @route(writer).is_open {
     @handed(writer.peer()) + rest_of(@written(writer)) == @written(writer)
-      or @referee.scenario.hold is :fins_cross
+      or @referee.scenario.pace(writer).hold is :fins_cross
         and has_kind(@view(writer).wrote, :fin)
         and not has_kind(@view(writer.peer()).wrote, :fin)
   }

@@ -1,4 +1,7 @@
 import ./helpers { ack, data_frame, encode, fin, fin_ack }
+import ./scenario { BuiltIn }
+
+fn session_of(built_in: BuiltIn) -> Session { Session.new(built_in.scenario(), 2ms, 300ms) }
 
 // Delivers all of the writer's chunks that time will release, and returns their bytes.
 fn Session.flush(edit self, writer: Side) -> List<u8> {
@@ -18,7 +21,7 @@ fn Session.relay(edit self, writer: Side, frame: Frame, now: Duration) {
 }
 
 fn closed_session() -> Session {
-  var session = Session.new(:empty_close, 2ms, 300ms)
+  var session = session_of(:empty_close)
   session.relay(:a, fin(0), 0ms)
   session.relay(:b, fin_ack(0), 10ms)
   session.relay(:b, fin(0), 20ms)
@@ -28,7 +31,7 @@ fn closed_session() -> Session {
 }
 
 test "a transcript has each frame, delay, chunk and change of state" {
-  var session = Session.new(:empty_close, 2ms, 300ms)
+  var session = session_of(:empty_close)
   session.relay(:a, fin(0), 1ms)
   session.receive(:b, encode(ack(1)) + [2, 0], 5ms)
   expect session.render_transcript().lines() == [
@@ -46,13 +49,10 @@ test "a transcript has each frame, delay, chunk and change of state" {
   ]
 }
 
-test "the peer gets the same bytes however they were written" (
-  scenario: Scenario,
-  sizes: List<u8>,
-) {
+test "the peer gets the same bytes however they were written" (scenario: BuiltIn, sizes: List<u8>) {
   total = min(Int(scenario.a_sends), 2000)
   stream = encode(data_frame(0, total / 2)) + encode(ack(0)) + encode(data_frame(total / 2, total))
-  var session = Session.new(scenario, 2ms, 300ms), at = 0, received = List<u8>()
+  var session = session_of(scenario), at = 0, received = List<u8>()
   for size in sizes {
     chunk = stream[at..].first_items(size)
     session.receive(:a, chunk, 0s)
@@ -66,7 +66,7 @@ test "the peer gets the same bytes however they were written" (
 }
 
 test "in a simultaneous close, neither FIN arrives until both are sent" {
-  var session = Session.new(:simultaneous_close, 2ms, 300ms)
+  var session = session_of(:simultaneous_close)
   first = each(Side.all)
   session.receive(first, encode(fin(0)), 0s)
   expect session.due_chunk(first, 1h) == [] and session.next_due(first) is none
@@ -75,7 +75,7 @@ test "in a simultaneous close, neither FIN arrives until both are sent" {
 }
 
 test "reading stops while whole frames are waiting, but never for a partial one" {
-  var session = Session.new(:unsent_data, 2ms, 300ms)
+  var session = session_of(:unsent_data)
   largest = encode(data_frame(0, 0xffff))
   session.receive(:a, largest[..0xffff], 0s)
   expect not session.should_pause(:a)
