@@ -4,6 +4,7 @@
 import cli
 import io
 import logging
+import system
 import tasks
 import unix
 import ./implementation { Implementation }
@@ -11,11 +12,15 @@ import ./matrix { Combination, Outcome }
 import ./probe_process
 import ./runner { Report, Timing }
 import ./scenario { BuiltIn, Scenario }
+import ./scenario_file { Refusal }
 
 // Checks that implementations of the stream protocol close connections correctly with each other.
 data Options {
   implementations: Operands,  // NAME=COMMAND, as in py='python3 peer.py'
-  scenarios: List<BuiltIn>,  // run only these scenarios
+  // run only these scenarios: empty-close, half-close, byte-by-byte, data-with-fin,
+  // simultaneous-close, simultaneous-data, unsent-data, late-final-ack or one from a file
+  scenarios: List<Text>,
+  scenario_files: List<cli.File>,  // add the scenarios in this file
   no_probe: Bool,  // leave out the relay's own implementation, which is named probe
   out: cli.File?,  // the folder for the transcripts of failures (transcripts by default)
   jobs: Jobs = 4,  // how many pairs to run at once
@@ -27,7 +32,8 @@ data Options {
 
 Options is cli.Cli {
   implementations as "IMPLEMENTATION"
-  scenarios as "-s --scenario"
+  scenarios as "-s --scenario NAME"
+  scenario_files as "-f --scenario-file FILE"
   out as "-o --out FOLDER"
   jobs as "-j --jobs"
   log as "--log LEVEL"
@@ -38,16 +44,48 @@ type Jobs = Int where it >= 1
 type Delay = Duration where it >= 0s
 type Timeout = Duration where it > 0s
 
-// The scenarios that were asked for, each once, or all of them if none was.
-fn chosen_scenarios(asked: [BuiltIn]) -> List<Scenario> {
-  claim every built_in: BuiltIn {
-    result.count(it => it == built_in.scenario())
-      == if asked.is_empty() or asked.has(built_in) { 1 } else { 0 }
+// The built-in scenarios, and then each file's.
+fn read_scenarios(files: [cli.File]) -> List<Scenario> {
+  var known = BuiltIn.all.map(it => it.scenario())
+  for file in files {
+    bytes = io.read(file.path()) catch e { fail cli.invalid("close-relay", "{e}") }
+    scenario_file.add_scenarios(edit known, bytes.utf8_lossy()) catch e {
+      name = system.unquoted_line(file.text())
+      message: LogLine = match e {
+        :at_line(number, problem) => "{name}:{number}: {problem.message}"
+        :no_scenario => "{name}: the file has no scenario"
+      }
+
+      fail cli.invalid("close-relay", message)
+    }
   }
 
-  claim result.size > 0
+  known
+}
 
-  BuiltIn.all.filter(it => asked.is_empty() or asked.has(it)).map(it => it.scenario())
+// The scenarios that were asked for, each once, or all of them if none was.
+fn chosen_scenarios(known: [Scenario], asked: [Text]) -> List<Scenario> {
+  claim if succeeds {
+    result == known.filter(it => asked.is_empty() or asked.any(word => is_meant(it, word, known)))
+  }
+
+  claim fails == any word in asked { not known.any(it => is_meant(it, word, known)) }
+  claim if succeeds and known.size > 0 { result.size > 0 }
+
+  if asked.any(word => not known.any(it => is_meant(it, word, known))) {
+    names = system.unquoted_line(known.map(it => Text(it.name)).join(", "))
+    fail cli.invalid("close-relay", "--scenario has to be one of {names}")
+  }
+
+  known.filter(it => asked.is_empty() or asked.any(word => is_meant(it, word, known)))
+}
+
+// A built-in scenario may also be spelled with _ for -, unless that's another scenario's name.
+fn is_meant(scenario: Scenario, word: Str, known: [Scenario]) -> Bool {
+  scenario.name == word
+    or BuiltIn.from_name(word.replace("-", "_")) is some(built_in)
+      and scenario == built_in.scenario()
+      and not known.any(it => it.name == word)
 }
 
 // Those that the operands name, and then the probe if it takes part.
@@ -226,10 +264,13 @@ fn main() -> u8 {
     cli.read<Options> failed cli.Error { reason: :help, .. }
       or probe_process.run called
       or any cli.read<Options>(_, _, _, _, _) returned options {
-        any run_all(players, _, _, _, _) returned runs {
+        any run_all(players, played, _, _, _) returned runs {
           players.size == options.implementations.size + (if options.no_probe { 0 } else { 1 })
             and (options.no_probe or players.last() == implementation.probe)
-            and is_complete(runs, players.size, chosen_scenarios(options.scenarios))
+            and (any read_scenarios(_) returned listed {
+              chosen_scenarios(listed, options.scenarios) returned played
+            })
+            and is_complete(runs, players.size, played)
             and every run in runs { run.outcome.verdict is :passed }
         }
       }
@@ -253,6 +294,8 @@ fn main() -> u8 {
   if probe_process.requested_role(Env.args()) is some(role) { return probe_process.run(role) }
 
   options = cli.read<Options>("close-relay") catch e { return cli.report(e) }
+  known = read_scenarios(options.scenario_files) catch e { return cli.report(e) }
+  scenarios = chosen_scenarios(known, options.scenarios) catch e { return cli.report(e) }
   implementations = read_implementations(options.implementations, not options.no_probe) catch e {
     return cli.report(e)
   }
@@ -260,7 +303,6 @@ fn main() -> u8 {
   folder: Path = if options.out is some(named) { named.path() } else { "transcripts" }
   io.make_folders(folder) catch e { return io.report(2, "close-relay: {e}") }
 
-  scenarios = chosen_scenarios(options.scenarios)
   timing = Timing { delay: options.delay, hold: options.hold, timeout: options.timeout }
   runs = with Log = logging.JsonLogger.new(min_level: options.log) {
     run_all(implementations, scenarios, timing, folder, jobs_that_fit(options.jobs))

@@ -325,3 +325,66 @@ test "a pass whose old transcript can't be removed exits with 3" with scenarios 
     expect result.exit_code == 3 and result.stderr.contains("p.p.half-close.txt")
   })
 }
+
+test "files add scenarios after the built-in ones, in the order given" with scenarios {
+  with_tool(() => {
+    write_file("z.txt", "scenario zed\nscenario Both_1\nb closes first\nb sends 9000")
+    write_file("y.txt", concat(["# caf", [0xe9], "\nscenario why\na sends 50\na chunks 3\n"]))
+    all = run_command("-f z.txt --scenario-file y.txt p=plain")
+    expect all.stdout.lines()[0].ends_with("late-final-ack  zed   Both_1  why")
+    expect all.stdout.ends_with("\n44 passed, 0 failed\n") and all.exit_code == 0
+    chosen = run_command("-s why -s Both_1 -f z.txt -s half-close -f y.txt -s why p=plain")
+    expect chosen.stdout.lines()[0] == "a      b      half-close  Both_1  why"
+  })
+}
+
+test "a file's scenario is judged and logged like any other" with scenarios {
+  with_tool(() => {
+    write_file("mine.txt", "scenario big-reply\nb sends 70000")
+    result = run_command("-f mine.txt -s big-reply --log info x=lossy")
+    expect logged(result, "verdict", ["a", "b", "scenario", "result"]).sorted() == [
+      "probe probe big-reply pass",
+      "probe x big-reply fail",
+      "x probe big-reply pass",
+      "x x big-reply fail",
+    ]
+    expect result.exit_code == 1
+      and read_file("transcripts/probe.x.big-reply.txt") is some(text)
+      and text.contains("VERDICT: b closed its stream at 2000 bytes, but had 70000 to send")
+  })
+}
+
+test "a built-in name may be spelled with _, unless a file has that name" with scenarios {
+  with_tool(() => {
+    write_file("mine.txt", "scenario half_close")
+    result = run_command("--no-probe -f mine.txt -s half_close -s byte_by-byte p=plain")
+    expect result.stdout.lines()[0] == "a  b  byte-by-byte  half_close"
+  })
+}
+
+test "the help names the built-in scenarios" with scenarios {
+  with_tool(() => {
+    help = run_command("--help").stdout
+    expect BuiltIn.all.all(it => help.contains(it.scenario().name))
+  })
+}
+
+test "a file that can't be used exits with 2, and starts nothing" with scenarios {
+  with_tool(() => {
+    write_file("good.txt", "scenario fine")
+    write_file("my files/bad.txt", "scenario unchosen\n\nb sends lots")
+    write_file("empty.txt", "# nothing yet\n")
+    (arguments, message) = each(
+      ("-f 'my files/bad.txt'", " my files/bad.txt:3: expected 'SIDE sends N'"),
+      ("-f good.txt", " good.txt:1: a built-in or earlier scenario has this name"),
+      ("-f empty.txt", " empty.txt: the file has no scenario"),
+      ("-f missing.txt", "missing.txt"),
+      ("-f 'my files'", "my files"),
+      ("-s Fine", "late-final-ack, fine"),
+    )
+
+    result = run_command("-f good.txt -s fine {arguments} p=plain")
+    expect result.exit_code == 2 and result.stdout == "" and result.stderr.contains(message)
+    expect Exec.calls.is_empty()
+  })
+}

@@ -1,0 +1,121 @@
+// Reads the scenarios that a user has written. README.md describes the lines.
+import ./implementation { Name }
+import ./pacing { Pace }
+import ./scenario { Direction, Scenario, Side, Turn }
+
+const max_length = 10_000_000
+const blanks = ascii_set(" \t")
+
+pub table Problem  | message: LogLine {
+  outside_scenario | "expected 'scenario NAME' before any other line"
+  bad_heading      | "expected 'scenario NAME', where NAME is one word"
+  bad_name         | "a name can only have letters, digits, -, _ and +"
+  name_taken       | "a built-in or earlier scenario has this name, whatever its capitals"
+  unknown_line     | "expected 'scenario NAME', or a or b and then sends, closes or chunks"
+  bad_sends        | "expected 'SIDE sends N', where N is from 0 to 10000000"
+  bad_closes       | "expected 'b closes first' or 'b closes after-peer'"
+  bad_chunks       | "expected 'SIDE chunks N', where N is at least 1"
+  second_sends     | "this side already has a 'sends' line"
+  second_closes    | "this side already has a 'closes' line"
+  second_chunks    | "this side already has a 'chunks' line"
+}
+
+pub type Refusal = at_line(Int, Problem) | no_scenario
+
+// A line that isn't blank, without its comment. The first in a file has the number 1.
+type Line { number: Int, words: List<Text> }
+
+fn lines_in(text: Str) -> List<Line> {
+  var lines = List<Line>()
+  for at, line in text.lines() {
+    words = line.cut('#').0.split_in(blanks).filter(word => not word.is_empty())
+    if not words.is_empty() {
+      lines.push(Line { number: at + 1, words: words.map(it => Text(it)) })
+    }
+  }
+
+  lines
+}
+
+fn Line.is_heading(self) -> Bool { @words is ["scenario", ..] }
+
+// Adds a file's scenarios after those that are known already.
+pub fn add_scenarios(edit known: List<Scenario>, text: Str) {
+  lines = lines_in(text)
+  if lines.is_empty() { fail Refusal.no_scenario }
+  var start: Size = 0
+  while start < lines.size {
+    var end = start + 1
+    while end < lines.size and not lines[end].is_heading() { end += 1 }
+    heading = lines[start]
+    name = new_name(heading, known) catch e { fail Refusal.at_line(heading.number, e) }
+    known.push(read_scenario(name, lines[start + 1..end]))
+    start = end
+  }
+}
+
+fn new_name(heading: Line, known: [Scenario]) -> Name {
+  if not heading.is_heading() { fail Problem.outside_scenario }
+  [_, word] = heading.words else fail Problem.bad_heading
+  name = Name.of(word) else fail Problem.bad_name
+
+  // Some file systems ignore case, and two runs mustn't share a transcript's name.
+  if known.any(it => it.name.equals_no_case_ascii(name)) { fail Problem.name_taken }
+  name
+}
+
+fn read_scenario(take name: Name, lines: [Line]) -> Scenario {
+  plain = Direction { sends: 0, pace: Pace { cut: :by_frame, hold: :nothing } }
+  var draft = Draft {
+    scenario: Scenario { name, from_a: plain, from_b: plain, b_closes: :after_peer },
+  }
+
+  for line in lines {
+    draft.apply(line) catch e { fail Refusal.at_line(line.number, e) }
+  }
+
+  draft.scenario
+}
+
+// A scenario whose lines are still being read.
+type Draft {
+  scenario: Scenario,
+  // The lines that a side may only have once, by the problem that another would be.
+  given: Set<(Side, Problem)> = Set(),
+}
+
+fn Draft.apply(edit self, line: Line) {
+  [first, verb, ..] = line.words else fail Problem.unknown_line
+  side = Side.all.first_where(it => it.name == first) else fail Problem.unknown_line
+  rest = line.words[2..]
+  match verb {
+    "sends" => {
+      length = sole_number(rest, 0, max_length) else fail Problem.bad_sends
+      @only_once(side, :second_sends)
+      @scenario.direction(side).sends = u32(length)
+    }
+    "closes" => {
+      (:b, [word]) = (side, rest) else fail Problem.bad_closes
+      turn = Turn.all.first_where(it => it.word == word) else fail Problem.bad_closes
+      @only_once(side, :second_closes)
+      @scenario.b_closes = turn
+    }
+    "chunks" => {
+      limit = sole_number(rest, 1) else fail Problem.bad_chunks
+      @only_once(side, :second_chunks)
+      @scenario.direction(side).pace.cut = :up_to(limit)
+    }
+    else => fail Problem.unknown_line
+  }
+}
+
+fn Draft.only_once(edit self, side: Side, if_repeated: Problem) {
+  if @given.has((side, if_repeated)) { fail if_repeated }
+  @given.add((side, if_repeated))
+}
+
+fn sole_number(words: [Text], least: Int, most: Int = Int.max_value()) -> Int? {
+  [word] = words else return none
+  number = try word.parse_digits(10)
+  if least <= number <= most { number } else { none }
+}

@@ -1,0 +1,74 @@
+import ./scenario { BuiltIn }
+
+// The scenarios in a file that's the first to be read.
+fn parse(text: Str) -> List<Scenario> {
+  var known = BuiltIn.all.map(it => it.scenario())
+  add_scenarios(edit known, text)
+  known.split_off(BuiltIn.all.size)
+}
+
+test "by default nothing is sent, b waits for a, and each chunk is a frame" {
+  [scenario] = parse("scenario Bare_1") else panic("there's one scenario")
+  expect scenario.name == "Bare_1" and scenario.b_closes == :after_peer
+  expect scenario.direction(each(Side.all))
+    == Direction { sends: 0, pace: Pace { cut: :by_frame, hold: :nothing } }
+}
+
+test "a line is about its own side of its own scenario" {
+  [one, two] = parse("""
+    # A comment, and a blank line.
+
+    scenario one
+      b chunks\t3  # indented
+    b closes first\r
+    a sends 10000000#tight
+    \tscenario two
+    b sends 007
+    a sends 0
+    b closes after-peer
+    a chunks 1
+    """)
+    else panic("there are two scenarios")
+  expect one.arguments(:b).join(" ") == "--send 0 --expect 10000000 --close first"
+  expect one.pace(:a).cut == :by_frame and one.pace(:b).cut == :up_to(3)
+  expect two.arguments(:b).join(" ") == "--send 7 --expect 0 --close after-peer"
+  expect two.pace(:a).cut == :up_to(1) and two.pace(:b).cut == :by_frame
+}
+
+test "a mistake is refused, with its line's number" {
+  (line, problem): (Str, Problem) = each(
+    ("a", :unknown_line),
+    ("sends 5", :unknown_line),
+    ("A sends 5", :unknown_line),
+    ("c sends 5", :unknown_line),
+    ("a Sends 5", :unknown_line),
+    ("a\u{c}sends 5", :unknown_line),
+    ("b sends", :bad_sends),
+    ("b sends 5 6", :bad_sends),
+    ("b sends -1", :bad_sends),
+    ("b sends 1,000", :bad_sends),
+    ("b sends 10000001", :bad_sends),
+    ("b sends 18446744073709551617", :bad_sends),
+    ("a closes first", :bad_closes),
+    ("b closes after_peer", :bad_closes),
+    ("b closes first now", :bad_closes),
+    ("b chunks 0", :bad_chunks),
+    ("a sends 5", :second_sends),
+    ("a chunks 5", :second_chunks),
+    ("b closes after-peer", :second_closes),
+    ("scenario", :bad_heading),
+    ("scenario two words", :bad_heading),
+    ("scenario a.b", :bad_name),
+    ("scenario ../up", :bad_name),
+    ("scenario MINE", :name_taken),
+    ("scenario Half-Close", :name_taken),
+  )
+
+  before = "scenario mine\na sends 5\n\na chunks 5\n# comment\nb closes after-peer"
+  expect parse("{before}\n{line}\n") fails :at_line(7, problem)
+}
+
+test "a file has to begin with a scenario" {
+  expect parse("\na sends 5\nscenario late") fails :at_line(2, :outside_scenario)
+  expect parse(each("", " \t\n# scenario none\n")) fails :no_scenario
+}
