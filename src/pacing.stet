@@ -1,5 +1,7 @@
-// Decides when the frames in one direction may go, and where they're cut. It only sees their sizes.
+// Decides when the frames in one direction may go, and where they're cut. It doesn't see their
+// bytes.
 import ./frames { Kind }
+import ./waits { Wait }
 
 // The pause between two chunks, which lets the receiver read them separately.
 pub const chunk_gap = 1ms
@@ -17,10 +19,44 @@ pub type Hold =
   | first(Kind)  // The first frame of this kind waits for `hold_time`.
   | fins_cross   // A FIN waits until both sides have sent one.
 
-pub data Pace { cut: Cut, hold: Hold }
+// A built-in scenario may have a `hold`, and one from a file may have `waits`.
+pub data Pace { cut: Cut, hold: Hold, waits: List<Wait> = [] }
 
-// A frame's place in the stream, and the time from which it may go.
-pub data Slot { kind: Kind, start: Size, end: Size, due: Duration }
+// A frame's place in the stream, the time from which it may go, and the waits that are for it.
+pub data Slot { kind: Kind, start: Size, end: Size, due: Duration, waits: List<Wait> }
+
+// The position at which one of its waits splits it, or none for a hold.
+spec fn Slot.split_by(self, wait: Wait) -> Int? {
+  if 0 < wait.after < @end - @start { @start + wait.after } else { none }
+}
+
+// The first position after `from` at which the frame is split, or else its end.
+fn Slot.next_stop(self, from: Size) -> Size {
+  require from < @end and @start < @end
+  claim from < result <= @end and @start < result
+  claim result == @end or any wait in @waits { @split_by(wait) == result }
+  claim every wait in @waits { not (@split_by(wait) is some(at) and from < at < result) }
+
+  var stop = @end
+  for wait in @waits {
+    if max(from - @start, 0) < wait.after < stop - @start { stop = @start + wait.after }
+  }
+
+  stop
+}
+
+// How long to wait after this many of a frame's bytes, or none if there's no wait at that place.
+pub fn longest_wait(waits: [Wait], after: Int) -> Duration? {
+  claim every wait in waits {
+    wait.after != after or result is some(time) and wait.time <= time
+  }
+
+  claim if result is some(time) {
+    any wait in waits { wait.after == after and wait.time == time }
+  }
+
+  waits.filter(wait => wait.after == after).map(wait => wait.time).max()
+}
 
 // Times are measured from the start of the run, and positions from the start of the stream.
 pub type Pacer {
@@ -60,18 +96,19 @@ pub fn Pacer.new(pace: Pace, delay: Duration, hold_time: Duration) -> Pacer {
 }
 
 // Queues a frame, and returns the least time that it will wait.
-pub fn Pacer.add(edit self, kind: Kind, size: Size, now: Duration) -> Duration {
+pub fn Pacer.add(edit self, kind: Kind, size: Size, now: Duration, waits: [Wait] = []) -> Duration {
   require size > 0
 
-  // It waits for the delay, for the hold too if it's the first of the kind that's held, and for the
-  // frame ahead of it, but no longer.
+  // It waits for the delay, for the hold too if it's the first of the kind that's held, for the
+  // longest hold among its waits, and for the frame ahead of it, but no longer.
   spec is_held = (old @pace).hold == :first(kind) and not (old @kinds).has(kind)
-  spec own_wait = if is_held { old @delay + old @hold_time } else { old @delay }
+  spec paced = if is_held { old @delay + old @hold_time } else { old @delay }
+  spec own_wait = if longest_wait(waits, 0) is some(time) { paced + time } else { paced }
   claim result
     == if (old @waiting).last() is some(ahead) { max(own_wait, ahead.due - now) } else { own_wait }
   claim @waiting.items()
     == (old @waiting).items()
-      + [Slot { kind, start: old @bytes_added, end: @bytes_added, due: now + result }]
+      + [Slot { kind, start: old @bytes_added, end: @bytes_added, due: now + result, waits }]
   claim @bytes_added == old @bytes_added + size and @kinds == old @kinds + [kind]
   claim @bytes_gone == old @bytes_gone and @next_chunk_at == old @next_chunk_at
 
@@ -81,8 +118,16 @@ pub fn Pacer.add(edit self, kind: Kind, size: Size, now: Duration) -> Duration {
     delay += @hold_time
   }
 
+  if longest_wait(waits, 0) is some(time) { delay += time }
   if @waiting.last() is some(ahead) { delay = max(delay, ahead.due - now) }
-  @waiting.push_back(Slot { kind, start: @bytes_added, end: @bytes_added + size, due: now + delay })
+  @waiting.push_back(Slot {
+    kind,
+    start: @bytes_added,
+    end: @bytes_added + size,
+    due: now + delay,
+    waits,
+  })
+
   @bytes_added += size
   @kinds = proof_only(@kinds + [kind])
   delay
@@ -100,6 +145,23 @@ pub fn Pacer.waits_for_peer(self, kind: Kind) -> Bool {
 // Whether nothing holds this frame back, apart from those ahead of it.
 pub spec fn Pacer.is_free(self, slot: Slot, now: Duration) -> Bool {
   slot.due <= now and (slot.kind is not :fin or @pace.hold is not :fins_cross or @both_closed)
+}
+
+spec fn Pacer.is_split_at(self, position: Int) -> Bool {
+  any slot in @waiting {
+    any wait in slot.waits { slot.split_by(wait) == position }
+  }
+}
+
+// How long the rest of a frame waits, if the bytes that have gone end at one of its splits.
+pub fn Pacer.split_wait(self) -> Duration? {
+  claim (result is not none) == @is_split_at(@bytes_gone)
+  claim if result is some(time) {
+    time == longest_wait(@waiting[0].waits, @bytes_gone - @waiting[0].start)
+  }
+
+  next = try @waiting.first()
+  if next.start < @bytes_gone { longest_wait(next.waits, @bytes_gone - next.start) } else { none }
 }
 
 // When the next chunk may go, or none if no passing of time will release one.
@@ -126,14 +188,18 @@ pub fn Pacer.due_size(self, now: Duration) -> Size {
     if result > 0 and slot.start < end { @is_free(slot, now) }
   }
 
-  // A chunk is all that's left of one frame, or else as many bytes as are free to go, up to the
-  // limit.
+  // No chunk runs across a split.
+  claim every position in @bytes_gone + 1..end { not @is_split_at(position) }
+
+  // Unless it ends at a split, a chunk is all that's left of one frame, or else as many bytes as
+  // are free to go, up to the limit.
   claim if result > 0 {
     match @pace.cut {
-      :by_frame => @waiting[0].end == end
+      :by_frame => @waiting[0].end == end or @waiting[0].end > end and @is_split_at(end)
       :up_to(limit) => result == limit
         or result < limit
           and (end == @bytes_added
+            or @is_split_at(end)
             or any slot in @waiting { slot.start == end and not @is_free(slot, now) })
     }
   }
@@ -148,11 +214,14 @@ pub fn Pacer.due_size(self, now: Duration) -> Size {
     }
 
     if frame.due > now or @waits_for_peer(frame.kind) { break }
-    size = frame.end - @bytes_gone
+    stop = frame.next_stop(@bytes_gone)
+    size = stop - @bytes_gone
     match @pace.cut {
       :by_frame => break
       :up_to(limit) => if size >= limit { return limit }
     }
+
+    if stop < frame.end { break }
   }
 
   size
@@ -161,13 +230,16 @@ pub fn Pacer.due_size(self, now: Duration) -> Size {
 // Notes that this many bytes of the chunk that's due have gone.
 pub fn Pacer.advance(edit self, size: Size, now: Duration) {
   proved require size <= @due_size(now)
-  claim @bytes_gone == old @bytes_gone + size and @next_chunk_at == now + chunk_gap
+  claim @bytes_gone == old @bytes_gone + size
+
+  // The next chunk waits for the gap, or for the longest split that this one ended at.
+  claim @next_chunk_at == now + max(chunk_gap, @split_wait() else 0s)
 
   // The frames that are left keep their places and times.
   claim @waiting.size <= old @waiting.size
     and @waiting.items() == (old @waiting).items()[old @waiting.size - @waiting.size..]
 
-  @next_chunk_at = now + chunk_gap
   @bytes_gone += size
   while @waiting.first() is some(frame) and frame.end <= @bytes_gone { @waiting.pop_front() }
+  @next_chunk_at = now + max(chunk_gap, @split_wait() else 0s)
 }

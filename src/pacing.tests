@@ -66,3 +66,32 @@ test "a chunk that's taken late still leaves a gap before the next" {
   pacer.advance(pacer.due_size(1s), 1s)
   expect drain(edit pacer) == [(1001ms, 7)]
 }
+
+// The same two frames, where the DATA has waits after so many bytes, for so long.
+fn data_with_waits(cut: Cut, places: [(Int, Duration)]) -> Pacer {
+  var pacer = Pacer.new(Pace { cut, hold: :nothing }, 10ms, 300ms)
+  waits = places.map(((after, time)) => Wait { line: 1, target: :byte(0), after, time })
+  _ = pacer.add(:payload, 10, 0ms, waits)
+  _ = pacer.add(:fin, 7, 5ms)
+  pacer
+}
+
+test "the longest of a frame's holds is added to its delay" {
+  var pacer = data_with_waits(:by_frame, [(0, 20ms), (0, 50ms), (0, 30ms)])
+  expect drain(edit pacer) == [(60ms, 10), (61ms, 7)]
+}
+
+test "a split ends a chunk, and the rest waits for the longest there, or else for the gap" {
+  places = [(9, 0ms), (3, 50ms), (3, 20ms), (0, 5ms)]
+  var by_frame = data_with_waits(:by_frame, places), across = data_with_waits(:up_to(5), places)
+  expect drain(edit by_frame) == [(15ms, 3), (65ms, 6), (66ms, 1), (67ms, 7)]
+  expect drain(edit across) == [(15ms, 3), (65ms, 5), (66ms, 1), (67ms, 5), (68ms, 3)]
+}
+
+test "a split's wait begins once the last byte before it has been taken" {
+  var pacer = data_with_waits(:up_to(100), [(3, 50ms)])
+  pacer.advance(2, 1s)
+  expect pacer.due_size(2s) == 1
+  pacer.advance(1, 2s)
+  expect drain(edit pacer) == [(2050ms, 14)]
+}

@@ -3,6 +3,7 @@
 import ./frames { Frame, Parser, frames_follow_bytes }
 import ./link { Link }
 import ./pacing { Pace, Pacer }
+import ./waits { Tracker, is_for }
 
 // The relay stops reading from a side while this many bytes of its whole frames are waiting.
 const read_ahead = 16 << 10
@@ -14,6 +15,7 @@ pub type Route {
   // Its stream is all that the side has written.
   pub readonly as_sent: Parser = Parser.new(),
   link: Link = Link.new(),
+  pub readonly tracker: Tracker,
   pub readonly pacer: Pacer,
   // Its stream is all that the peer has been handed.
   pub readonly as_delivered: Parser = Parser.new(),
@@ -28,6 +30,9 @@ pub type Route {
   claim @link.delivered == @as_delivered.stream
   claim if @is_open { @link.sent == @as_sent.stream }
 
+  // Every frame is matched with the side's waits, even one that's too late to be delivered.
+  claim @tracker.frames == @as_sent.frames and @tracker.waits == @pacer.pace.waits
+
   // The pacer knows of just the whole frames among them.
   claim @pacer.bytes_gone == @as_delivered.stream.size
   claim if @is_open {
@@ -35,18 +40,22 @@ pub type Route {
       and is_pacing(@pacer, @as_sent.frames)
   }
 
-// Whether the pacer was given these frames, and its slots fit the last of them.
+// Whether the pacer was given these frames, and its slots fit the last of them, each with just the
+// waits that are for it.
 spec fn is_pacing(pacer: Pacer, frames: [Frame]) -> Bool {
   gone = frames.size - pacer.waiting.size
   gone >= 0
     and pacer.kinds == frames.map(frame => frame.kind)
     and every at, slot in pacer.waiting.items() {
-      slot.kind == frames[gone + at].kind and slot.end - slot.start == frames[gone + at].wire_size()
+      slot.kind == frames[gone + at].kind
+        and slot.end - slot.start == frames[gone + at].wire_size()
+        and slot.waits
+          == pacer.pace.waits.filter(wait => is_for(wait, frames[..gone + at], frames[gone + at]))
     }
 }
 
 pub fn Route.new(pace: Pace, delay: Duration, hold_time: Duration) -> Route {
-  Route { pacer: Pacer.new(pace, delay, hold_time) }
+  Route { tracker: Tracker.new(pace.waits), pacer: Pacer.new(pace, delay, hold_time) }
 }
 
 // Takes bytes that the side wrote, and returns the frames that they complete.
@@ -57,7 +66,11 @@ pub fn Route.receive(edit self, bytes: [u8], now: Duration) -> List<(Frame, Fate
   claim @pacer.pace == old @pacer.pace and @pacer.both_closed == old @pacer.both_closed
 
   completed = @as_sent.feed(bytes)
-  if not @is_open { return completed.map(frame => (frame, Fate.too_late)) }
+  if not @is_open {
+    for frame in completed { _ = @tracker.follow(frame) }
+    return completed.map(frame => (frame, Fate.too_late))
+  }
+
   @link.send(bytes)
   var scheduled = List<(Frame, Fate)>()
   spec all = completed
@@ -66,7 +79,7 @@ pub fn Route.receive(edit self, bytes: [u8], now: Duration) -> List<(Frame, Fate
     invariant is_pacing(@pacer, old @as_sent.frames + all[..at])
     invariant @pacer.bytes_added == old @pacer.bytes_added + all[..at].sum(each => each.wire_size())
 
-    delay = @pacer.add(frame.kind, frame.wire_size(), now)
+    delay = @pacer.add(frame.kind, frame.wire_size(), now, @tracker.follow(frame))
     fate: Fate = if @pacer.waits_for_peer(frame.kind) { :held(delay) } else { :delayed(delay) }
     scheduled.push((frame, fate))
   }

@@ -99,7 +99,7 @@ pub fn Session.receive(edit self, side: Side, bytes: [u8], now: Duration) {
   claim @written(side.peer()) == (old self).written(side.peer()) and @has_same_handed(old self)
 
   // A frame's wait is counted from when it was read.
-  claim before Pacer.add(_, _, _, read_at) { read_at == now }
+  claim before Pacer.add(_, _, _, read_at, _) { read_at == now }
 
   // The run goes on if the side has kept the protocol. Otherwise it's that side that fails.
   claim if (old self).verdict() is none {
