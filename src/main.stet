@@ -26,7 +26,7 @@ data Options {
   jobs: Jobs = 4,  // how many pairs to run at once
   delay: Delay = 2ms,  // how long every frame is delayed
   hold: Delay = 300ms,  // how long a scenario holds a frame back; allow for start-up
-  timeout: Timeout = 10s,  // the time limit for each run
+  timeout: Timeout = 10s,  // the time limit for each run, on top of a file's holds and splits
   log: logging.Level = :warn,  // as JSON on standard error: info has verdicts, and debug frames too
 }
 
@@ -45,11 +45,11 @@ type Delay = Duration where it >= 0s
 type Timeout = Duration where it > 0s
 
 // The built-in scenarios, and then each file's.
-fn read_scenarios(files: [cli.File]) -> List<Scenario> {
+fn read_scenarios(files: [cli.File], hold_time: Duration) -> List<Scenario> {
   var known = BuiltIn.all.map(it => it.scenario())
   for file in files {
     bytes = io.read(file.path()) catch e { fail cli.invalid("close-relay", "{e}") }
-    scenario_file.add_scenarios(edit known, bytes.utf8_lossy()) catch e {
+    scenario_file.add_scenarios(edit known, bytes.utf8_lossy(), hold_time) catch e {
       name = system.unquoted_line(file.text())
       message: LogLine = match e {
         :at_line(number, problem) => "{name}:{number}: {problem.message}"
@@ -267,7 +267,7 @@ fn main() -> u8 {
         any run_all(players, played, _, _, _) returned runs {
           players.size == options.implementations.size + (if options.no_probe { 0 } else { 1 })
             and (options.no_probe or players.last() == implementation.probe)
-            and (any read_scenarios(_) returned listed {
+            and (any read_scenarios(_, _) returned listed {
               chosen_scenarios(listed, options.scenarios) returned played
             })
             and is_complete(runs, players.size, played)
@@ -294,7 +294,7 @@ fn main() -> u8 {
   if probe_process.requested_role(Env.args()) is some(role) { return probe_process.run(role) }
 
   options = cli.read<Options>("close-relay") catch e { return cli.report(e) }
-  known = read_scenarios(options.scenario_files) catch e { return cli.report(e) }
+  known = read_scenarios(options.scenario_files, options.hold) catch e { return cli.report(e) }
   scenarios = chosen_scenarios(known, options.scenarios) catch e { return cli.report(e) }
   implementations = read_implementations(options.implementations, not options.no_probe) catch e {
     return cli.report(e)

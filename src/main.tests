@@ -388,3 +388,26 @@ test "a file that can't be used exits with 2, and starts nothing" with scenarios
     expect Exec.calls.is_empty()
   })
 }
+
+test "a run's limit is the timeout and every wait of its own scenario, used or not" with scenarios {
+  with_tool(() => {
+    Exec.register("stuck", Script { steps: [:sleep(24h)], ignores_signals: true })
+    write_file(
+      "mine.txt",
+      """
+        scenario other
+        a hold FIN 1 for 1h
+        scenario slow
+        a hold FIN 1 for 1m
+        a hold FIN 1 for 2m
+        b split ACK 9 after 9 for 4m
+        b hold FIN 1
+        """,
+    )
+    (scenario, expected) = each(("slow", 31m), ("late-final-ack", 16m))
+    began = Clock.monotonic()
+    result = run_command("--no-probe -f mine.txt -s {scenario} --hold 8m --timeout 16m s=stuck")
+    expect expected <= Clock.monotonic() - began < expected + 1s
+    expect row(result, "s", "s") == "TIMEOUT"
+  })
+}

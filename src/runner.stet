@@ -32,7 +32,7 @@ type Runner {
 }
 
 pub fn run(a: Implementation, b: Implementation, scenario: Scenario, timing: Timing) -> Report {
-  claim Runner.relay(_, timing.timeout) returned result.verdict
+  claim Runner.relay(_, scenario.time_limit(timing.timeout)) returned result.verdict
   claim before Session.new(played, delay, hold) {
     played == scenario and delay == timing.delay and hold == timing.hold
   }
@@ -55,7 +55,7 @@ pub fn run(a: Implementation, b: Implementation, scenario: Scenario, timing: Tim
     ("scenario", "{scenario.name}"),
   ]
   verdict = with Log = logging.ExtraFields { fields } {
-    reached = runner.relay(timing.timeout)
+    reached = runner.relay(scenario.time_limit(timing.timeout))
     result = if reached.is_pass() { "pass" } else { "fail" }
     logging.info("verdict", [("result", "{result}"), ("reason", "{reached.describe()}")])
     reached

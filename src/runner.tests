@@ -9,6 +9,8 @@ import ./frames { Parser }
 import ./helpers { ack, encode }
 import ./probe_process
 import ./scenario { BuiltIn }
+import ./scenario_file
+import ./frames { Kind }
 
 shared port Tap = Streams {
   note_write,
@@ -389,4 +391,107 @@ test "no order of events fails a correct peer of the probe" with scenarios {
       expect simulate(only: [], () => run_with_probe(side, :repeating, scenario)).verdict == :passed
     },
   )
+}
+
+fn scenario_from(lines: Str) -> Scenario {
+  var known = List<Scenario>()
+  scenario_file.add_scenarios(edit known, "scenario mine\n{lines}", 300ms)
+  known[0]
+}
+
+// None is the probe.
+fn player(side: Side, style: Style?) -> Implementation {
+  name = (style else return implementation.probe).name
+  Implementation { name: "peer", program: "{side.name}-{name}", arguments: [] }
+}
+
+fn run_written(a: Style?, b: Style?, scenario: Scenario) -> Report {
+  run(player(:a, a), player(:b, b), scenario, Timing { delay: 2ms, hold: 300ms, timeout: 10s })
+}
+
+test "a process feels its peer's holds and splits, and not its own" with scenarios {
+  sim.set_max_delay(0ms)
+  scenario = scenario_from("""
+    a sends 10
+    a chunks 100
+    a hold byte 9 for 20s
+    a split DATA 1 after 8
+    a split FIN 1 after 6 for 30s
+    """)
+  with_peers(() => {
+    began = Clock.monotonic()
+    expect run_written(:plain, :plain, scenario).verdict == :passed
+    reads = Side.all.map(side => Tap.reads_of(side).map(((at, size)) => (at - began, size)))
+    expect reads[1][..3] == [(20_002ms, 8), (20_302ms, 15), (50_302ms, 1)]
+    expect reads[0] == [(20_304ms, 7), (50_304ms, 7), (50_305ms, 7)]
+  })
+}
+
+type Length = Int where 0 <= it <= 2500
+type Small = Int where 0 <= it <= 9
+data DrawnSide { style: CorrectStyle?, sends: Length, chunks: Small }
+data DrawnWait { side: Side, kind: Kind?, number: Small, after: Small, seconds: Small }
+
+// Its waits may add up to far more than the timeout.
+test "a correct pair passes any scenario that a file can describe" (
+  a: DrawnSide,
+  b: DrawnSide,
+  b_closes_first: Bool,
+  waits: List<DrawnWait>,
+) with scenarios {
+  set_time_limit(120s)
+  var lines = if b_closes_first { "b closes first\n" } else { "" }
+  for (name, side) in [("a", a), ("b", b)] {
+    lines.add("{name} sends {side.sends}\n")
+    if side.chunks > 0 {
+      lines.add("{name} chunks {side.chunks.pow(2) + side.sends / 100}\n")
+    }
+  }
+
+  for wait in waits {
+    length = if wait.side is :a { a.sends } else { b.sends }
+    frame = if wait.kind is none and length > 0 {
+      "byte {(length - 1) * wait.number / 9}"
+    } else {
+      "{(wait.kind else :payload).label} {wait.number / 3 + 1}"
+    }
+
+    place = if wait.after == 0 { "hold {frame}" } else { "split {frame} after {wait.after}" }
+    lines.add("{wait.side.name} {place} for {wait.seconds * 3}s\n")
+  }
+
+  scenario = scenario_from(lines)
+  with_probe(
+    program => tapped_peer(program),
+    () => {
+      expect run_written(a.style, b.style, scenario).verdict == :passed
+      expect a.style is none or b.style is none or Tap.is_faithful()
+    },
+  )
+}
+
+test "whatever fails, holds and splits keep the bytes a prefix, and the close in order"
+    with scenarios {
+  scenario = scenario_from("""
+    a sends 30
+    b sends 20
+    b closes first
+    a chunks 40
+    a split byte 29 after 36
+    b hold DATA 1
+    b split FIN_ACK 1 after 6
+    """)
+  with_peers(() => {
+    report = always(
+      () => Tap.is_faithful() and Tap.closes_in_order(scenario),
+      () => simulate(() => run_written(:repeating, :windowed, scenario)),
+    )
+
+    expect report.transcript.count("VERDICT") == 1
+    if report.verdict is :failed(_, fault) {
+      expect fault is :bad_exit(:signal(9 | 15) | :code(3)) | :not_started(_)
+    }
+
+    if not Sim.has_faults() { expect report.verdict == :passed }
+  })
 }

@@ -60,6 +60,11 @@ pub fn Scenario.pace(self, side: Side) -> Pace { @direction(side).pace }
 
 pub fn Scenario.bytes_from(self, side: Side) -> u32 { @direction(side).sends }
 
+// How long a run may take. Every hold and split from a file counts, whether or not it's used.
+pub fn Scenario.time_limit(self, timeout: Duration) -> Duration {
+  timeout + (@from_a.pace.waits + @from_b.pace.waits).sum(wait => wait.time)
+}
+
 pub fn Scenario.turn_of(self, side: Side) -> Turn {
   match side {
     :a => :first

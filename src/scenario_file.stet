@@ -1,7 +1,10 @@
 // Reads the scenarios that a user has written. README.md describes the lines.
+import cli
+import ./frames { Kind }
 import ./implementation { Name }
 import ./pacing { Pace }
 import ./scenario { Direction, Scenario, Side, Turn }
+import ./waits { Target, Wait }
 
 const max_length = 10_000_000
 const blanks = ascii_set(" \t")
@@ -11,10 +14,15 @@ pub table Problem  | message: LogLine {
   bad_heading      | "expected 'scenario NAME', where NAME is one word"
   bad_name         | "a name can only have letters, digits, -, _ and +"
   name_taken       | "a built-in or earlier scenario has this name, whatever its capitals"
-  unknown_line     | "expected 'scenario NAME', or a or b and then sends, closes or chunks"
+  unknown_line     | "expected 'scenario NAME', or a or b and then sends, closes, chunks, hold or split"
   bad_sends        | "expected 'SIDE sends N', where N is from 0 to 10000000"
   bad_closes       | "expected 'b closes first' or 'b closes after-peer'"
   bad_chunks       | "expected 'SIDE chunks N', where N is at least 1"
+  bad_hold         | "expected 'SIDE hold FRAME' and perhaps 'for TIME'"
+  bad_split        | "expected 'SIDE split FRAME after N' and perhaps 'for TIME', where N is at least 1"
+  bad_frame        | "a frame is DATA, ACK, FIN or FIN_ACK and a number from 1, or byte and an offset"
+  bad_time         | "expected a length of time, such as 250ms, 30s or 1h30m"
+  byte_past_end    | "that byte isn't in this side's stream, whose offsets start at 0"
   second_sends     | "this side already has a 'sends' line"
   second_closes    | "this side already has a 'closes' line"
   second_chunks    | "this side already has a 'chunks' line"
@@ -39,8 +47,8 @@ fn lines_in(text: Str) -> List<Line> {
 
 fn Line.is_heading(self) -> Bool { @words is ["scenario", ..] }
 
-// Adds a file's scenarios after those that are known already.
-pub fn add_scenarios(edit known: List<Scenario>, text: Str) {
+// Adds a file's scenarios after those that are known already. `hold_time` is the default TIME.
+pub fn add_scenarios(edit known: List<Scenario>, text: Str, hold_time: Duration) {
   lines = lines_in(text)
   if lines.is_empty() { fail Refusal.no_scenario }
   var start: Size = 0
@@ -49,7 +57,7 @@ pub fn add_scenarios(edit known: List<Scenario>, text: Str) {
     while end < lines.size and not lines[end].is_heading() { end += 1 }
     heading = lines[start]
     name = new_name(heading, known) catch e { fail Refusal.at_line(heading.number, e) }
-    known.push(read_scenario(name, lines[start + 1..end]))
+    known.push(read_scenario(name, lines[start + 1..end], hold_time))
     start = end
   }
 }
@@ -64,14 +72,24 @@ fn new_name(heading: Line, known: [Scenario]) -> Name {
   name
 }
 
-fn read_scenario(take name: Name, lines: [Line]) -> Scenario {
+fn read_scenario(take name: Name, lines: [Line], hold_time: Duration) -> Scenario {
   plain = Direction { sends: 0, pace: Pace { cut: :by_frame, hold: :nothing } }
   var draft = Draft {
     scenario: Scenario { name, from_a: plain, from_b: plain, b_closes: :after_peer },
   }
 
   for line in lines {
-    draft.apply(line) catch e { fail Refusal.at_line(line.number, e) }
+    draft.apply(line, hold_time) catch e { fail Refusal.at_line(line.number, e) }
+  }
+
+  // A side's length may be given after a line that names one of its bytes.
+  for side in Side.all {
+    direction = draft.scenario.direction(side)
+    for wait in direction.pace.waits {
+      if wait.target is :byte(offset) and offset >= direction.sends {
+        fail Refusal.at_line(wait.line, :byte_past_end)
+      }
+    }
   }
 
   draft.scenario
@@ -84,13 +102,14 @@ type Draft {
   given: Set<(Side, Problem)> = Set(),
 }
 
-fn Draft.apply(edit self, line: Line) {
+fn Draft.apply(edit self, line: Line, hold_time: Duration) {
   [first, verb, ..] = line.words else fail Problem.unknown_line
   side = Side.all.first_where(it => it.name == first) else fail Problem.unknown_line
   rest = line.words[2..]
   match verb {
     "sends" => {
-      length = sole_number(rest, 0, max_length) else fail Problem.bad_sends
+      [word] = rest else fail Problem.bad_sends
+      length = number_in(word, 0, max_length) else fail Problem.bad_sends
       @only_once(side, :second_sends)
       @scenario.direction(side).sends = u32(length)
     }
@@ -101,10 +120,12 @@ fn Draft.apply(edit self, line: Line) {
       @scenario.b_closes = turn
     }
     "chunks" => {
-      limit = sole_number(rest, 1) else fail Problem.bad_chunks
+      [word] = rest else fail Problem.bad_chunks
+      limit = number_in(word, 1) else fail Problem.bad_chunks
       @only_once(side, :second_chunks)
       @scenario.direction(side).pace.cut = :up_to(limit)
     }
+    "hold" | "split" => @scenario.direction(side).pace.waits.push(read_wait(line, hold_time))
     else => fail Problem.unknown_line
   }
 }
@@ -114,8 +135,40 @@ fn Draft.only_once(edit self, side: Side, if_repeated: Problem) {
   @given.add((side, if_repeated))
 }
 
-fn sole_number(words: [Text], least: Int, most: Int = Int.max_value()) -> Int? {
-  [word] = words else return none
+fn read_wait(line: Line, hold_time: Duration) -> Wait {
+  (words, time) = if line.words is [.., "for", word] {
+    (line.words[1..line.words.size - 2], read_time(word))
+  } else {
+    (line.words[1..], hold_time)
+  }
+
+  after = match words {
+    ["hold", _, _] => 0
+    ["split", _, _, "after", size] => number_in(size, 1) else fail Problem.bad_split
+    ["hold", ..] => fail Problem.bad_hold
+    else => fail Problem.bad_split
+  }
+
+  target = read_target(words[1], words[2]) else fail Problem.bad_frame
+  Wait { line: line.number, target, after, time }
+}
+
+fn read_target(word: Str, number: Str) -> Target? {
+  if word == "byte" { return :byte(try number_in(number, 0)) }
+  :nth(try Kind.all.first_where(it => it.label == word), try number_in(number, 1))
+}
+
+// A TIME is read as an option, so that it has just the forms that --hold has.
+data TimeOption { time: Duration } where time >= 0s
+
+TimeOption is cli.Cli
+
+fn read_time(word: Str) -> Duration {
+  option = cli.parse<TimeOption>("close-relay", ["--time={word}"]) catch _ { fail Problem.bad_time }
+  option.time
+}
+
+fn number_in(word: Str, least: Int, most: Int = Int.max_value()) -> Int? {
   number = try word.parse_digits(10)
   if least <= number <= most { number } else { none }
 }

@@ -3,7 +3,7 @@ import ./scenario { BuiltIn }
 // The scenarios in a file that's the first to be read.
 fn parse(text: Str) -> List<Scenario> {
   var known = BuiltIn.all.map(it => it.scenario())
-  add_scenarios(edit known, text)
+  add_scenarios(edit known, text, 300ms)
   known.split_off(BuiltIn.all.size)
 }
 
@@ -35,6 +35,25 @@ test "a line is about its own side of its own scenario" {
   expect two.pace(:a).cut == :up_to(1) and two.pace(:b).cut == :by_frame
 }
 
+test "holds and splits keep their lines' numbers, and wait for --hold by default" {
+  [scenario] = parse("""
+    scenario waits
+    b hold byte 19
+    a split FIN_ACK 2 after 3 for 1m1.5s
+    b hold DATA 1 for 0
+    b split ACK 7 after 100000
+    b sends 20
+    """)
+    else panic("there's one scenario")
+  expect scenario.pace(:a).waits
+    == [Wait { line: 3, target: :nth(:fin_ack, 2), after: 3, time: 61.5s }]
+  expect scenario.pace(:b).waits == [
+    Wait { line: 2, target: :byte(19), after: 0, time: 300ms },
+    Wait { line: 4, target: :nth(:payload, 1), after: 0, time: 0s },
+    Wait { line: 5, target: :nth(:ack, 7), after: 100_000, time: 300ms },
+  ]
+}
+
 test "a mistake is refused, with its line's number" {
   (line, problem): (Str, Problem) = each(
     ("a", :unknown_line),
@@ -53,6 +72,25 @@ test "a mistake is refused, with its line's number" {
     ("b closes after_peer", :bad_closes),
     ("b closes first now", :bad_closes),
     ("b chunks 0", :bad_chunks),
+    ("a hold", :bad_hold),
+    ("a hold FIN", :bad_hold),
+    ("a hold FIN 1 for", :bad_hold),
+    ("a hold FIN 1 2s", :bad_hold),
+    ("a hold FIN 1 for 2 s", :bad_hold),
+    ("a hold FIN 1 after 3", :bad_hold),
+    ("a hold for 1s", :bad_hold),
+    ("a split FIN 1", :bad_split),
+    ("a split FIN 1 after 0", :bad_split),
+    ("a split FIN 1 for 1s after 3", :bad_split),
+    ("a hold FIN 0", :bad_frame),
+    ("a hold fin 1", :bad_frame),
+    ("a split byte -1 after 3", :bad_frame),
+    ("a hold FIN 1 for 2", :bad_time),
+    ("a hold FIN 1 for -1s", :bad_time),
+    ("a hold FIN 1 for 1ns", :bad_time),
+    ("a hold FIN 1 for --help", :bad_time),
+    ("a hold byte 5", :byte_past_end),
+    ("b split byte 0 after 1", :byte_past_end),
     ("a sends 5", :second_sends),
     ("a chunks 5", :second_chunks),
     ("b closes after-peer", :second_closes),
