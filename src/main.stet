@@ -135,7 +135,7 @@ fn jobs_that_fit(asked: Jobs) -> Jobs {
 // What became of one combination.
 type Finished {
   outcome: Outcome,
-  // What to print below the matrix, which is nothing for a pass.
+  // What to print below the matrix, which is nothing for a pass that used all of its lines.
   notice: Text,
   had_file_error: Bool = false,
 }
@@ -173,17 +173,25 @@ fn run_one(
   scenario = combination.scenario.name
   name = "{a.name}.{b.name}.{scenario}.txt"
   file: Path = "{folder}/{name}"
-  failure = "\na={a.name} b={b.name} {scenario}: {report.verdict.describe()}\n"
+  remark = remark_on(report, "a={a.name} b={b.name} {scenario}")
   keep_transcript(file, report) catch e {
     io.print_error("close-relay: {e}")
 
     // A failure is no use without its transcript, so one that can't be saved is printed.
-    notice = if report.verdict.is_pass() { "" } else { "{failure}{report.transcript}" }
+    notice = if report.verdict.is_pass() { remark } else { "{remark}{report.transcript}" }
     return Finished { outcome, notice, had_file_error: true }
   }
 
-  notice = if report.verdict.is_pass() { "" } else { "{failure}  see {file.display()}\n" }
+  notice = if report.verdict.is_pass() { remark } else { "{remark}  see {file.display()}\n" }
   Finished { outcome, notice }
+}
+
+// A blank line and then a line about the run, or nothing if there's nothing to say.
+fn remark_on(report: Report, run_name: Str) -> Text {
+  if not report.verdict.is_pass() { return "\n{run_name}: {report.verdict.describe()}\n" }
+  if report.unused_lines.is_empty() { return "" }
+  lines = report.unused_lines.map(line => "{line}").join(", ")
+  "\n{run_name}: passed, with unused lines: {lines}\n"
 }
 
 // A pass removes the transcript of an earlier failure, which could be taken for a current one.

@@ -411,3 +411,45 @@ test "a run's limit is the timeout and every wait of its own scenario, used or n
     expect row(result, "s", "s") == "TIMEOUT"
   })
 }
+
+const spare_lines = """
+  scenario spare
+  b split FIN 1 after 7
+  a hold DATA 3  # only the probe writes three
+  b sends 3000
+  a sends 100
+  b hold ACK 1
+  """
+
+test "a pass lists its unused lines among the failures, and still counts as a pass" with scenarios {
+  with_tool(() => {
+    write_file("mine.txt", spare_lines)
+    expect run_command("-f mine.txt -s spare p=plain").exit_code == 0
+    result = run_command("-f mine.txt -s spare x=lossy")
+    expect row(result, "x", "probe") == "pass"
+      and result.stdout.lines()[5..] == [
+        "",
+        "a=x b=x spare: b closed its stream at 2000 bytes, but had 3000 to send",
+        "  see transcripts/x.x.spare.txt",
+        "",
+        "a=x b=probe spare: passed, with unused lines: 2, 3",
+        "",
+        "a=probe b=x spare: b closed its stream at 2000 bytes, but had 3000 to send",
+        "  see transcripts/probe.x.spare.txt",
+        "",
+        "a=probe b=probe spare: passed, with unused lines: 2",
+        "",
+        "2 passed, 2 failed",
+      ]
+    expect read_file("transcripts/x.probe.spare.txt") is none
+  })
+}
+
+test "unused lines are listed even if an old transcript can't be removed" with scenarios {
+  with_tool(() => {
+    write_file("mine.txt", spare_lines)
+    write_file("transcripts/p.p.spare.txt/in-the-way", "")
+    result = run_command("--no-probe -f mine.txt -s spare p=plain")
+    expect result.exit_code == 3 and result.stdout.contains("passed, with unused lines: 2, 3\n")
+  })
+}

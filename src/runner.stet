@@ -10,7 +10,7 @@ import ./session { Session }
 import ./verdict { Verdict }
 
 pub data Timing { delay: Duration, hold: Duration, timeout: Duration }
-pub data Report { verdict: Verdict, transcript: Text }
+pub data Report { verdict: Verdict, transcript: Text, unused_lines: List<Int> }
 
 // How soon to try again an input whose pipe was full.
 const retry_pause = 1ms
@@ -69,7 +69,11 @@ pub fn run(a: Implementation, b: Implementation, scenario: Scenario, timing: Tim
     Side b:   {b.describe(scenario.arguments(:b))}
     Verdict:  {verdict.describe()}
     """
-  Report { verdict, transcript: "{heading}\n\n{runner.session.render_transcript()}" }
+  Report {
+    verdict,
+    transcript: "{heading}\n\n{runner.session.render_transcript()}",
+    unused_lines: runner.session.unused_lines(),
+  }
 }
 
 fn Runner.now(self) -> Duration { Clock.monotonic() - @began }

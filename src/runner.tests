@@ -495,3 +495,27 @@ test "whatever fails, holds and splits keep the bytes a prefix, and the close in
     if not Sim.has_faults() { expect report.verdict == :passed }
   })
 }
+
+// The relay is leaving this side unread when it exits, since its frames can't be delivered.
+test "a frame that's written just before the last exit still uses its line" with scenarios {
+  scenario = scenario_from("b hold ACK 2\nb hold ACK 3")
+  scenarios.run(
+    () => 0,
+    autostart: false,
+    other_programs: program => {
+      code = tapped_peer(program)
+      if program.starts_with("b") {
+        for pause in [1s, 10ms] {
+          _ = tasks.sleep(pause)
+          io.write_stdout(encode(ack(0))) catch _ { return 3 }
+        }
+      }
+
+      code
+    },
+    () => {
+      report = run_written(:plain, :plain, scenario)
+      expect report.verdict == :passed and report.unused_lines == [3]
+    },
+  )
+}

@@ -11,6 +11,7 @@ import ./route { Fate, Route }
 import ./scenario { Scenario, Side }
 import ./transcript { Transcript, describe_bytes, describe_frame }
 import ./verdict { Exit, Fault, Verdict }
+import ./waits { is_used }
 
 pub type Session {
   referee: Referee,
@@ -249,6 +250,22 @@ pub fn Session.time_out(edit self, now: Duration) {
   claim @verdict() == ((old self).verdict() else :timed_out)
 
   judge(edit @referee, edit @transcript, :timed_out, now)
+}
+
+// The lines of the holds and splits that no frame has used, rising.
+pub fn Session.unused_lines(self) -> List<Int> {
+  claim result.is_sorted()
+  claim every line: Int {
+    result.has(line) == (@has_unused(:a, line) or @has_unused(:b, line))
+  }
+
+  (@from_a.tracker.unused_lines() + @from_b.tracker.unused_lines()).sorted()
+}
+
+spec fn Session.has_unused(self, side: Side, line: Int) -> Bool {
+  any wait in @referee.scenario.pace(side).waits {
+    wait.line == line and not is_used(wait, @view(side).wrote)
+  }
 }
 
 pub fn Session.render_transcript(self) -> Text {
