@@ -453,3 +453,46 @@ test "unused lines are listed even if an old transcript can't be removed" with s
     expect result.exit_code == 3 and result.stdout.contains("passed, with unused lines: 2, 3\n")
   })
 }
+
+test "a transcript has the scenario's lines and each wait, and so has the log" with scenarios {
+  sim.set_max_delay(0ms)  // The transcript has exact times.
+  with_tool(() => {
+    Exec.register("crash", Script { steps: [:stdout("\u{3}\0\0\0\0\0\0"), :sleep(5s)], code: 7 }, [
+      "first",
+    ])
+    Exec.register("crash", Script { steps: [:read_to_end] }, ["after-peer"])
+    write_file(
+      "mine.txt",
+      """
+        scenario earlier
+        scenario torn # from the field
+          a split FIN 1 after 3
+          a hold\tFIN 1 for 1s
+        scenario later
+        """,
+    )
+    result = run_command("--no-probe -f mine.txt -s torn --hold 2s --log debug c=crash")
+    expect logged(result, "frame delayed", ["from", "delay_us"]) == ["a 1002000"]
+    expect logged(result, "frame split", ["from", "delay_us"]) == ["a 2000000"]
+    expect read_file("transcripts/c.c.torn.txt")?.lines() is some(lines)
+      and lines[..17] == [
+        "Scenario: torn, with --delay 2ms --hold 2s --timeout 10s",
+        "Side a:   c, run as crash --send 0 --expect 0 --close first",
+        "Side b:   c, run as crash --send 0 --expect 0 --close after-peer",
+        "Verdict:  a exited with code 7",
+        "",
+        "# To run it again, put these lines in a file for --scenario-file.",
+        "scenario torn",
+        "a split FIN 1 after 3 for 2s",
+        "a hold FIN 1 for 1s",
+        "",
+        "      ms  event",
+        "     0.0  a sent FIN seq=0 (delayed 1.002s, with a hold of 1s)",
+        "     0.0  a enters fin_wait_1",
+        "  1002.0  b is handed 3 bytes",
+        "  1002.0  a's frame is split here, and the rest waits 2s",
+        "  3002.0  b is handed 4 bytes",
+        "  3002.0  b received FIN seq=0",
+      ]
+  })
+}

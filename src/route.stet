@@ -2,14 +2,18 @@
 // was really handed over.
 import ./frames { Frame, Parser, frames_follow_bytes }
 import ./link { Link }
-import ./pacing { Pace, Pacer }
+import ./pacing { Pace, Pacer, longest_wait }
 import ./waits { Tracker, is_for }
 
 // The relay stops reading from a side while this many bytes of its whole frames are waiting.
 const read_ahead = 16 << 10
 
 // What will become of a frame, and the least time that it will wait.
-pub type Fate = delayed(Duration) | held(Duration) | too_late
+pub type Fate =
+  | delayed(Duration)
+  | held(Duration)  // It also waits for the other side's FIN.
+  | held_by_file(Duration, hold: Duration)
+  | too_late
 
 pub type Route {
   // Its stream is all that the side has written.
@@ -79,8 +83,16 @@ pub fn Route.receive(edit self, bytes: [u8], now: Duration) -> List<(Frame, Fate
     invariant is_pacing(@pacer, old @as_sent.frames + all[..at])
     invariant @pacer.bytes_added == old @pacer.bytes_added + all[..at].sum(each => each.wire_size())
 
-    delay = @pacer.add(frame.kind, frame.wire_size(), now, @tracker.follow(frame))
-    fate: Fate = if @pacer.waits_for_peer(frame.kind) { :held(delay) } else { :delayed(delay) }
+    waits = @tracker.follow(frame)
+    delay = @pacer.add(frame.kind, frame.wire_size(), now, waits)
+    fate: Fate = if @pacer.waits_for_peer(frame.kind) {
+      :held(delay)
+    } else if longest_wait(waits, 0) is some(hold) {
+      :held_by_file(delay, hold)
+    } else {
+      :delayed(delay)
+    }
+
     scheduled.push((frame, fate))
   }
 

@@ -71,9 +71,14 @@ pub fn run(a: Implementation, b: Implementation, scenario: Scenario, timing: Tim
     """
   Report {
     verdict,
-    transcript: "{heading}\n\n{runner.session.render_transcript()}",
+    transcript: "{heading}\n\n{lines_to_paste(scenario)}{runner.session.render_transcript()}",
     unused_lines: runner.session.unused_lines(),
   }
+}
+
+fn lines_to_paste(scenario: Scenario) -> Text {
+  if scenario.lines.is_empty() { return "" }
+  "# To run it again, put these lines in a file for --scenario-file.\n{scenario.lines.join("\n")}\n\n"
 }
 
 fn Runner.now(self) -> Duration { Clock.monotonic() - @began }

@@ -23,7 +23,14 @@ pub table Turn | word: Str {
 // How much one side writes, and how that's paced on the way to its peer.
 pub data Direction { sends: u32, pace: Pace }
 
-pub data Scenario { name: Name, from_a: Direction, from_b: Direction, b_closes: Turn }
+pub data Scenario {
+  name: Name,
+  from_a: Direction,
+  from_b: Direction,
+  b_closes: Turn,
+  // The lines that would make it again, whatever --hold is. A built-in scenario has none.
+  lines: List<Text> = [],
+}
 
 // `unsent_data` has more than a pipe and the relay's read-ahead can hold between them, so even a
 // sender with no window still has some left when its application closes.

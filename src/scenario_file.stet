@@ -73,9 +73,16 @@ fn new_name(heading: Line, known: [Scenario]) -> Name {
 }
 
 fn read_scenario(take name: Name, lines: [Line], hold_time: Duration) -> Scenario {
+  heading = "scenario {name}"
   plain = Direction { sends: 0, pace: Pace { cut: :by_frame, hold: :nothing } }
   var draft = Draft {
-    scenario: Scenario { name, from_a: plain, from_b: plain, b_closes: :after_peer },
+    scenario: Scenario {
+      name,
+      from_a: plain,
+      from_b: plain,
+      b_closes: :after_peer,
+      lines: [heading],
+    },
   }
 
   for line in lines {
@@ -106,6 +113,7 @@ fn Draft.apply(edit self, line: Line, hold_time: Duration) {
   [first, verb, ..] = line.words else fail Problem.unknown_line
   side = Side.all.first_where(it => it.name == first) else fail Problem.unknown_line
   rest = line.words[2..]
+  var text = line.words.join(" ")
   match verb {
     "sends" => {
       [word] = rest else fail Problem.bad_sends
@@ -125,9 +133,14 @@ fn Draft.apply(edit self, line: Line, hold_time: Duration) {
       @only_once(side, :second_chunks)
       @scenario.direction(side).pace.cut = :up_to(limit)
     }
-    "hold" | "split" => @scenario.direction(side).pace.waits.push(read_wait(line, hold_time))
+    "hold" | "split" => {
+      @scenario.direction(side).pace.waits.push(read_wait(line, hold_time))
+      if rest is not [.., "for", _] { text.add(" for {hold_time}") }
+    }
     else => fail Problem.unknown_line
   }
+
+  @scenario.lines.push(text)
 }
 
 fn Draft.only_once(edit self, side: Side, if_repeated: Problem) {

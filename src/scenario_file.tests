@@ -110,3 +110,12 @@ test "a file has to begin with a scenario" {
   expect parse("\na sends 5\nscenario late") fails :at_line(2, :outside_scenario)
   expect parse(each("", " \t\n# scenario none\n")) fails :no_scenario
 }
+
+type Time = Duration where it >= 0s
+
+test "a scenario's own lines make it again, whatever --hold was" (hold_time: Time) {
+  var first = List<Scenario>()
+  text = "scenario x\nb  sends\t5 # five\nb split byte 4 after 2\na hold FIN 1 for 1m\na chunks 2"
+  add_scenarios(edit first, text, hold_time)
+  expect parse(first[0].lines.join("\n")) == first
+}

@@ -155,6 +155,9 @@ pub fn Session.deliver(edit self, writer: Side, size: Size, now: Duration) {
   @transcript.add(now, "{receiver} is handed {size.with_noun("byte", "bytes")}")
   logging.log(:debug, "chunk delivered", [("from", "{writer.name}")], [("size", size)])
   judge_delivered(edit @referee, edit @transcript, writer, completed, now)
+  if @route(writer).pacer.split_wait() is some(time) {
+    record_split(edit @transcript, writer, time, now)
+  }
 }
 
 // When the writer's next chunk is due, or none if that depends on something other than time.
@@ -329,7 +332,11 @@ fn judge_sent(
     prove after.wrote[before.wrote.size + at] == frame
     log_frame("frame sent", side, frame)
     log_fate(side, frame, fate)
-    transcript.add(now, "{side.name} sent {describe_frame(frame)} ({describe_fate(fate)})")
+    transcript.add(
+      now,
+      "{side.name} sent {describe_frame(frame)} ({describe_fate(fate)})",
+      is_wait: fate is :held_by_file(_, _),
+    )
     judge(edit referee, edit transcript, :sent(side, frame), now)
   }
 }
@@ -387,6 +394,15 @@ fn judge(edit referee: Referee, edit transcript: Transcript, event: Event, now: 
   if referee.verdict is some(verdict) { transcript.add(now, "VERDICT: {verdict.describe()}") }
 }
 
+fn record_split(edit transcript: Transcript, writer: Side, time: Duration, now: Duration) {
+  transcript.add(
+    now,
+    "{writer.name}'s frame is split here, and the rest waits {time}",
+    is_wait: true,
+  )
+  logging.log(:debug, "frame split", [("from", "{writer.name}")], [("delay_us", time.micros())])
+}
+
 fn log_frame(message: LogLine, writer: Side, frame: Frame) {
   logging.log(
     :debug,
@@ -397,7 +413,7 @@ fn log_frame(message: LogLine, writer: Side, frame: Frame) {
 }
 
 fn log_fate(writer: Side, frame: Frame, fate: Fate) {
-  :delayed(delay) | :held(delay) = fate else return
+  :delayed(delay) | :held(delay) | :held_by_file(delay, _) = fate else return
   logging.log(
     :debug,
     if fate is :held(_) { "frame held until both have closed" } else { "frame delayed" },
@@ -410,6 +426,7 @@ fn describe_fate(fate: Fate) -> Text {
   match fate {
     :delayed(delay) => "delayed {delay}"
     :held(_) => "held until both have closed"
+    :held_by_file(delay, hold) => "delayed {delay}, with a hold of {hold}"
     :too_late => "too late: the peer takes no more input"
   }
 }

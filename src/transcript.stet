@@ -1,5 +1,6 @@
 // The record of one run, for a developer to read. An implementation that has gone wrong may write
-// without end, so the middle of a very long record is left out, with a line that says so.
+// without end, so the middle of a very long record is left out, with a line that says so. The waits
+// that a scenario file asked for are kept even there.
 import codec
 import printf
 import ./frames { Frame }
@@ -11,11 +12,13 @@ const payload_bytes_shown = 12
 
 type ErrorOutput { tail: List<u8> = [], bytes_left_out: Int = 0 }
 
+type Line { text: Text, is_wait: Bool }
+
 pub type Transcript {
   lines_kept: Size,
   first_lines: List<Text> = [],
   lines_left_out: Int = 0,
-  last_lines: Deque<Text> = Deque(),
+  last_lines: Deque<Line> = Deque(),
   errors: Map<Side, ErrorOutput> = Map(),
 }
 
@@ -23,13 +26,25 @@ pub fn Transcript.new(lines_kept: Size = lines_kept_at_each_end) -> Transcript {
   Transcript { lines_kept }
 }
 
-pub fn Transcript.add(edit self, now: Duration, text: Str) {
+pub fn Transcript.add(edit self, now: Duration, text: Str, is_wait: Bool = false) {
   line = "{(now.float_seconds() * 1000.0).to_fixed(1).pad_start(8)}  {text}"
   if @first_lines.size < @lines_kept { return @first_lines.push(line) }
-  @last_lines.push_back(line)
-  if @last_lines.size > @lines_kept {
-    @last_lines.pop_front()
-    @lines_left_out += 1
+  @last_lines.push_back(Line { text: line, is_wait })
+  if @last_lines.size > @lines_kept and @last_lines.pop_front() is some(oldest) {
+    if oldest.is_wait {
+      @first_lines.push("{@gap_mark()}{oldest.text}")
+      @lines_left_out = 0
+    } else {
+      @lines_left_out += 1
+    }
+  }
+}
+
+fn Transcript.gap_mark(self) -> Text {
+  if @lines_left_out == 0 {
+    ""
+  } else {
+    "({@lines_left_out.with_noun("line", "lines")} left out)\n"
   }
 }
 
@@ -45,11 +60,8 @@ pub fn Transcript.add_error_output(edit self, side: Side, bytes: [u8]) {
 pub fn Transcript.render(self) -> Text {
   var text = "      ms  event\n"
   for line in @first_lines { text.add("{line}\n") }
-  if @lines_left_out > 0 {
-    text.add("({@lines_left_out.with_noun("line", "lines")} left out)\n")
-  }
-
-  for line in @last_lines { text.add("{line}\n") }
+  text.add(@gap_mark())
+  for line in @last_lines { text.add("{line.text}\n") }
   for side, output in @errors {
     text.add("\nStandard error of {side.name}:\n")
     if output.bytes_left_out > 0 {

@@ -19,6 +19,13 @@ test "a long record keeps both ends, and says how much is missing" {
   ]
 }
 
+test "a wait is kept even in the middle of a long record" {
+  var transcript = Transcript.new(1)
+  for number in 1..=8 { transcript.add(0s, "{number}", is_wait: number is 4 | 5) }
+  expect transcript.render().lines()[1..].map(line => line.trim())
+    == ["0.0  1", "(2 lines left out)", "0.0  4", "0.0  5", "(2 lines left out)", "0.0  8"]
+}
+
 test "standard error is kept, without control characters" {
   var transcript = Transcript.new()
   transcript.add_error_output(:b, "panic\n\tat ma")
