@@ -1,0 +1,28 @@
+#!/usr/bin/env python3
+"""Tests the built program, $PROGRAM, on the longest streams that a file allows, with many waits."""
+import os
+import shlex
+import subprocess
+from pathlib import Path
+
+SIZE = 10_000_000
+lines = ["scenario largest", "b closes first"]
+for side in "ab":
+    lines += [f"{side} sends {SIZE}", f"{side} chunks 65536", f"{side} hold byte {SIZE - 1}"]
+    for offset in range(0, SIZE, 20_000):
+        lines += [f"{side} hold byte {offset} for 1ms", f"{side} split byte {offset} after 8 for 1ms"]
+Path("largest.txt").write_text("\n".join(lines))
+
+peer = shlex.quote(str(Path(__file__).parent.parent / "examples" / "peer.py"))
+command = [os.environ["PROGRAM"], "-f", "largest.txt", "-s", "largest", "--timeout", "60s"]
+
+# This one does everything right but its exit code, so that its runs leave transcripts.
+wrapper = f"sh -c 'python3 \"$@\"; exit 7' sh {peer} --window 200000"
+result = subprocess.run([*command, f"x={wrapper}"], capture_output=True, text=True)
+assert result.stdout.count("exited with code 7") == 3, result.stdout
+assert result.stdout.endswith("\n1 passed, 3 failed\n") and "unused" not in result.stdout
+
+# Much of the middle is left out, but none of the waits.
+transcript = Path("transcripts/x.probe.largest.txt").read_text()
+assert "lines left out" in transcript
+assert transcript.count("with a hold of") == 1002 and transcript.count("is split here") == 1000
