@@ -11,7 +11,7 @@ import ./implementation { Implementation }
 import ./matrix { Combination, Outcome }
 import ./probe_process
 import ./runner { Report, Timing }
-import ./scenario { BuiltIn, Scenario }
+import ./scenario { BuiltIn, Scenario, have_own_names }
 import ./scenario_file { Refusal }
 
 // Checks that implementations of the stream protocol close connections correctly with each other.
@@ -46,6 +46,12 @@ type Timeout = Duration where it > 0s
 
 // The built-in scenarios, and then each file's.
 fn read_scenarios(files: [cli.File], hold_time: Duration) -> List<Scenario> {
+  claim if succeeds {
+    BuiltIn.all.map(it => it.scenario()).is_prefix_of(result) and have_own_names(result)
+  } else {
+    fails cli.Error { reason: :invalid, .. }
+  }
+
   var known = BuiltIn.all.map(it => it.scenario())
   for file in files {
     bytes = io.read(file.path()) catch e { fail cli.invalid("close-relay", "{e}") }
@@ -71,6 +77,15 @@ fn chosen_scenarios(known: [Scenario], asked: [Text]) -> List<Scenario> {
 
   claim fails == any word in asked { not known.any(it => is_meant(it, word, known)) }
   claim if succeeds and known.size > 0 { result.size > 0 }
+
+  // None that was asked for by its name is left out, and none comes twice.
+  claim every scenario in known {
+    if succeeds and (asked.is_empty() or any word in asked { scenario.name == word }) {
+      result.has(scenario)
+    }
+  }
+
+  claim if succeeds and have_own_names(known) { have_own_names(result) }
 
   if asked.any(word => not known.any(it => is_meant(it, word, known))) {
     names = system.unquoted_line(known.map(it => Text(it.name)).join(", "))

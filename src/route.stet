@@ -2,8 +2,8 @@
 // was really handed over.
 import ./frames { Frame, Parser, frames_follow_bytes }
 import ./link { Link }
-import ./pacing { Pace, Pacer, longest_wait }
-import ./waits { Tracker, is_for }
+import ./pacing { Pace, Pacer, Slot, longest_wait }
+import ./waits { Tracker, Wait, is_for }
 
 // The relay stops reading from a side while this many bytes of its whole frames are waiting.
 const read_ahead = 16 << 10
@@ -44,18 +44,36 @@ pub type Route {
       and is_pacing(@pacer, @as_sent.frames)
   }
 
-// Whether the pacer was given these frames, and its slots fit the last of them, each with just the
-// waits that are for it.
+  claim if @is_open {
+    have_their_waits(@pacer.waiting.items(), @tracker.waits, @as_sent.frames)
+  }
+
+// Whether the pacer was given these frames, and its slots fit the last of them.
 spec fn is_pacing(pacer: Pacer, frames: [Frame]) -> Bool {
   gone = frames.size - pacer.waiting.size
   gone >= 0
     and pacer.kinds == frames.map(frame => frame.kind)
     and every at, slot in pacer.waiting.items() {
-      slot.kind == frames[gone + at].kind
-        and slot.end - slot.start == frames[gone + at].wire_size()
-        and slot.waits
-          == pacer.pace.waits.filter(wait => is_for(wait, frames[..gone + at], frames[gone + at]))
+      slot.kind == frames[gone + at].kind and slot.end - slot.start == frames[gone + at].wire_size()
     }
+}
+
+// Whether the slots have just the waits that are for the last of these frames.
+spec fn have_their_waits(slots: [Slot], waits: [Wait], frames: [Frame]) -> Bool {
+  last = slots.last() else return true
+  frame = frames.last() else return false
+  earlier = frames[..frames.size - 1]
+  last.waits == waits.filter(wait => is_for(wait, earlier, frame))
+    and have_their_waits(slots[..slots.size - 1], waits, earlier)
+}
+
+proof fn keep_their_waits(slots: [Slot], gone: Int, waits: [Wait], frames: [Frame]) {
+  require 0 <= gone <= slots.size and have_their_waits(slots, waits, frames)
+  claim have_their_waits(slots[gone..], waits, frames)
+
+  if gone < slots.size {
+    keep_their_waits(slots[..slots.size - 1], gone, waits, frames[..frames.size - 1])
+  }
 }
 
 pub fn Route.new(pace: Pace, delay: Duration, hold_time: Duration) -> Route {
@@ -71,7 +89,12 @@ pub fn Route.receive(edit self, bytes: [u8], now: Duration) -> List<(Frame, Fate
 
   completed = @as_sent.feed(bytes)
   if not @is_open {
-    for frame in completed { _ = @tracker.follow(frame) }
+    for at, frame in completed {
+      invariant @tracker.frames == old @as_sent.frames + completed[..at]
+
+      _ = @tracker.follow(frame)
+    }
+
     return completed.map(frame => (frame, Fate.too_late))
   }
 
@@ -81,6 +104,8 @@ pub fn Route.receive(edit self, bytes: [u8], now: Duration) -> List<(Frame, Fate
   for at, frame in take completed {
     invariant scheduled.map(((each, _)) => each) == all[..at]
     invariant is_pacing(@pacer, old @as_sent.frames + all[..at])
+    invariant @tracker.frames == old @as_sent.frames + all[..at]
+    invariant have_their_waits(@pacer.waiting.items(), @tracker.waits, @tracker.frames)
     invariant @pacer.bytes_added == old @pacer.bytes_added + all[..at].sum(each => each.wire_size())
 
     waits = @tracker.follow(frame)
@@ -117,7 +142,9 @@ pub fn Route.deliver(edit self, size: Size, now: Duration) -> List<Frame> {
   claim @as_sent == old @as_sent and @is_open
   claim @pacer.pace == old @pacer.pace and @pacer.both_closed == old @pacer.both_closed
 
+  spec slots = @pacer.waiting.items()
   @pacer.advance(size, now)
+  proof keep_their_waits(slots, slots.size - @pacer.waiting.size, @tracker.waits, @as_sent.frames)
   completed = @as_delivered.feed(@link.deliver(size))
   proof frames_follow_bytes(@as_delivered, @as_sent)
   completed

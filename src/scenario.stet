@@ -56,6 +56,15 @@ pub fn BuiltIn.scenario(self) -> Scenario {
   }
 }
 
+// Some file systems ignore case, and two runs mustn't share a transcript's name.
+pub spec fn have_own_names(scenarios: [Scenario]) -> Bool {
+  every later in 0..scenarios.size {
+    every at in 0..later {
+      not scenarios[at].name.equals_no_case_ascii(scenarios[later].name)
+    }
+  }
+}
+
 pub fn Scenario.direction(self, writer: Side) -> edit Direction {
   match writer {
     :a => @from_a

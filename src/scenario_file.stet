@@ -3,7 +3,7 @@ import cli
 import ./frames { Kind }
 import ./implementation { Name }
 import ./pacing { Pace }
-import ./scenario { Direction, Scenario, Side, Turn }
+import ./scenario { Direction, Scenario, Side, Turn, have_own_names }
 import ./waits { Target, Wait }
 
 const max_length = 10_000_000
@@ -49,6 +49,9 @@ fn Line.is_heading(self) -> Bool { @words is ["scenario", ..] }
 
 // Adds a file's scenarios after those that are known already. `hold_time` is the default TIME.
 pub fn add_scenarios(edit known: List<Scenario>, text: Str, hold_time: Duration) {
+  claim (old known).is_prefix_of(known)
+  claim if have_own_names(old known) { have_own_names(known) }
+
   lines = lines_in(text)
   if lines.is_empty() { fail Refusal.no_scenario }
   var start: Size = 0
@@ -67,12 +70,13 @@ fn new_name(heading: Line, known: [Scenario]) -> Name {
   [_, word] = heading.words else fail Problem.bad_heading
   name = Name.of(word) else fail Problem.bad_name
 
-  // Some file systems ignore case, and two runs mustn't share a transcript's name.
   if known.any(it => it.name.equals_no_case_ascii(name)) { fail Problem.name_taken }
   name
 }
 
 fn read_scenario(take name: Name, lines: [Line], hold_time: Duration) -> Scenario {
+  claim if succeeds { result.name == old name }
+
   heading = "scenario {name}"
   plain = Direction { sends: 0, pace: Pace { cut: :by_frame, hold: :nothing } }
   var draft = Draft {
@@ -110,6 +114,8 @@ type Draft {
 }
 
 fn Draft.apply(edit self, line: Line, hold_time: Duration) {
+  claim @scenario.name == old @scenario.name
+
   [first, verb, ..] = line.words else fail Problem.unknown_line
   side = Side.all.first_where(it => it.name == first) else fail Problem.unknown_line
   rest = line.words[2..]
