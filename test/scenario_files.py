@@ -1,6 +1,7 @@
 #!/usr/bin/env python3
 """Tests that the built program, $PROGRAM, runs the scenarios in files."""
 import os
+import re
 import shlex
 import shutil
 import subprocess
@@ -185,3 +186,12 @@ write("mine.txt", """
     b sends 200
     """)
 assert "mine.txt:2" in check("-f mine.txt good='python3 peer.py'", 2, "").stderr
+
+# README.md shows the example file as it is, and its command prints what it shows.
+root = Path(__file__).parent.parent
+shutil.copytree(root / "examples", "examples")
+section = (root / "README.md").read_text().split("## Your own scenarios")[1]
+blocks = re.findall(r":\n((?:\n| {4}.*)+)", section)
+shown, command, output = (dedent(block).strip() + "\n" for block in blocks[:3])
+assert shown == Path("examples/scenarios.txt").read_text()
+check(command.replace("\\\n", "").removeprefix("tmp/close-relay"), 1, output)
