@@ -33,6 +33,7 @@ type Runner {
 
 pub fn run(a: Implementation, b: Implementation, scenario: Scenario, timing: Timing) -> Report {
   claim Runner.relay(_, scenario.time_limit(timing.timeout)) returned result.verdict
+  claim Session.unused_lines(_) returned result.unused_lines
   claim before Session.new(played, delay, hold) {
     played == scenario and delay == timing.delay and hold == timing.hold
   }

@@ -147,6 +147,9 @@ pub fn Session.deliver(edit self, writer: Side, size: Size, now: Duration) {
     == (old self).handed(writer.peer()) + (old self).due_chunk(writer, now)[..size]
   claim @handed(writer) == (old self).handed(writer) and @has_same_written(old self)
 
+  // A split's wait is counted from when the bytes before it were handed over.
+  claim before Pacer.advance(_, _, handed_at) { handed_at == now }
+
   // Nobody is blamed for a delivery.
   claim @verdict() == (old self).verdict()
 
