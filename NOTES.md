@@ -1,7 +1,11 @@
 # Notes
 
 ## Open questions about the spec
-None.
+1. `fins cross` clashes with rules 6, 9 and 10 when a correct side waits for an ACK before it writes
+   its FIN, and that ACK is behind the FIN that's kept back. Those rules win: the relay lets the FIN
+   go, and lists the line as unused. It can't tell such a side from one that only pauses after some
+   of its data, so it goes by a pause of `--hold`. Is that the right length? Without data that's
+   unacknowledged, a side is waited for until the run times out, as in `simultaneous-close`.
 
 ## What must always hold
 1. A run never passes unless all the data that a side sent before it closed reached the peer before
@@ -20,10 +24,13 @@ None.
 8. The probe keeps the protocol, whatever its peer does. It's never blamed for a frame, and a correct
    implementation that finishes in time passes against it.
 9. However a side's writes are cut, no byte is handed over before its holds and splits allow, no
-   chunk runs across a split, and every wait ends by itself.
+   chunk runs across a split, and every wait ends by itself. Only a FIN that's to cross waits longer,
+   for a side that needs nothing from behind it.
 10. Every rule for the built-in scenarios' bytes, verdicts, blame and transcripts holds for any
     scenario that a file can describe.
 11. Without a scenario file, nothing that files add shows in a run or its answer.
+12. If a run passes and its `fins cross` isn't listed as unused, each side wrote its FIN before it
+    was handed any byte of its peer's FIN.
 
 ## Other rules
 - The relay judges a final acknowledgment, and never holds an early one back until it's due.
@@ -56,3 +63,10 @@ None.
 - A frame that's written too late to be delivered still uses its holds and splits. So does one that
   has a longer wait at the same place. A run that fails doesn't list its unused lines.
 - A transcript gives a file's lines without their comments, and with each default TIME written out.
+- The `--hold` before a kept FIN is let go starts once that FIN could otherwise go, and the other side's
+  new data has all been handed over. Repeats don't start it again, and nor do other frames.
+- While that data can't be handed over, the FIN is only let go if its own side takes nothing for
+  `--hold` and has 16 KiB of frames waiting, since it may then be stuck in a write.
+- A run's limit has `--hold` added while a FIN is kept from a side with unacknowledged data, and for
+  good once it's let go. The rest of the time that a FIN is kept counts against the limit.
+- Once a FIN is let go, `fins cross` is unused, even if the other FIN comes before it's handed over.
