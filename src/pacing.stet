@@ -19,7 +19,7 @@ pub type Hold =
   | first(Kind)  // The first frame of this kind waits for `hold_time`.
   | fins_cross   // A FIN waits until both sides have sent one.
 
-// A built-in scenario may have a `hold`, and one from a file may have `waits`.
+// Only a built-in scenario holds the `first` of a kind, and only one from a file has `waits`.
 pub data Pace { cut: Cut, hold: Hold, waits: List<Wait> = [] }
 
 // A frame's place in the stream, the time from which it may go, and the waits that are for it.

@@ -519,3 +519,36 @@ test "a frame that's written just before the last exit still uses its line" with
     },
   )
 }
+
+// Both sides are correct peers or the probe, and this one sleeps before it does anything.
+fn with_slow_start(slow: Side, time: Duration, scene: fn()) {
+  with_probe(program => {
+    if program.starts_with(slow.name) { _ = tasks.sleep(time) }
+    tapped_peer(program)
+  }, scene)
+}
+
+test "a FIN is kept for a side that's slow to start, and the data ahead of it isn't"
+    with scenarios {
+  sim.set_max_delay(0ms)
+  slow = each(Side.all)
+  scenario = scenario_from("a sends 10\nb sends 10\nfins cross")
+  with_slow_start(slow, 9s, () => {
+    report = run_written(:plain, :plain, scenario)
+    expect report.verdict == :passed and report.unused_lines == []
+    lines = report.transcript.lines()
+    expect lines.has("     2.0  {slow.name} received DATA seq=0 len=10 00010203040506070809")
+    expect lines.has("  9000.0  {slow.name} received FIN seq=10")
+  })
+}
+
+test "a FIN that's to cross still has its delay, holds and splits" with scenarios {
+  sim.set_max_delay(0ms)
+  scenario = scenario_from("fins cross\na hold FIN 1 for 5s\nb split FIN 1 after 3 for 20s")
+  with_slow_start(:a, 1s, () => {
+    began = Clock.monotonic()
+    expect run_written(:plain, :plain, scenario).verdict == :passed
+    reads = Side.all.map(side => Tap.reads_of(side).map(((at, size)) => (at - began, size)))
+    expect reads[0][..2] == [(1s, 3), (21s, 4)] and reads[1][0] == (6002ms, 7)
+  })
+}

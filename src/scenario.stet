@@ -28,7 +28,9 @@ pub data Scenario {
   from_a: Direction,
   from_b: Direction,
   b_closes: Turn,
-  // The lines that would make it again, whatever --hold is. A built-in scenario has none.
+  // The number of a file's `fins cross` line.
+  crossing_line: Int? = none,
+  // The lines that would make it again, with every TIME written out. A built-in scenario has none.
   lines: List<Text> = [],
 }
 

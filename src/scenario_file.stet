@@ -14,18 +14,21 @@ pub table Problem  | message: LogLine {
   bad_heading      | "expected 'scenario NAME', where NAME is one word"
   bad_name         | "a name can only have letters, digits, -, _ and +"
   name_taken       | "a built-in or earlier scenario has this name, whatever its capitals"
-  unknown_line     | "expected 'scenario NAME', or a or b and then sends, closes, chunks, hold or split"
+  unknown_line     | "expected 'scenario NAME', 'fins cross', or a or b and then sends, closes, chunks, hold or split"
   bad_sends        | "expected 'SIDE sends N', where N is from 0 to 10000000"
   bad_closes       | "expected 'b closes first' or 'b closes after-peer'"
   bad_chunks       | "expected 'SIDE chunks N', where N is at least 1"
   bad_hold         | "expected 'SIDE hold FRAME' and perhaps 'for TIME'"
   bad_split        | "expected 'SIDE split FRAME after N' and perhaps 'for TIME', where N is at least 1"
   bad_frame        | "a frame is DATA, ACK, FIN or FIN_ACK and a number from 1, or byte and an offset"
+  bad_fins         | "expected 'fins cross'"
   bad_time         | "expected a length of time, such as 250ms, 30s or 1h30m"
   byte_past_end    | "that byte isn't in this side's stream, whose offsets start at 0"
   second_sends     | "this side already has a 'sends' line"
   second_closes    | "this side already has a 'closes' line"
   second_chunks    | "this side already has a 'chunks' line"
+  second_fins      | "this scenario already has a 'fins cross' line"
+  cannot_cross     | "a scenario can't have both 'fins cross' and 'b closes after-peer'"
 }
 
 pub type Refusal = at_line(Int, Problem) | no_scenario
@@ -116,6 +119,7 @@ type Draft {
 fn Draft.apply(edit self, line: Line, hold_time: Duration) {
   claim @scenario.name == old @scenario.name
 
+  if line.words is ["fins", ..] { return @cross_fins(line) }
   [first, verb, ..] = line.words else fail Problem.unknown_line
   side = Side.all.first_where(it => it.name == first) else fail Problem.unknown_line
   rest = line.words[2..]
@@ -131,6 +135,7 @@ fn Draft.apply(edit self, line: Line, hold_time: Duration) {
       (:b, [word]) = (side, rest) else fail Problem.bad_closes
       turn = Turn.all.first_where(it => it.word == word) else fail Problem.bad_closes
       @only_once(side, :second_closes)
+      if turn is :after_peer and @scenario.crossing_line is not none { fail Problem.cannot_cross }
       @scenario.b_closes = turn
     }
     "chunks" => {
@@ -147,6 +152,18 @@ fn Draft.apply(edit self, line: Line, hold_time: Duration) {
   }
 
   @scenario.lines.push(text)
+}
+
+fn Draft.cross_fins(edit self, line: Line) {
+  if line.words is not [_, "cross"] { fail Problem.bad_fins }
+  if @scenario.crossing_line is not none { fail Problem.second_fins }
+  has_closes_line = @given.has((:b, :second_closes))
+  if has_closes_line and @scenario.b_closes is :after_peer { fail Problem.cannot_cross }
+
+  @scenario.crossing_line = line.number
+  @scenario.b_closes = :first
+  for side in Side.all { @scenario.direction(side).pace.hold = :fins_cross }
+  @scenario.lines.push("fins cross")
 }
 
 fn Draft.only_once(edit self, side: Side, if_repeated: Problem) {

@@ -94,6 +94,12 @@ test "a mistake is refused, with its line's number" {
     ("a sends 5", :second_sends),
     ("a chunks 5", :second_chunks),
     ("b closes after-peer", :second_closes),
+    ("fins", :bad_fins),
+    ("fins crossed", :bad_fins),
+    ("fins cross for 1s", :bad_fins),
+    ("FINS cross", :unknown_line),
+    ("a fins cross", :unknown_line),
+    ("fins cross", :cannot_cross),
     ("scenario", :bad_heading),
     ("scenario two words", :bad_heading),
     ("scenario a.b", :bad_name),
@@ -104,6 +110,30 @@ test "a mistake is refused, with its line's number" {
 
   before = "scenario mine\na sends 5\n\na chunks 5\n# comment\nb closes after-peer"
   expect parse("{before}\n{line}\n") fails :at_line(7, problem)
+}
+
+test "FINs that are to cross make b close first, in just that scenario" {
+  (lines, number) = each(
+    ("fins cross\na chunks 2", 2),
+    ("a chunks 2\n\tfins  cross # now\nb closes first", 3),
+    ("b closes first\na chunks 2\nfins cross", 4),
+  )
+
+  [crossed, plain] = parse("scenario x\n{lines}\nscenario y") else panic("there are two scenarios")
+  expect crossed.crossing_line == number and crossed.b_closes == :first
+  expect crossed.pace(:a) == Pace { cut: :up_to(2), hold: :fins_cross }
+  expect crossed.pace(:b) == Pace { cut: :by_frame, hold: :fins_cross }
+  expect parse(crossed.lines.join("\n")) == [crossed]
+  expect [plain] == parse("scenario y")
+}
+
+test "a line that clashes with an earlier 'fins cross' is the one that's refused" {
+  (line, problem): (Str, Problem) =
+    each(("fins cross", :second_fins), ("b closes after-peer", :cannot_cross))
+  expect parse("scenario x\nfins cross\nscenario y\nfins cross\na sends 1\n{line}") fails :at_line(
+    6,
+    problem,
+  )
 }
 
 test "a file has to begin with a scenario" {
