@@ -496,3 +496,31 @@ test "a transcript has the scenario's lines and each wait, and so has the log" w
       ]
   })
 }
+
+test "a transcript has 'fins cross' to paste, and shows the wait beside a FIN's hold"
+    with scenarios {
+  sim.set_max_delay(0ms)  // The transcript has exact times.
+  with_tool(() => {
+    fin = "\u{3}\0\0\0\0\0\0"
+    Exec.register("early", Script { steps: [:stdout(fin), :read_to_end] })
+    Exec.register("late", Script { steps: [:sleep(3s), :stdout(fin), :sleep(1s)], code: 7 })
+    write_file("mine.txt", "scenario crossed\n fins\tcross # at once\na hold FIN 1")
+    _ = run_command("--no-probe -f mine.txt -s crossed e=early l=late")
+    expect read_file("transcripts/e.l.crossed.txt")?.lines() is some(lines)
+      and lines[6..19] == [
+        "scenario crossed",
+        "fins cross",
+        "a hold FIN 1 for 300ms",
+        "",
+        "      ms  event",
+        "     0.0  a sent FIN seq=0 (held until both have closed, and delayed 302ms, with a hold of 300ms)",
+        "     0.0  a enters fin_wait_1",
+        "  3000.0  b sent FIN seq=0 (held until both have closed)",
+        "  3000.0  b enters fin_wait_1",
+        "  3000.0  b is handed 7 bytes",
+        "  3000.0  b received FIN seq=0",
+        "  3000.0  b enters closing",
+        "  3002.0  a is handed 7 bytes",
+      ]
+  })
+}

@@ -11,7 +11,7 @@ const read_ahead = 16 << 10
 // What will become of a frame, and the least time that it will wait.
 pub type Fate =
   | delayed(Duration)
-  | held(Duration)  // It also waits for the other side's FIN.
+  | held(Duration, hold: Duration?)  // It also waits for the other side's FIN.
   | held_by_file(Duration, hold: Duration)
   | too_late
 
@@ -111,7 +111,7 @@ pub fn Route.receive(edit self, bytes: [u8], now: Duration) -> List<(Frame, Fate
     waits = @tracker.follow(frame)
     delay = @pacer.add(frame.kind, frame.wire_size(), now, waits)
     fate: Fate = if @pacer.waits_for_peer(frame.kind) {
-      :held(delay)
+      :held(delay, longest_wait(waits, 0))
     } else if longest_wait(waits, 0) is some(hold) {
       :held_by_file(delay, hold)
     } else {

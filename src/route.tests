@@ -14,7 +14,7 @@ test "a frame is only delivered with its last byte" {
 
 test "a frame is told whether it's held, or too late" {
   var route = Route.new(Pace { cut: :by_frame, hold: :fins_cross }, 2ms, 300ms)
-  expect route.receive(encode(fin(0)), 0ms) == [(fin(0), :held(2ms))]
+  expect route.receive(encode(fin(0)), 0ms) == [(fin(0), :held(2ms, none))]
   route.release_fins()
   route.close()
   expect route.receive(encode(fin(0)), 1ms) == [(fin(0), :too_late)]

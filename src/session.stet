@@ -338,7 +338,8 @@ fn judge_sent(
     transcript.add(
       now,
       "{side.name} sent {describe_frame(frame)} ({describe_fate(fate)})",
-      is_wait: fate is :held_by_file(_, _),
+      is_wait: fate is :held_by_file(_, _)
+        or fate is :held(_, _) and referee.scenario.crossing_line is not none,
     )
     judge(edit referee, edit transcript, :sent(side, frame), now)
   }
@@ -416,10 +417,10 @@ fn log_frame(message: LogLine, writer: Side, frame: Frame) {
 }
 
 fn log_fate(writer: Side, frame: Frame, fate: Fate) {
-  :delayed(delay) | :held(delay) | :held_by_file(delay, _) = fate else return
+  :delayed(delay) | :held(delay, _) | :held_by_file(delay, _) = fate else return
   logging.log(
     :debug,
-    if fate is :held(_) { "frame held until both have closed" } else { "frame delayed" },
+    if fate is :held(_, _) { "frame held until both have closed" } else { "frame delayed" },
     fields: [("from", "{writer.name}"), ("type", "{frame.kind.label}")],
     numbers: [("seq", Int(frame.sequence)), ("delay_us", delay.micros())],
   )
@@ -428,7 +429,9 @@ fn log_fate(writer: Side, frame: Frame, fate: Fate) {
 fn describe_fate(fate: Fate) -> Text {
   match fate {
     :delayed(delay) => "delayed {delay}"
-    :held(_) => "held until both have closed"
+    :held(_, none) => "held until both have closed"
+    :held(delay, some(hold)) =>
+      "held until both have closed, and delayed {delay}, with a hold of {hold}"
     :held_by_file(delay, hold) => "delayed {delay}, with a hold of {hold}"
     :too_late => "too late: the peer takes no more input"
   }

@@ -1,5 +1,6 @@
 import ./helpers { ack, data_frame, encode, fin, fin_ack }
 import ./scenario { BuiltIn }
+import ./scenario_file
 
 fn session_of(built_in: BuiltIn) -> Session { Session.new(built_in.scenario(), 2ms, 300ms) }
 
@@ -118,4 +119,18 @@ test "after the handshake, reading waits for the frames on their way, but not fo
   expect session.should_pause(:a) and not session.should_pause(:b)
   expect session.flush(:a) == encode(fin(0))
   expect session.should_close_input(:b) and not session.should_pause(:a)
+}
+
+fn crossing_session(lines: Str) -> Session {
+  var known = List<Scenario>()
+  scenario_file.add_scenarios(edit known, "scenario mine\nfins cross\n{lines}", 300ms)
+  Session.new(known[0], 2ms, 300ms)
+}
+
+test "a long transcript keeps the wait for 'fins cross', but not for the built-in scenario" {
+  is_from_file = each(true, false)
+  var session = if is_from_file { crossing_session("") } else { session_of(:simultaneous_close) }
+  session.transcript = Transcript.new(lines_kept: 1)
+  session.receive(:a, [ack(0), fin(0), ack(0)].flat_map(frame => encode(frame)), 0s)
+  expect session.render_transcript().contains("held until both have closed") == is_from_file
 }
