@@ -17,7 +17,7 @@ pub type Cut =
 pub type Hold =
   | nothing
   | first(Kind)  // The first frame of this kind waits for `hold_time`.
-  | fins_cross   // A FIN waits until both sides have sent one.
+  | fins_cross   // A FIN waits until both sides have sent one, or the relay gives up on that.
 
 // Only a built-in scenario holds the `first` of a kind, and only one from a file has `waits`.
 pub data Pace { cut: Cut, hold: Hold, waits: List<Wait> = [] }
@@ -65,7 +65,7 @@ pub type Pacer {
   pub readonly hold_time: Duration,
   pub readonly bytes_added: Size = 0,
   pub readonly bytes_gone: Size = 0,
-  pub readonly both_closed: Bool = false,
+  pub readonly fins_released: Bool = false,
   pub readonly next_chunk_at: Duration = 0s,
   pub readonly waiting: Deque<Slot> = Deque(),
   has_held: Bool = false,
@@ -133,18 +133,24 @@ pub fn Pacer.add(edit self, kind: Kind, size: Size, now: Duration, waits: [Wait]
   delay
 }
 
-// Notes that both sides have sent a FIN.
-pub fn Pacer.release_fins(edit self) { @both_closed = true }
+// From now on, no FIN waits for the other side's.
+pub fn Pacer.release_fins(edit self) { @fins_released = true }
 
 pub fn Pacer.is_empty(self) -> Bool { @waiting.is_empty() }
 
 pub fn Pacer.waits_for_peer(self, kind: Kind) -> Bool {
-  @pace.hold is :fins_cross and kind is :fin and not @both_closed
+  @pace.hold is :fins_cross and kind is :fin and not @fins_released
+}
+
+// If a FIN is next and is waiting for the other side's, the time from which it could otherwise go.
+pub fn Pacer.kept_from(self) -> Duration? {
+  next = try @waiting.first()
+  if @waits_for_peer(next.kind) { max(next.due, @next_chunk_at) } else { none }
 }
 
 // Whether nothing holds this frame back, apart from those ahead of it.
 pub spec fn Pacer.is_free(self, slot: Slot, now: Duration) -> Bool {
-  slot.due <= now and (slot.kind is not :fin or @pace.hold is not :fins_cross or @both_closed)
+  slot.due <= now and (slot.kind is not :fin or @pace.hold is not :fins_cross or @fins_released)
 }
 
 spec fn Pacer.is_split_at(self, position: Int) -> Bool {
@@ -169,7 +175,7 @@ pub fn Pacer.next_due(self) -> Duration? {
   // A waiting byte always comes due, unless it's behind a FIN that's waiting for the other side's.
   claim (result is none)
     == (@bytes_gone == @bytes_added
-      or @pace.hold is :fins_cross and @waiting[0].kind is :fin and not @both_closed)
+      or @pace.hold is :fins_cross and @waiting[0].kind is :fin and not @fins_released)
   claim every now: Duration { (@due_size(now) > 0) == (result is some(due) and due <= now) }
 
   next = try @waiting.first()

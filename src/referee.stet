@@ -20,6 +20,7 @@ pub type Event =
 type Stream {
   bytes_sent: Size = 0,
   bytes_delivered: Size = 0,
+  bytes_acknowledged: Size = 0,  // by the ACKs that the writer was handed
   fin_sent: Bool = false,
   fin_delivered: Bool = false,
   final_ack_sent: Bool = false,       // by the peer
@@ -200,6 +201,16 @@ pub fn Referee.have_both_sent_fin(self) -> Bool {
   @from_a.fin_sent and @from_b.fin_sent
 }
 
+// Whether the side has written data that no ACK it was handed covers. It may be waiting for one.
+pub fn Referee.is_owed_ack(self, side: Side) -> Bool {
+  @stream(side).bytes_acknowledged < @stream(side).bytes_sent
+}
+
+// Whether the side has written data that its peer hasn't been handed. Repeats don't count.
+pub fn Referee.has_undelivered_data(self, side: Side) -> Bool {
+  @stream(side).bytes_delivered < @stream(side).bytes_sent
+}
+
 pub fn Referee.is_handshake_over(self) -> Bool {
   @from_a.final_ack_delivered and @from_b.final_ack_delivered
 }
@@ -247,7 +258,9 @@ fn Stream.follow(edit self, writer: Side, event: Event, earlier: ProofOnly<List<
     }
     :delivered(side, frame) => match frame.kind {
       :payload => if side == writer { @bytes_delivered = extended(@bytes_delivered, frame) }
-      :ack => {}
+      :ack => if side != writer {
+        @bytes_acknowledged = max(@bytes_acknowledged, frame.sequence)
+      }
       :fin => if side == writer { @fin_delivered = true }
       :fin_ack => if side != writer { @final_ack_delivered = true }
     }

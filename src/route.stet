@@ -85,7 +85,7 @@ pub fn Route.receive(edit self, bytes: [u8], now: Duration) -> List<(Frame, Fate
   claim @as_sent.stream == old @as_sent.stream + bytes
   claim @as_sent.frames == old @as_sent.frames + result.map(((frame, _)) => frame)
   claim @as_delivered == old @as_delivered and @is_open == old @is_open
-  claim @pacer.pace == old @pacer.pace and @pacer.both_closed == old @pacer.both_closed
+  claim @pacer.pace == old @pacer.pace and @pacer.fins_released == old @pacer.fins_released
 
   completed = @as_sent.feed(bytes)
   if not @is_open {
@@ -140,7 +140,7 @@ pub fn Route.deliver(edit self, size: Size, now: Duration) -> List<Frame> {
   claim @as_delivered.stream == old @as_delivered.stream + (old self).due_chunk(now)[..size]
   claim @as_delivered.frames == old @as_delivered.frames + result
   claim @as_sent == old @as_sent and @is_open
-  claim @pacer.pace == old @pacer.pace and @pacer.both_closed == old @pacer.both_closed
+  claim @pacer.pace == old @pacer.pace and @pacer.fins_released == old @pacer.fins_released
 
   spec slots = @pacer.waiting.items()
   @pacer.advance(size, now)

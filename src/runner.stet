@@ -102,15 +102,17 @@ fn Runner.relay(edit self, timeout: Duration) -> Verdict {
 
   loop {
     now = @now()
-    if now >= timeout { @session.time_out(now) }
+    if now >= timeout + @session.extra_time() { @session.time_out(now) }
     if @session.verdict() is some(verdict) { return verdict }
 
     // Either delivery may end the handshake, so both come before either input is closed.
     @feed(:a)
     @feed(:b)
+    @session.give_up_if_due(:a, now)
+    @session.give_up_if_due(:b, now)
     @close_if_due(:a)
     @close_if_due(:b)
-    @wait(now, timeout)
+    @wait(now, timeout + @session.extra_time())
     while @processes.next() is some(event) { @handle(event) }
   }
 }
@@ -178,7 +180,8 @@ fn Runner.close_if_due(edit self, side: Side) {
 }
 
 fn Runner.next_wake(self, now: Duration, timeout: Duration) -> Duration {
-  // The relay never sleeps past the timeout, the end of a pause, or a chunk that a side could take.
+  // The relay never sleeps past the timeout, the end of a pause, a chunk that a side could take, or
+  // the time to let a FIN go.
   claim result <= timeout
   claim every at in @read_from { at <= now or result <= at }
   claim every side: Side {
@@ -187,12 +190,17 @@ fn Runner.next_wake(self, now: Duration, timeout: Duration) -> Duration {
     }
   }
 
+  claim every side: Side {
+    if @session.give_up_at(side) is some(due) { result <= due }
+  }
+
   var wake = timeout
   for at in @read_from {
     if at > now { wake = min(wake, at) }
   }
 
   for side in Side.all {
+    if @session.give_up_at(side) is some(due) { wake = min(wake, due) }
     due = @session.next_due(side.peer()) else continue
     wake = min(wake, if @blocked.has(side) { now + retry_pause } else { due })
   }

@@ -437,10 +437,12 @@ test "a correct pair passes any scenario that a file can describe" (
   a: DrawnSide,
   b: DrawnSide,
   b_closes_first: Bool,
+  fins_cross: Bool,
   waits: List<DrawnWait>,
 ) with scenarios {
   set_time_limit(120s)
   var lines = if b_closes_first { "b closes first\n" } else { "" }
+  if fins_cross { lines.add("fins cross\n") }
   for (name, side) in [("a", a), ("b", b)] {
     lines.add("{name} sends {side.sends}\n")
     if side.chunks > 0 {
@@ -550,5 +552,45 @@ test "a FIN that's to cross still has its delay, holds and splits" with scenario
     expect run_written(:plain, :plain, scenario).verdict == :passed
     reads = Side.all.map(side => Tap.reads_of(side).map(((at, size)) => (at - began, size)))
     expect reads[0][..2] == [(1s, 3), (21s, 4)] and reads[1][0] == (6002ms, 7)
+  })
+}
+
+// The probe's long stream is behind its FIN, so the relay never even reads the ACK that's needed.
+test "a side that waits for an ACK before it closes passes, with 'fins cross' unused"
+    with scenarios {
+  (other, length): (Style?, Int) = each((:plain, 10), (:repeating, 10), (none, 100_000))
+  waiter = each(Side.all)
+  hold = each(0s, 300ms, 1h)
+  scenario =
+    scenario_from("{waiter.name} sends 5000\nfins cross\n{waiter.peer().name} sends {length}")
+  players = Side.all.map(side => player(side, if side == waiter { :windowed } else { other }))
+  with_slow_start(waiter, 2s, () => {
+    report = run(players[0], players[1], scenario, Timing { delay: 2ms, hold, timeout: 3s })
+    expect report.verdict == :passed and report.unused_lines == [3]
+    expect report.transcript.count("{waiter.peer().name}'s FIN is let go without crossing") == 1
+  })
+}
+
+test "the relay's own pacing of a long stream is never taken for a wait for an ACK" with scenarios {
+  hold = each(0s, 300ms)
+  if hold == 0s { sim.set_max_delay(0ms) }  // A read that's late would look like a pause.
+  scenario = scenario_from("a sends 10\nb sends 200000\nfins cross\nb hold byte 150000 for 5s")
+  a = player(:a, each(Style.plain, none))
+  with_slow_start(each(Side.all), 2s, () => {
+    report = run(a, player(:b, :plain), scenario, Timing { delay: 2ms, hold, timeout: 10s })
+    expect report.verdict == :passed and report.unused_lines == []
+  })
+}
+
+test "a side that never closes times out, and --hold is only added if the relay gave up on it"
+    with scenarios {
+  sim.set_max_delay(0ms)  // The transcript has exact times.
+  first_byte = "\u{1}\0\0\0\0\0\u{1}\0"
+  (output, limit) = each(("", 10s), (first_byte, 10.3s))
+  with_peers(() => {
+    Exec.register("b-plain", Script { steps: [:stdout(output), :sleep(24h)] })
+    report = run_written(:plain, :plain, scenario_from("b sends 10\nfins cross"))
+    expect report.verdict == :timed_out
+    expect report.transcript.contains("{limit.ms()}.0  VERDICT")
   })
 }

@@ -18,17 +18,22 @@ pub type Session {
   from_a: Route,
   from_b: Route,
   transcript: Transcript = Transcript.new(),
+  // Whether a FIN that was to cross was let go without the other.
+  gave_up: Bool = false,
+  // The end of the pause after the last chunk that brought new data nearer to being delivered.
+  data_moved_until: Duration = 0s,
 }
   claim has_heard(@referee, :a, @from_a, @from_b) and has_heard(@referee, :b, @from_b, @from_a)
 
   // Both directions are paced as the scenario says, and FINs that are to cross are released just
-  // when both sides have sent one.
+  // when both sides have sent one, or the relay has given up.
   claim @from_a.pacer.pace == @referee.scenario.pace(:a)
     and @from_b.pacer.pace == @referee.scenario.pace(:b)
   claim if @referee.verdict is none {
-    @from_b.pacer.both_closed == @from_a.pacer.both_closed
-      and @from_a.pacer.both_closed
-        == (has_kind(@from_a.as_sent.frames, :fin) and has_kind(@from_b.as_sent.frames, :fin))
+    @from_b.pacer.fins_released == @from_a.pacer.fins_released
+      and @from_a.pacer.fins_released
+        == (@gave_up
+          or has_kind(@from_a.as_sent.frames, :fin) and has_kind(@from_b.as_sent.frames, :fin))
   }
 
 // Whether the referee has been told of just the frames that a side wrote, and just those that it
@@ -154,6 +159,10 @@ pub fn Session.deliver(edit self, writer: Side, size: Size, now: Duration) {
   claim @verdict() == (old self).verdict()
 
   completed = @route(writer).deliver(size, now)
+  if @referee.has_undelivered_data(writer) {
+    @data_moved_until = max(@data_moved_until, @route(writer).pacer.next_chunk_at)
+  }
+
   receiver = writer.peer().name
   @transcript.add(now, "{receiver} is handed {size.with_noun("byte", "bytes")}")
   logging.log(:debug, "chunk delivered", [("from", "{writer.name}")], [("size", size)])
@@ -179,6 +188,46 @@ pub fn Session.next_due(self, writer: Side) -> Duration? {
   }
 
   @route(writer).next_due()
+}
+
+// When to let the writer's FIN go without its peer's, if nothing changes. A correct peer may wait
+// for an ACK before it closes, and that ACK would be behind the FIN. It looks just like a peer
+// that's slow, so it gets the hold time to go on. Waiting for the relay's pacing doesn't count.
+pub fn Session.give_up_at(self, writer: Side) -> Duration? {
+  route = @route(writer)
+  kept_from = try route.pacer.kept_from()
+  if not @referee.is_owed_ack(writer.peer()) { return none }
+  stalled_from = if not @referee.has_undelivered_data(writer.peer()) {
+    @data_moved_until
+  } else if route.is_backed_up() {
+    // The writer isn't being read, so it may be stuck in a write, and never take that data.
+    try @next_due(writer.peer())
+  } else {
+    return none
+  }
+
+  max(kept_from, stalled_from) + route.pacer.hold_time
+}
+
+pub fn Session.give_up_if_due(edit self, writer: Side, now: Duration) {
+  if not (@give_up_at(writer) is some(due) and due <= now) { return }
+  @gave_up = true
+  @from_a.release_fins()
+  @from_b.release_fins()
+  @transcript.add(
+    now,
+    "{writer.name}'s FIN is let go without crossing: {writer.peer().name} may be waiting for an ACK",
+    is_wait: true,
+  )
+  logging.log(:debug, "FIN let go without crossing", [("from", "{writer.name}")])
+}
+
+// What to add to the run's limit, so that the time it takes to give up on a side never fails it.
+pub fn Session.extra_time(self) -> Duration {
+  may_give_up = Side.all.any(
+    side => @route(side).pacer.kept_from() is not none and @referee.is_owed_ack(side.peer())
+  )
+  if @gave_up or may_give_up { @from_a.pacer.hold_time } else { 0s }
 }
 
 // Whether to stop reading from the writer.
@@ -258,14 +307,20 @@ pub fn Session.time_out(edit self, now: Duration) {
   judge(edit @referee, edit @transcript, :timed_out, now)
 }
 
-// The lines of the holds and splits that no frame has used, rising.
+// The lines of the holds and splits that no frame has used, and of a `fins cross` that the relay
+// gave up on, rising.
 pub fn Session.unused_lines(self) -> List<Int> {
   claim result.is_sorted()
   claim every line: Int {
-    result.has(line) == (@has_unused(:a, line) or @has_unused(:b, line))
+    result.has(line)
+      == (@has_unused(:a, line)
+        or @has_unused(:b, line)
+        or @gave_up and @referee.scenario.crossing_line == line)
   }
 
-  (@from_a.tracker.unused_lines() + @from_b.tracker.unused_lines()).sorted()
+  var lines = @from_a.tracker.unused_lines() + @from_b.tracker.unused_lines()
+  if @gave_up and @referee.scenario.crossing_line is some(line) { lines.push(line) }
+  lines.sorted()
 }
 
 spec fn Session.has_unused(self, side: Side, line: Int) -> Bool {
