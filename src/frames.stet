@@ -26,6 +26,9 @@ pub data Frame { kind: Kind, sequence: u32, payload: List<u8> = [] } where paylo
 
 pub fn Frame.wire_size(self) -> Size { header_size + @payload.size }
 
+// How many bytes of a stream these frames take up.
+pub spec fn size_of(frames: [Frame]) -> Int { frames.sum(frame => frame.wire_size()) }
+
 // The size of the frame at the start of `bytes`, or none unless there's a whole one.
 spec fn first_size(bytes: [u8]) -> Int? {
   if bytes.size < header_size or kind_of(bytes[0]) is none { return none }
@@ -81,6 +84,7 @@ pub type Parser {
 }
   claim @rest == rest_of(@stream)
   claim @frames.map(frame => encoded(frame)) == frames_in(@stream)
+  claim size_of(@frames) + @rest.size == @stream.size
 
 pub fn Parser.new() -> Parser { Parser {} }
 

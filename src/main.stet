@@ -9,6 +9,7 @@ import tasks
 import unix
 import ./implementation { Implementation }
 import ./matrix { Combination, Outcome }
+import ./pacing { Delay }
 import ./probe_process
 import ./runner { Report, Timing }
 import ./scenario { BuiltIn, Scenario, have_own_names }
@@ -41,7 +42,6 @@ Options is cli.Cli {
 
 type Operands = List<Text> where it.size > 0
 type Jobs = Int where it >= 1
-type Delay = Duration where it >= 0s
 type Timeout = Duration where it > 0s
 
 // The built-in scenarios, and then each file's.

@@ -6,6 +6,8 @@ import ./waits { Wait }
 // The pause between two chunks, which lets the receiver read them separately.
 pub const chunk_gap = 1ms
 
+pub type Delay = Duration where it >= 0s
+
 // A chunk of no bytes would never get a frame anywhere.
 pub type ChunkLimit = Int where it >= 1
 
@@ -62,7 +64,7 @@ pub fn longest_wait(waits: [Wait], after: Int) -> Duration? {
 pub type Pacer {
   pub readonly pace: Pace,
   pub readonly delay: Duration,
-  pub readonly hold_time: Duration,
+  pub readonly hold_time: Delay,
   pub readonly bytes_added: Size = 0,
   pub readonly bytes_gone: Size = 0,
   pub readonly fins_released: Bool = false,
@@ -91,7 +93,7 @@ spec fn spans(slots: [Slot], from: Int, end: Int) -> Bool {
     }
 }
 
-pub fn Pacer.new(pace: Pace, delay: Duration, hold_time: Duration) -> Pacer {
+pub fn Pacer.new(pace: Pace, delay: Duration, hold_time: Delay) -> Pacer {
   Pacer { pace, delay, hold_time }
 }
 

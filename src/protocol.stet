@@ -1,7 +1,7 @@
 // What the protocol lets one side do, written from README.md for the claims to use. None of it
 // runs. It shares only the scenarios and the frames' layout with the referee, which is proved to
 // agree with it.
-import ./frames { Frame, Kind, rest_of }
+import ./frames { Frame, Kind, rest_of, size_of }
 import ./scenario { Scenario, Side }
 import ./verdict { Exit }
 
@@ -41,6 +41,11 @@ pub spec fn may_exit(view: View, exit: Exit) -> Bool {
 pub spec fn closes_in_order(scenario: Scenario, side: Side, own: View, peers: View) -> Bool {
   not has_kind(own.got, :fin_ack)
     or covers(peers.got, scenario.bytes_from(side)) and has_kind(peers.got, :fin)
+}
+
+// Whether the first `count` bytes of the stream that has these frames include no byte of a FIN.
+pub spec fn ends_before_fin(frames: [Frame], count: Int) -> Bool {
+  every at, frame in frames { frame.kind is not :fin or count <= size_of(frames[..at]) }
 }
 
 // Whether a side's output has something other than a frame's type where a frame should begin.

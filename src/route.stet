@@ -1,8 +1,9 @@
 // The way from one side to its peer. The bytes are parsed at both ends, so the referee hears what
 // was really handed over.
-import ./frames { Frame, Parser, frames_follow_bytes }
+import ./frames { Frame, Parser, frames_follow_bytes, size_of }
 import ./link { Link }
-import ./pacing { Pace, Pacer, Slot, longest_wait }
+import ./pacing { Delay, Pace, Pacer, Slot, longest_wait }
+import ./protocol { ends_before_fin }
 import ./waits { Tracker, Wait, is_for }
 
 // The relay stops reading from a side while this many bytes of its whole frames are waiting.
@@ -48,6 +49,12 @@ pub type Route {
     have_their_waits(@pacer.waiting.items(), @tracker.waits, @as_sent.frames)
   }
 
+  // No byte of a FIN that's to cross is handed over until FINs are released.
+  claim @as_delivered.stream.size <= size_of(@as_sent.frames)
+  claim if @pacer.pace.hold is :fins_cross and not @pacer.fins_released {
+    ends_before_fin(@as_sent.frames, @as_delivered.stream.size)
+  }
+
 // Whether the pacer was given these frames, and its slots fit the last of them.
 spec fn is_pacing(pacer: Pacer, frames: [Frame]) -> Bool {
   gone = frames.size - pacer.waiting.size
@@ -56,6 +63,37 @@ spec fn is_pacing(pacer: Pacer, frames: [Frame]) -> Bool {
     and every at, slot in pacer.waiting.items() {
       slot.kind == frames[gone + at].kind and slot.end - slot.start == frames[gone + at].wire_size()
     }
+}
+
+// The chunk that's due stops short of a FIN that's being kept.
+proof fn stops_before_fin(pacer: Pacer, frames: [Frame], now: Duration) {
+  require is_pacing(pacer, frames) and pacer.bytes_added == size_of(frames)
+  require pacer.pace.hold is :fins_cross and not pacer.fins_released
+  require ends_before_fin(frames, pacer.bytes_gone)
+  claim ends_before_fin(frames, pacer.bytes_gone + pacer.due_size(now))
+
+  gone = frames.size - pacer.waiting.size
+  prove every at, frame in frames {
+    frame.kind is not :fin or pacer.bytes_gone + pacer.due_size(now) <= size_of(frames[..at])
+  } by {
+    if at >= gone {
+      starts_after_earlier(pacer, frames, at - gone)
+      prove pacer.waiting[at - gone].kind == frame.kind
+    } else {
+      if pacer.waiting.size > 0 { starts_after_earlier(pacer, frames, 0) }
+      prove size_of(frames[..gone]) <= pacer.bytes_gone
+      prove size_of(frames[..at]) < size_of(frames[..gone])
+    }
+  }
+}
+
+proof fn starts_after_earlier(pacer: Pacer, frames: [Frame], at: Int) {
+  require is_pacing(pacer, frames) and pacer.bytes_added == size_of(frames)
+  require 0 <= at < pacer.waiting.size
+  claim pacer.waiting[at].start == size_of(frames[..frames.size - pacer.waiting.size + at])
+  decreases pacer.waiting.size - at
+
+  if at + 1 < pacer.waiting.size { starts_after_earlier(pacer, frames, at + 1) }
 }
 
 // Whether the slots have just the waits that are for the last of these frames.
@@ -76,7 +114,7 @@ proof fn keep_their_waits(slots: [Slot], gone: Int, waits: [Wait], frames: [Fram
   }
 }
 
-pub fn Route.new(pace: Pace, delay: Duration, hold_time: Duration) -> Route {
+pub fn Route.new(pace: Pace, delay: Duration, hold_time: Delay) -> Route {
   Route { tracker: Tracker.new(pace.waits), pacer: Pacer.new(pace, delay, hold_time) }
 }
 
@@ -141,6 +179,10 @@ pub fn Route.deliver(edit self, size: Size, now: Duration) -> List<Frame> {
   claim @as_delivered.frames == old @as_delivered.frames + result
   claim @as_sent == old @as_sent and @is_open
   claim @pacer.pace == old @pacer.pace and @pacer.fins_released == old @pacer.fins_released
+
+  proof if @pacer.pace.hold is :fins_cross and not @pacer.fins_released {
+    stops_before_fin(@pacer, @as_sent.frames, now)
+  }
 
   spec slots = @pacer.waiting.items()
   @pacer.advance(size, now)

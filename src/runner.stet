@@ -5,11 +5,12 @@ import logging
 import net
 import tasks
 import ./implementation { Implementation }
+import ./pacing { Delay }
 import ./scenario { Scenario, Side }
 import ./session { Session }
 import ./verdict { Verdict }
 
-pub data Timing { delay: Duration, hold: Duration, timeout: Duration }
+pub data Timing { delay: Duration, hold: Delay, timeout: Duration }
 pub data Report { verdict: Verdict, transcript: Text, unused_lines: List<Int> }
 
 // How soon to try again an input whose pipe was full.

@@ -2,9 +2,10 @@
 // It knows nothing of processes or clocks. Times are measured from the start of the run.
 import logging
 import ./frames { Frame, rest_of }
-import ./pacing { Pacer }
+import ./pacing { Delay, Pacer }
 import ./protocol {
-  View, closes_in_order, has_kind, has_kind_later, is_garbled, keeps_protocol, may_exit,
+  View, closes_in_order, ends_before_fin, has_kind, has_kind_later, is_garbled, keeps_protocol,
+  may_exit,
 }
 import ./referee { Event, Referee, blames }
 import ./route { Fate, Route }
@@ -35,6 +36,9 @@ pub type Session {
         == (@gave_up
           or has_kind(@from_a.as_sent.frames, :fin) and has_kind(@from_b.as_sent.frames, :fin))
   }
+
+  // Giving up is never forgotten.
+  claim every method except [route] { @gave_up or not old @gave_up }
 
 // Whether the referee has been told of just the frames that a side wrote, and just those that it
 // was handed, in order. The referee stops listening at its verdict, and after a pass nothing more
@@ -84,7 +88,16 @@ pub proof fn deliveries_are_in_order(session: Session, side: Side) {
   claim if session.verdict() is some(:passed) { has_kind(session.view(side).got, :fin_ack) }
 }
 
-pub fn Session.new(scenario: Scenario, delay: Duration, hold_time: Duration) -> Session {
+// Unless the relay gives up, which `unused_lines` then reports, a side has written its FIN before
+// it's handed any byte of its peer's. This too holds between any two chunks.
+pub proof fn fins_cross(session: Session, side: Side) {
+  require session.referee.scenario.pace(side.peer()).hold is :fins_cross
+  require session.verdict() is none and not session.gave_up
+  claim has_kind(session.view(side).wrote, :fin)
+    or ends_before_fin(session.view(side.peer()).wrote, session.handed(side).size)
+}
+
+pub fn Session.new(scenario: Scenario, delay: Duration, hold_time: Delay) -> Session {
   claim result.referee.scenario == scenario and result.verdict() is none
   claim every side: Side {
     result.route(side).pacer.delay == delay and result.route(side).pacer.hold_time == hold_time
