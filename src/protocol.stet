@@ -43,6 +43,16 @@ pub spec fn closes_in_order(scenario: Scenario, side: Side, own: View, peers: Vi
     or covers(peers.got, scenario.bytes_from(side)) and has_kind(peers.got, :fin)
 }
 
+// Whether the side has written a byte of data that no ACK it was handed covers. That's all that a
+// side which closes first can be waiting for.
+pub spec fn may_await_ack(view: View) -> Bool {
+  any frame in view.wrote {
+    frame.kind is :payload
+      and frame.payload.size > 0
+      and every ack in view.got { ack.kind is not :ack or ack.sequence < end_of(frame) }
+  }
+}
+
 // Whether the first `count` bytes of the stream that has these frames include no byte of a FIN.
 pub spec fn ends_before_fin(frames: [Frame], count: Int) -> Bool {
   every at, frame in frames { frame.kind is not :fin or count <= size_of(frames[..at]) }
@@ -60,6 +70,11 @@ pub spec fn has_kind(frames: [Frame], kind: Kind) -> Bool {
 // Whether the DATA among these frames has each of a stream's first `count` bytes.
 pub spec fn covers(frames: [Frame], count: Int) -> Bool {
   every offset in 0..count { has_offset(frames, offset) }
+}
+
+// Whether the DATA that was got has each byte of the DATA that was written.
+pub spec fn has_all_data(got: [Frame], wrote: [Frame]) -> Bool {
+  every offset: Int { not has_offset(wrote, offset) or has_offset(got, offset) }
 }
 
 pub spec fn has_offset(frames: [Frame], offset: Int) -> Bool {

@@ -3,7 +3,8 @@ part proofs/referee
 
 import ./frames { Frame, Kind }
 import ./protocol {
-  View, covers, end_of, has_kind, has_offset, is_intact, keeps_protocol, may_exit, may_send,
+  View, covers, end_of, has_all_data, has_kind, has_offset, is_intact, keeps_protocol,
+  may_await_ack, may_exit, may_send,
 }
 import ./scenario { Scenario, Side, byte_at }
 import ./verdict { Exit, Fault, Verdict }
@@ -203,11 +204,17 @@ pub fn Referee.have_both_sent_fin(self) -> Bool {
 
 // Whether the side has written data that no ACK it was handed covers. It may be waiting for one.
 pub fn Referee.is_owed_ack(self, side: Side) -> Bool {
-  @stream(side).bytes_acknowledged < @stream(side).bytes_sent
+  claim result == may_await_ack(@view(side))
+
+  sent = @stream(side).bytes_sent
+  prove sent == 0 or has_offset(@view(side).wrote, sent - 1)
+  @stream(side).bytes_acknowledged < sent
 }
 
 // Whether the side has written data that its peer hasn't been handed. Repeats don't count.
 pub fn Referee.has_undelivered_data(self, side: Side) -> Bool {
+  claim result == not has_all_data(@view(side.peer()).got, @view(side).wrote)
+
   @stream(side).bytes_delivered < @stream(side).bytes_sent
 }
 

@@ -4,8 +4,8 @@ import logging
 import ./frames { Frame, rest_of }
 import ./pacing { Delay, Pacer }
 import ./protocol {
-  View, closes_in_order, ends_before_fin, has_kind, has_kind_later, is_garbled, keeps_protocol,
-  may_exit,
+  View, closes_in_order, ends_before_fin, has_all_data, has_kind, has_kind_later, is_garbled,
+  keeps_protocol, may_await_ack, may_exit,
 }
 import ./referee { Event, Referee, blames }
 import ./route { Fate, Route }
@@ -37,8 +37,8 @@ pub type Session {
           or has_kind(@from_a.as_sent.frames, :fin) and has_kind(@from_b.as_sent.frames, :fin))
   }
 
-  // Giving up is never forgotten.
-  claim every method except [route] { @gave_up or not old @gave_up }
+  // Nothing else gives up, or forgets that the relay did.
+  claim every method except [route, give_up_if_due] { @gave_up == old @gave_up }
 
 // Whether the referee has been told of just the frames that a side wrote, and just those that it
 // was handed, in order. The referee stops listening at its verdict, and after a pass nothing more
@@ -98,7 +98,7 @@ pub proof fn fins_cross(session: Session, side: Side) {
 }
 
 pub fn Session.new(scenario: Scenario, delay: Duration, hold_time: Delay) -> Session {
-  claim result.referee.scenario == scenario and result.verdict() is none
+  claim result.referee.scenario == scenario and result.verdict() is none and not result.gave_up
   claim every side: Side {
     result.route(side).pacer.delay == delay and result.route(side).pacer.hold_time == hold_time
   }
@@ -192,12 +192,13 @@ pub fn Session.next_due(self, writer: Side) -> Duration? {
   }
 
   // While the peer takes input, every whole frame comes due, unless a FIN is waiting for the
-  // peer's.
+  // peer's, and the relay hasn't given up on that.
   claim if result is none and @verdict() is none and @route(writer).is_open {
     @handed(writer.peer()) + rest_of(@written(writer)) == @written(writer)
       or @referee.scenario.pace(writer).hold is :fins_cross
         and has_kind(@view(writer).wrote, :fin)
         and not has_kind(@view(writer.peer()).wrote, :fin)
+        and not @gave_up
   }
 
   @route(writer).next_due()
@@ -207,6 +208,22 @@ pub fn Session.next_due(self, writer: Side) -> Duration? {
 // for an ACK before it closes, and that ACK would be behind the FIN. It looks just like a peer
 // that's slow, so it gets the hold time to go on. Waiting for the relay's pacing doesn't count.
 pub fn Session.give_up_at(self, writer: Side) -> Duration? {
+  // It never gives up on a side that has yet to start, or on one whose data is all acknowledged,
+  // and never until the FIN has been kept for the hold time beyond its own waits.
+  claim if @verdict() is none and result is some(due) {
+    may_await_ack(@view(writer.peer()))
+      and @is_keeping_fin(writer)
+      and due >= @route(writer).pacer.waiting[0].due + @route(writer).pacer.hold_time
+  }
+
+  // There's a time for any side that may need an ACK, once its data has been handed over, or if the
+  // writer may be too stuck to take that.
+  claim if @verdict() is none and @is_keeping_fin(writer) and may_await_ack(@view(writer.peer())) {
+    (result is not none)
+      == (has_all_data(@view(writer).got, @view(writer.peer()).wrote)
+        or @route(writer).is_backed_up() and @next_due(writer.peer()) is not none)
+  }
+
   route = @route(writer)
   kept_from = try route.pacer.kept_from()
   if not @referee.is_owed_ack(writer.peer()) { return none }
@@ -222,7 +239,20 @@ pub fn Session.give_up_at(self, writer: Side) -> Duration? {
   max(kept_from, stalled_from) + route.pacer.hold_time
 }
 
+// Whether the writer's next frame is a FIN that's to cross, and its peer has yet to write one.
+spec fn Session.is_keeping_fin(self, writer: Side) -> Bool {
+  @referee.scenario.pace(writer).hold is :fins_cross
+    and @route(writer).pacer.waiting.first() is some(next)
+    and next.kind is :fin
+    and not @gave_up
+    and not (has_kind(@view(:a).wrote, :fin) and has_kind(@view(:b).wrote, :fin))
+}
+
 pub fn Session.give_up_if_due(edit self, writer: Side, now: Duration) {
+  claim @gave_up == (old @gave_up or (old self).give_up_at(writer) is some(due) and due <= now)
+  claim @has_same_written(old self) and @has_same_handed(old self)
+  claim @verdict() == (old self).verdict()
+
   if not (@give_up_at(writer) is some(due) and due <= now) { return }
   @gave_up = true
   @from_a.release_fins()

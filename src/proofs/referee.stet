@@ -13,6 +13,7 @@ spec fn agrees(stream: Stream, writer: Side, events: [Event]) -> Bool {
 spec fn sums_up(stream: Stream, writer: View, reader: View) -> Bool {
   reaches(writer.wrote, stream.bytes_sent)
     and reaches(reader.got, stream.bytes_delivered)
+    and acknowledges(writer.got, stream.bytes_acknowledged)
     and stream.fin_sent == has_kind(writer.wrote, :fin)
     and stream.fin_delivered == has_kind(reader.got, :fin)
     and stream.final_ack_sent == has_kind(reader.wrote, :fin_ack)
@@ -24,6 +25,12 @@ spec fn sums_up(stream: Stream, writer: View, reader: View) -> Bool {
 spec fn reaches(frames: [Frame], count: Int) -> Bool {
   covers(frames, count)
     and every frame in frames { frame.kind is not :payload or end_of(frame) <= count }
+}
+
+// Whether `count` is the most that any ACK among the frames covers.
+spec fn acknowledges(frames: [Frame], count: Int) -> Bool {
+  (count == 0 or any frame in frames { frame.kind is :ack and frame.sequence == count })
+    and every frame in frames { frame.kind is not :ack or frame.sequence <= count }
 }
 
 // Whether the side has kept the protocol, and its peer has got the start of what it wrote.
