@@ -19,6 +19,7 @@ shared port Tap = Streams {
   is_faithful,
   is_complete,
   closes_in_order,
+  did_fins_cross,
 }
 
 // What each side has written and read, by `Int(side)`.
@@ -26,9 +27,14 @@ type Streams {
   written: [List<u8>; 2] = [[], []],
   read: [List<u8>; 2] = [[], []],
   reads: [List<(MonotonicTime, Int)>; 2] = [[], []],
+  // How many bytes it had written and read in all, at each write.
+  writes: [List<(Int, Int)>; 2] = [[], []],
 }
 
-fn Streams.note_write(edit self, side: Side, bytes: [u8]) { @written[Int(side)].extend(bytes) }
+fn Streams.note_write(edit self, side: Side, bytes: [u8]) {
+  @written[Int(side)].extend(bytes)
+  @writes[Int(side)].push((@written[Int(side)].size, @read[Int(side)].size))
+}
 
 fn Streams.note_read(edit self, side: Side, bytes: [u8], at: MonotonicTime) {
   @read[Int(side)].extend(bytes)
@@ -56,6 +62,22 @@ fn Streams.closes_in_order(self, scenario: Scenario) -> Bool {
 
     not is_acknowledged or arrived == scenario.bytes_from(side)
   })
+}
+
+// Whether each side wrote its first FIN before it read any byte of its peer's.
+fn Streams.did_fins_cross(self) -> Bool {
+  Side.all.all(side => {
+    own = first_fin_at(@written[Int(side)])
+    @writes[Int(side)].first_where(((written, _)) => written > own) is some((_, read))
+      and read <= first_fin_at(@written[Int(side.peer())])
+  })
+}
+
+fn first_fin_at(stream: [u8]) -> Int {
+  var parser = Parser.new()
+  frames = parser.feed(stream)
+  at = frames.find_where(frame => frame.kind is :fin) else panic("both sides have closed")
+  frames[..at].sum(frame => encode(frame).size)
 }
 
 with Tap = Streams {}
@@ -466,8 +488,14 @@ test "a correct pair passes any scenario that a file can describe" (
   with_probe(
     program => tapped_peer(program),
     () => {
-      expect run_written(a.style, b.style, scenario).verdict == :passed
+      report = run_written(a.style, b.style, scenario)
+      expect report.verdict == :passed
       expect a.style is none or b.style is none or Tap.is_faithful()
+      if scenario.crossing_line is some(line) {
+        is_unused = report.unused_lines.has(line)
+        expect not is_unused or a.style == :windowed or b.style == :windowed
+        expect a.style is none or b.style is none or is_unused != Tap.did_fins_cross()
+      }
     },
   )
 }
@@ -592,5 +620,26 @@ test "a side that never closes times out, and --hold is only added if the relay 
     report = run_written(:plain, :plain, scenario_from("b sends 10\nfins cross"))
     expect report.verdict == :timed_out
     expect report.transcript.contains("{limit.ms()}.0  VERDICT")
+  })
+}
+
+test "whatever fails, FINs cross or are listed as unused, and the close stays in order"
+    with scenarios {
+  scenario = scenario_from("fins cross\na sends 30\nb sends 20\na split FIN 1 after 1")
+  b: Style = each(:plain, :windowed)
+  with_peers(() => {
+    report = always(
+      () => Tap.is_faithful() and Tap.closes_in_order(scenario),
+      () => simulate(() => run_written(:repeating, b, scenario)),
+    )
+
+    expect report.transcript.count("VERDICT") == 1
+    match report.verdict {
+      :passed => expect report.unused_lines == if Tap.did_fins_cross() { [] } else { [2] }
+      :failed(_, fault) => expect fault is :bad_exit(:signal(9 | 15) | :code(3)) | :not_started(_)
+      :timed_out => {}
+    }
+
+    if not Sim.has_faults() { expect report.verdict == :passed }
   })
 }
