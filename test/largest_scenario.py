@@ -26,3 +26,11 @@ assert result.stdout.endswith("\n1 passed, 3 failed\n") and "unused" not in resu
 transcript = Path("transcripts/x.probe.largest.txt").read_text()
 assert "lines left out" in transcript
 assert transcript.count("with a hold of") == 1002 and transcript.count("is split here") == 1000
+
+# With `fins cross`, this peer's window has it wait for an ACK that's behind the probe's 10 MB.
+Path("largest.txt").write_text("\n".join([*lines, "fins cross"]))
+result = subprocess.run([*command, f"x=python3 {peer} --window 200000"], capture_output=True, text=True)
+assert result.stdout.endswith("\n4 passed, 0 failed\n"), result.stdout
+for pair in ["a=x b=probe", "a=probe b=x"]:
+    assert f"{pair} largest: passed, with unused lines: {len(lines) + 1}\n" in result.stdout
+assert "a=probe b=probe" not in result.stdout

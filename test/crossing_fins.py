@@ -1,0 +1,217 @@
+#!/usr/bin/env python3
+"""Tests `fins cross` in the built program, $PROGRAM."""
+import os
+import shlex
+import shutil
+import subprocess
+from pathlib import Path
+from textwrap import dedent
+
+here = Path(__file__).parent
+shutil.copy(here / "crossing_peer.py", "peer.py")
+shutil.copy(here / "waiting_peer.py", "waiting.py")
+shutil.copy(here.parent / "examples" / "peer.py", "windowed.py")
+
+
+def write(text):
+    Path("s.txt").write_text(dedent(text).lstrip())
+
+
+def check(arguments, code, output):
+    command = [os.environ["PROGRAM"], "-f", "s.txt", *shlex.split(arguments)]
+    result = subprocess.run(command, capture_output=True, text=True)
+    found = (result.returncode, result.stdout)
+    assert found == (code, dedent(output).lstrip()), f"{arguments}: exit {found[0]}\n{found[1]}"
+    return result
+
+
+write("""
+    scenario timed
+    a sends 300
+    b sends 200
+    b closes first
+    a hold FIN 1
+    b hold FIN 1
+
+    scenario crossed
+    a sends 300
+    b sends 200
+    fins cross
+
+    scenario plain
+    a sends 300
+    b sends 200
+    b closes after-peer
+    """)
+check("--no-probe -s timed -s crossed -s plain x='python3 peer.py slow no-closing'", 1, """
+    a  b  timed  crossed  plain
+    x  x  pass   FAIL     pass
+
+    a=x b=x crossed: a exited with code 6
+      see transcripts/x.x.crossed.txt
+
+    2 passed, 1 failed
+    """)
+
+write("""
+    scenario bare
+    fins cross
+
+    scenario both
+    \tfins  cross  # before the sizes
+    b closes first
+    a sends 40
+    b sends 900
+    """)
+check("-s bare -s both x='python3 peer.py slow'", 0, """
+    a      b      bare  both
+    x      x      pass  pass
+    x      probe  pass  pass
+    probe  x      pass  pass
+    probe  probe  pass  pass
+
+    8 passed, 0 failed
+    """)
+
+write("""
+    scenario reply
+    b closes first
+    a sends 10
+    fins cross
+    b sends 500
+    """)
+check("-s reply x='python3 peer.py slow no-closing'", 1, """
+    a      b      reply
+    x      x      FAIL
+    x      probe  pass
+    probe  x      FAIL
+    probe  probe  pass
+
+    a=x b=x reply: b exited with code 6
+      see transcripts/x.x.reply.txt
+
+    a=probe b=x reply: b exited with code 6
+      see transcripts/probe.x.reply.txt
+
+    2 passed, 2 failed
+    """)
+
+write("""
+    scenario torn
+    a sends 20
+    fins cross
+    b split FIN 1 after 3
+
+    scenario held
+    a sends 20
+    a chunks 4
+    a hold FIN 2
+    fins cross
+    b hold FIN 1 for 100ms
+    b hold DATA 1
+    """)
+check("--no-probe -s torn -s held x='python3 peer.py slow whole-reads'", 1, """
+    a  b  torn  held
+    x  x  FAIL  pass
+
+    a=x b=x torn: a exited with code 5
+      see transcripts/x.x.torn.txt
+
+    a=x b=x held: passed, with unused lines: 9, 12
+
+    1 passed, 1 failed
+    """)
+
+write("""
+    scenario one
+    b closes after-peer
+    a sends 5
+    fins cross
+    b sends 5
+    """)
+assert "s.txt:4" in check("x='python3 peer.py'", 2, "").stderr
+
+write("""
+    scenario one
+    fins cross
+
+    b closes after-peer
+    """)
+assert "s.txt:4" in check("-s empty-close x='python3 peer.py'", 2, "").stderr
+
+write("""
+    scenario one
+    fins cross
+    scenario two
+    fins cross
+    a sends 1
+    fins cross
+    """)
+assert "s.txt:6" in check("x='python3 peer.py'", 2, "").stderr
+
+# A side whose window is too small for its data needs an ACK from behind the FIN.
+write("""
+    scenario long
+    a sends 50000
+    fins cross
+    b sends 200000
+    """)
+check("-s long w='python3 windowed.py' --timeout 30s", 0, """
+    a      b      long
+    w      w      pass
+    w      probe  pass
+    probe  w      pass
+    probe  probe  pass
+
+    a=w b=w long: passed, with unused lines: 3
+
+    a=w b=probe long: passed, with unused lines: 3
+
+    a=probe b=w long: passed, with unused lines: 3
+
+    4 passed, 0 failed
+    """)
+
+# Its repeats don't keep the relay waiting, and a wait that's longer than --timeout doesn't fail it.
+write("""
+    scenario one-way
+    fins cross
+    b sends 6000
+    """)
+check("-s one-way --no-probe --hold 4s --timeout 3s r='python3 waiting.py retransmits'", 0, """
+    a  b  one-way
+    r  r  pass
+
+    a=r b=r one-way: passed, with unused lines: 2
+
+    1 passed, 0 failed
+    """)
+
+# A side that keeps going is waited for, though it takes longer than --hold in all.
+check("-s one-way --no-probe --hold 2s p='python3 waiting.py pauses'", 0, """
+    a  b  one-way
+    p  p  pass
+
+    1 passed, 0 failed
+    """)
+
+# The ACKs pile up behind a's FIN until a is stuck in a write, and stops taking b's data.
+write("""
+    scenario clogged
+    fins cross
+    a chunks 65536
+    b chunks 65536
+    b sends 50000
+    """)
+tiny = "tiny='python3 windowed.py --frame-size 1 --window 50000'"
+check(f"-s clogged --no-probe -j 1 --hold 2s --timeout 30s blocks='python3 waiting.py' {tiny}", 0, """
+    a       b       clogged
+    blocks  blocks  pass
+    blocks  tiny    pass
+    tiny    blocks  pass
+    tiny    tiny    pass
+
+    a=blocks b=tiny clogged: passed, with unused lines: 2
+
+    4 passed, 0 failed
+    """)
