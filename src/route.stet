@@ -76,14 +76,7 @@ proof fn stops_before_fin(pacer: Pacer, frames: [Frame], now: Duration) {
   prove every at, frame in frames {
     frame.kind is not :fin or pacer.bytes_gone + pacer.due_size(now) <= size_of(frames[..at])
   } by {
-    if at >= gone {
-      starts_after_earlier(pacer, frames, at - gone)
-      prove pacer.waiting[at - gone].kind == frame.kind
-    } else {
-      if pacer.waiting.size > 0 { starts_after_earlier(pacer, frames, 0) }
-      prove size_of(frames[..gone]) <= pacer.bytes_gone
-      prove size_of(frames[..at]) < size_of(frames[..gone])
-    }
+    if at >= gone { starts_after_earlier(pacer, frames, at - gone) }
   }
 }
 
