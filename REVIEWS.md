@@ -111,3 +111,119 @@ relay. README.md's advice, to send less than fits in the window, doesn't apply: 
 - **An unused `fins cross` still exits with 0,** so a CI job won't see that the crossing wasn't tried.
   With `fins cross`, `a sends 30000` and `--no-probe`, `examples/peer.py --bug ignore-crossed-fin`
   passes, and only the note on unused lines warns of it.
+
+## 2027-01-07, at f90706d
+
+This looked where the review above didn't. Tried in the built program:
+
+- Peers in C and Python that read a payload in pieces, never send an ACK, linger, exit while the relay
+  isn't reading them, or write through a filter. Peers that flood or spin, beside correct ones.
+- What reaches a transcript from standard error, and a child's environment and descriptors.
+- 50 implementations (5,202 runs), the debug log's records, a log that isn't read, a relay that's
+  stopped and continued, closed standard streams, and an ignored SIGCHLD.
+- Extreme option values, odd folders for `-o`, odd commands, and scenario files with broken UTF-8,
+  NUL, lone CRs, 64-bit numbers and half-written lines.
+
+Three bugs were found. Two fail a correct implementation, and one loses part of a transcript. None
+passes a faulty implementation. The two bugs above weren't tried again, since no code has changed.
+
+### Bug 3: a side that acknowledges bytes as they arrive is told that they weren't delivered
+
+This peer, `stream.py`, gives its application each piece of a payload as it reads it, and acknowledges
+just the bytes that it has.
+
+```python
+import os, struct, sys
+arg = lambda name: sys.argv[sys.argv.index(name) + 1]
+n, m, first = int(arg("--send")), int(arg("--expect")), arg("--close") == "first"
+pattern = lambda size: bytes(i % 251 for i in range(size))
+def put(kind, at, payload=b""): os.write(1, struct.pack(">BIH", kind, at, len(payload)) + payload)
+def close():
+    data = pattern(n)
+    for at in range(0, n, 1000): put(1, at, data[at:at + 1000])
+    put(3, n)
+got, length, ended, final = b"", None, False, False
+if first: close()
+while not (ended and final):
+    kind, at, size = struct.unpack(">BIH", sys.stdin.buffer.read(7))
+    while size:
+        piece = sys.stdin.buffer.read1(size) or sys.exit(2)
+        got += piece[len(got) - at:]; at += len(piece); size -= len(piece)
+        put(2, len(got))
+    if kind == 3: length = at
+    if kind == 4: final = True
+    if not ended and length == len(got):
+        put(4, length); ended = True
+        if not first: close()
+sys.exit(got != pattern(m))
+```
+
+**Input:** `close-relay s='python3 stream.py' good='python3 examples/peer.py'`
+
+**Right answer:** every run passes. README.md says that an ACK has "how many bytes have arrived", and
+that "delivered" means handed to the process's standard input. NOTES.md fails a side that
+"acknowledges bytes that weren't delivered", and these were. Rules 6 and 8 protect the other choices.
+src/protocol.stet counts only whole frames, so the proofs hold, but nothing that an implementer is
+told to do says to wait for a frame's end. If the owner wants that rule, it has to be stated.
+
+**What it did:** `59 passed, 13 failed`, in `byte-by-byte`, `simultaneous-data` and `unsent-data`,
+against the probe too. One reason is `b acknowledged 1 byte when 0 had been delivered`, and its
+transcript shows b being handed a DATA's 7-byte header and first byte before it sent that ACK.
+
+### Bug 4: a correct side that writes through a filter loses its last frames, and is blamed
+
+This wrapper, `logged.sh`, runs an implementation and passes its output on unchanged, 20 ms later.
+
+```bash
+#!/bin/bash
+exec "$@" > >(python3 -c 'import os,time
+while b := os.read(0, 65536): time.sleep(0.02); os.write(1, b)')
+```
+
+**Input:** `close-relay -s half-close x='./logged.sh python3 examples/peer.py'`
+
+**Right answer:** every run passes. The side wrote its final acknowledgment and exited with 0, and its
+output was still open with that frame on its way. Joined to the probe by two plain pipes, both exit
+with 0. NOTES.md says that what a side started is killed when the run ends at a fault, and there was
+none. Neither page says that a side's output is cut off when its first process exits.
+
+**What it did:** `2 passed, 2 failed`. As side a, `x` gets `a exited before the close handshake was
+complete`, and the transcript has no FIN_ACK from it, so it sends a developer after a bug that isn't
+there. With the usual `exec "$@" > >(tee -a frames.bin)` it comes and goes: around a correct C peer,
+2 to 10 of 108 runs failed at the default `-j`, and none did without the wrapper or with `-j 1`.
+
+### Bug 5: a transcript sometimes lacks what a side wrote to standard error just before its fault
+
+As side b this peer, `talk.py`, says what it's about to do, and then acknowledges too early.
+
+```python
+import os, sys, time
+if sys.argv[-1] != "first":
+    for _ in range(50): os.write(1, b"\2\0\0\0\0\0\0")
+    os.write(2, b"closing early\n")
+    os.write(1, b"\4\0\0\0\0\0\0")
+time.sleep(1)
+```
+
+**Input:**
+
+    seq -f 'scenario s%g' 100 > many.txt
+    close-relay --no-probe -f many.txt x='python3 talk.py'
+    grep -L 'closing early' transcripts/x.x.s[0-9]*.txt
+
+**Right answer:** grep lists nothing. The write to standard error had returned before the faulty frame
+was written. README.md says "Standard error goes into the transcript", and NOTES.md that a transcript
+has the last 16 KiB of it and "marks what it leaves out".
+
+**What it did:** about one transcript in ten has the faulty frame but no standard error, and no mark,
+with `-j 1` too. A C peer that wrote one ACK, a message and a bad byte lost the message in 18 of 108
+runs. The message of a side that exited was never lost, in 308 runs.
+
+### More gaps that could hurt a user, for the owner to decide
+
+- **A log that isn't read makes correct pairs time out.** With `--log debug`, and a reader of standard
+  error that waited 15 s as a pager might, 4 of the example peer's 32 runs were TIMEOUT. README.md's
+  warning about doubtful timeouts names only the shared core.
+- **A side that never sends an ACK passes all 32 runs with itself and the probe.** README.md's three
+  steps don't ask for ACKs. As b against the example peer it times out in `unsent-data`, and the
+  transcript points only at the correct side: `a ... had yet to send the rest of its data`.
