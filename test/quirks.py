@@ -1,0 +1,58 @@
+#!/usr/bin/env python3
+"""Tests that the built program, $PROGRAM, is fair to sides that read, write or exit in odd ways."""
+import os
+import shlex
+import shutil
+import subprocess
+from pathlib import Path
+from textwrap import dedent
+
+shutil.copy(Path(__file__).with_name("quirky_peer.py"), "peer.py")
+
+
+def write(text):
+    Path("s.txt").write_text(dedent(text).lstrip())
+
+
+def run(arguments):
+    command = [os.environ["PROGRAM"], *shlex.split(arguments)]
+    return subprocess.run(command, capture_output=True, text=True)
+
+
+def check(arguments, code, output):
+    result = run(arguments)
+    found = (result.returncode, result.stdout)
+    assert found == (code, dedent(output).lstrip()), f"{arguments}: exit {found[0]}\n{found[1]}"
+
+
+# A side may acknowledge the part of a payload that it has, and no more.
+check("-s byte-by-byte -s simultaneous-data -s unsent-data x='python3 peer.py pieces'", 0, """
+    a      b      byte-by-byte  simultaneous-data  unsent-data
+    x      x      pass          pass               pass
+    x      probe  pass          pass               pass
+    probe  x      pass          pass               pass
+    probe  probe  pass          pass               pass
+
+    12 passed, 0 failed
+    """)
+
+write("""
+    scenario torn
+    a sends 100
+    a split DATA 1 after 17 for 1500ms
+    """)
+check("-f s.txt -s torn --no-probe x='python3 peer.py pieces' y='python3 peer.py acks-header'", 1, """
+    a  b  torn
+    x  x  pass
+    x  y  FAIL
+    y  x  pass
+    y  y  FAIL
+
+    a=x b=y torn: b acknowledged 100 bytes when 10 had been delivered
+      see transcripts/x.y.torn.txt
+
+    a=y b=y torn: b acknowledged 100 bytes when 10 had been delivered
+      see transcripts/y.y.torn.txt
+
+    2 passed, 2 failed
+    """)
