@@ -121,11 +121,52 @@ test "after the handshake, reading waits for the frames on their way, but not fo
   expect session.should_close_input(:b) and not session.should_pause(:a)
 }
 
-fn crossing_session(lines: Str) -> Session {
+fn session_from(lines: Str) -> Session {
   var known = List<Scenario>()
-  scenario_file.add_scenarios(edit known, "scenario mine\nfins cross\n{lines}", 300ms)
+  scenario_file.add_scenarios(edit known, "scenario mine\n{lines}", 300ms)
   Session.new(known[0], 2ms, 300ms)
 }
+
+// The verdict if side b were to write this frame next.
+fn verdict_after(take session: Session, frame: Frame) -> Verdict? {
+  session.receive(:b, encode(frame), 1h)
+  session.verdict()
+}
+
+type Few = Int where 0 <= it <= 12
+
+// A DATA that begins this far before the end of the earlier ones, or an ACK if it has no size.
+data DrawnFrame { overlap: Few, size: Few? }
+
+// The model labels each byte on the wire with how far into the stream it takes its reader.
+test "wherever frames are cut, a side may acknowledge just the bytes that it was handed" (
+  drawn: List<DrawnFrame>,
+  cuts: List<Few>,
+) {
+  var wire = List<u8>(), labels = List<Int>(), end = 0
+  for it in drawn.first_items(8) {
+    start = max(end - it.overlap, 0)
+    frame = if it.size is some(size) { data_frame(start, start + size) } else { ack(0) }
+    wire.append(encode(frame))
+    labels.append(List.filled(7, 0) + List.filled_by(frame.payload.size, at => start + at + 1))
+    end = max(end, start + frame.payload.size)
+  }
+
+  var session = session_from("a sends 1000\na chunks 1000"), handed = 0
+  session.receive(:a, wire, 0s)
+  for at, cut in cuts {
+    size = min(cut, wire.size - handed)
+    if size > 0 { session.deliver(:a, size, 1s * (at + 1)) }
+    handed += size
+    arrived = labels[..handed].max() else 0
+    expect verdict_after(session, ack(arrived)) is none
+    expect verdict_after(session, ack(arrived + 1)) == :failed(:b, :early_ack(arrived + 1, arrived))
+    expect verdict_after(session, fin_ack(1000))
+      == :failed(:b, :final_ack_before_data(arrived, 1000))
+  }
+}
+
+fn crossing_session(lines: Str) -> Session { session_from("fins cross\n{lines}") }
 
 test "a long transcript keeps the wait for 'fins cross', but not for the built-in scenario" {
   is_from_file = each(true, false)
