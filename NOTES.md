@@ -31,6 +31,7 @@
 11. Without a scenario file, nothing that files add shows in a run or its answer.
 12. If a run passes and its `fins cross` isn't listed as unused, each side wrote its FIN before it
     was handed any byte of its peer's FIN.
+13. A side is never blamed for acknowledging bytes that it was handed, even if their frame isn't whole.
 
 ## Other rules
 - The relay judges a final acknowledgment, and never holds an early one back until it's due.

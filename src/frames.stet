@@ -45,6 +45,7 @@ pub spec fn frames_in(stream: [u8]) -> [[u8]] {
 // What follows those frames.
 pub spec fn rest_of(stream: [u8]) -> [u8] {
   claim result.size <= stream.size and result == stream[stream.size - result.size..]
+  claim first_size(result) is none
 
   size = first_size(stream) else return stream
   rest_of(stream[size..])
@@ -114,6 +115,21 @@ pub fn Parser.feed(edit self, chunk: [u8]) -> List<Frame> {
   frames
 }
 
+// The offset up to which the start of a frame's bytes has data, or 0 if it has none.
+pub spec fn end_of_part(part: [u8]) -> Int {
+  if part.size <= header_size or part[0] != Kind.payload.code { return 0 }
+  ((Int(part[1]) * 256 + part[2]) * 256 + part[3]) * 256 + part[4] + part.size - header_size
+}
+
+// How far the data goes in the frame that isn't whole yet.
+pub fn Parser.part_end(self) -> Size {
+  claim result == end_of_part(@rest)
+
+  if @rest.size <= header_size or kind_of(@rest[0]) != :payload { return 0 }
+  sequence = @rest.be32(1) else panic("the header is whole")
+  Int(sequence) + @rest.size - header_size
+}
+
 // The byte at which parsing has stopped for good, because it isn't a frame type.
 pub fn Parser.unknown_type(self) -> u8? {
   code = try @rest.first()
@@ -133,4 +149,30 @@ pub proof fn frames_follow_bytes(behind: Parser, ahead: Parser) {
   claim behind.frames.is_prefix_of(ahead.frames)
 
   parsing_resumes(behind.stream, ahead.stream[behind.stream.size..])
+}
+
+// The data in a frame that wasn't whole is still there later, in that frame or in more of it.
+pub proof fn part_is_kept(behind: Parser, ahead: Parser) {
+  require behind.stream.is_prefix_of(ahead.stream)
+  claim end_of_part(behind.rest) <= end_of_part(ahead.rest)
+    or any frame in ahead.frames { has_data_up_to(frame, end_of_part(behind.rest)) }
+
+  chunk = ahead.stream[behind.stream.size..]
+  parsing_resumes(behind.stream, chunk)
+  if first_size(behind.rest + chunk) is some(size) {
+    prove encoded(ahead.frames[behind.frames.size]) == (behind.rest + chunk)[..size]
+    prove first_size(behind.rest) is none and behind.rest.size < size
+    part_is_in_frame(behind.rest, ahead.frames[behind.frames.size])
+  } else {
+    prove ahead.rest == behind.rest + chunk
+  }
+}
+
+pub spec fn has_data_up_to(frame: Frame, end: Int) -> Bool {
+  frame.kind is :payload and end <= frame.sequence + frame.payload.size
+}
+
+proof fn part_is_in_frame(part: [u8], frame: Frame) {
+  require part.is_prefix_of(encoded(frame))
+  claim end_of_part(part) == 0 or has_data_up_to(frame, end_of_part(part))
 }

@@ -48,7 +48,9 @@ pub type Probe {
   claim @has_fin == has_kind(@got, :fin) and @has_final_ack == has_kind(@got, :fin_ack)
   claim @gave_final_ack == has_kind(@wrote, :fin_ack)
 
-spec fn Probe.view(self) -> View { View { wrote: @wrote, got: @got, has_exited: false } }
+spec fn Probe.view(self) -> View {
+  View { wrote: @wrote, got: @got, part_end: 0, has_exited: false }
+}
 
 spec fn Probe.is_final_ack_due(self) -> Bool {
   has_kind(@got, :fin) and covers(@got, @role.expects)

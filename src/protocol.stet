@@ -5,8 +5,9 @@ import ./frames { Frame, Kind, rest_of, size_of }
 import ./scenario { Scenario, Side }
 import ./verdict { Exit }
 
-// All that a side is judged by: the frames that it wrote, and those that it was handed.
-pub spec data View { wrote: [Frame], got: [Frame], has_exited: Bool }
+// All that a side is judged by: the frames that it wrote, and those that it was handed. `part_end`
+// is the furthest that its peer's data has gone in a frame that wasn't whole yet.
+pub spec data View { wrote: [Frame], got: [Frame], part_end: Int, has_exited: Bool }
 
 // Whether the side may write this frame next. Any size, any window and any repeat will do.
 pub spec fn may_send(scenario: Scenario, side: Side, view: View, frame: Frame) -> Bool {
@@ -19,7 +20,8 @@ pub spec fn may_send(scenario: Scenario, side: Side, view: View, frame: Frame) -
       and covers(view.wrote, frame.sequence)
       and end_of(frame) <= own_length
       and is_intact(frame)
-    :ack => frame.payload.size == 0 and covers(view.got, frame.sequence)
+    :ack => frame.payload.size == 0
+      and (covers(view.got, frame.sequence) or frame.sequence <= view.part_end)
     :fin => frame.payload.size == 0 and is_its_turn and frame.sequence == own_length
     :fin_ack => frame.payload.size == 0 and has_peer_ended and frame.sequence == peer_length
   }

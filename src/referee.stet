@@ -11,8 +11,9 @@ import ./verdict { Exit, Fault, Verdict }
 
 // The side in an event is always the one that wrote the frame.
 pub type Event =
-  | sent(Side, Frame)       // The relay has read the whole frame.
-  | delivered(Side, Frame)  // The relay has handed the whole frame to the side's peer.
+  | sent(Side, Frame)                // The relay has read the whole frame.
+  | delivered(Side, Frame)           // The relay has handed the whole frame to the side's peer.
+  | delivered_part(Side, end: Size)  // It has handed over data up to here, but not its whole frame.
   | exited(Side, Exit)
   | broke(Side, Fault)  // The relay saw a fault that isn't in any frame.
   | timed_out
@@ -20,7 +21,8 @@ pub type Event =
 // How far the stream that one side writes has got.
 type Stream {
   bytes_sent: Size = 0,
-  bytes_delivered: Size = 0,
+  bytes_delivered: Size = 0,     // in whole frames
+  part_end: Size = 0,            // the furthest that the data delivered in part of a frame has gone
   bytes_acknowledged: Size = 0,  // by the ACKs that the writer was handed
   fin_sent: Bool = false,
   fin_delivered: Bool = false,
@@ -73,7 +75,7 @@ pub type Referee {
 pub spec fn Referee.view(self, side: Side) -> View { view_of(@history, side) }
 
 spec fn view_of(events: [Event], side: Side) -> View {
-  last = events.last() else return View { wrote: [], got: [], has_exited: false }
+  last = events.last() else return View { wrote: [], got: [], part_end: 0, has_exited: false }
   view_after(view_of(events[..events.size - 1], side), side, last)
 }
 
@@ -81,6 +83,10 @@ pub spec fn view_after(view: View, side: Side, event: Event) -> View {
   match event {
     :sent(writer, frame) if writer == side => View { ..view, wrote: view.wrote + [frame] }
     :delivered(writer, frame) if writer != side => View { ..view, got: view.got + [frame] }
+    :delivered_part(writer, end) if writer != side => View {
+      ..view,
+      part_end: max(view.part_end, end),
+    }
     :exited(leaver, _) if leaver == side => View { ..view, has_exited: true }
     else => view
   }
@@ -122,7 +128,7 @@ spec fn Referee.is_fair(self, event: Event, verdict: Verdict?) -> Bool {
     } else {
       blames(verdict, side)
     }
-    :delivered(_, _) => verdict is none
+    :delivered(_, _) | :delivered_part(_, _) => verdict is none
     :exited(side, exit) => if not may_exit(@view(side), exit) {
       blames(verdict, side)
     } else if @view(side.peer()).has_exited {
@@ -156,6 +162,7 @@ pub fn Referee.observe(edit self, event: Event) {
     }
   }
 
+  claim if @verdict is some(:failed(_, _) | :timed_out) { @history == old @history }
   claim @scenario == old @scenario
 
   if @verdict is not none { return }
@@ -271,10 +278,14 @@ fn Stream.follow(edit self, writer: Side, event: Event, earlier: ProofOnly<List<
       :fin => if side == writer { @fin_delivered = true }
       :fin_ack => if side != writer { @final_ack_delivered = true }
     }
+    :delivered_part(side, end) => if side == writer { @part_end = max(@part_end, end) }
     :exited(side, _) => if side == writer { @writer_exited = true }
     :broke(_, _) | :timed_out => {}
   }
 }
+
+// A byte is delivered once it's handed over, even if its frame isn't whole yet.
+fn Stream.bytes_handed(self) -> Size { max(@bytes_delivered, @part_end) }
 
 // How many bytes there are without a gap, once this frame's are added to the first `count`.
 fn extended(count: Size, frame: Frame) -> Size {
@@ -286,6 +297,7 @@ fn Referee.failure_at(self, event: Event) -> Verdict? {
     // A frame is judged again as it's delivered, so that what a pass says about deliveries doesn't
     // rest on the relay's having reported the same frames as sent.
     :sent(side, frame) | :delivered(side, frame) => :failed(side, try @fault_in_frame(side, frame))
+    :delivered_part(_, _) => none
     :exited(side, exit) => :failed(side, try @fault_in_exit(side, exit))
     :broke(side, fault) => :failed(side, fault)
     :timed_out => :timed_out
@@ -345,14 +357,14 @@ fn Referee.fault_in_fin(self, writer: Side, stated: u32) -> Fault? {
 }
 
 fn Referee.fault_in_ack(self, writer: Side, acknowledged: u32) -> Fault? {
-  delivered = @stream(writer).bytes_delivered
+  delivered = @stream(writer).bytes_handed()
   if acknowledged > delivered { :early_ack(acknowledged, delivered) } else { none }
 }
 
 fn Referee.fault_in_final_ack(self, writer: Side, stated: u32) -> Fault? {
   stream = @stream(writer)
   total = @scenario.bytes_from(writer)
-  if stream.bytes_delivered < total { return :final_ack_before_data(stream.bytes_delivered, total) }
+  if stream.bytes_delivered < total { return :final_ack_before_data(stream.bytes_handed(), total) }
   if not stream.fin_delivered { return :final_ack_before_fin }
   if stated != total { :wrong_final_ack(stated, total) } else { none }
 }

@@ -1,11 +1,11 @@
 // One run of one scenario: takes what the two sides write, and says what to hand to each, and when.
 // It knows nothing of processes or clocks. Times are measured from the start of the run.
 import logging
-import ./frames { Frame, rest_of }
+import ./frames { Frame, end_of_part, has_data_up_to, part_is_kept, rest_of }
 import ./pacing { Delay, Pacer }
 import ./protocol {
-  View, closes_in_order, ends_before_fin, has_all_data, has_kind, has_kind_later, is_garbled,
-  keeps_protocol, may_await_ack, may_exit,
+  View, closes_in_order, covers, ends_before_fin, has_all_data, has_kind, has_kind_later,
+  is_garbled, keeps_protocol, may_await_ack, may_exit, may_send,
 }
 import ./referee { Event, Referee, blames }
 import ./route { Fate, Route }
@@ -48,7 +48,15 @@ spec fn has_heard(referee: Referee, side: Side, outward: Route, inward: Route) -
   if referee.verdict is some(:failed(_, _) | :timed_out) { return true }
   view.got == inward.as_delivered.frames
     and (view.wrote == outward.as_sent.frames or referee.verdict is some(:passed))
+    and has_heard_part(view, inward.as_delivered.rest)
     and not (view.has_exited and inward.is_open)
+}
+
+// Whether the view has the data in this start of a frame, and beyond that only a whole frame's.
+spec fn has_heard_part(view: View, part: [u8]) -> Bool {
+  view.part_end == end_of_part(part)
+    or view.part_end > end_of_part(part)
+      and any frame in view.got { has_data_up_to(frame, view.part_end) }
 }
 
 // All the bytes that a side has written.
@@ -70,6 +78,7 @@ spec fn Session.view(self, side: Side) -> View {
   View {
     wrote: @route(side).as_sent.frames,
     got: @route(side.peer()).as_delivered.frames,
+    part_end: @referee.view(side).part_end,
     has_exited: @referee.view(side).has_exited,
   }
 }
@@ -86,6 +95,14 @@ pub proof fn deliveries_are_in_order(session: Session, side: Side) {
   }
 
   claim if session.verdict() is some(:passed) { has_kind(session.view(side).got, :fin_ack) }
+}
+
+// A side may acknowledge just the bytes that it has been handed, in whole frames or in part of one.
+pub proof fn acks_go_by_bytes(session: Session, side: Side, ack: Frame) {
+  require session.verdict() is none and ack.kind is :ack and ack.payload.size == 0
+  claim may_send(session.referee.scenario, side, session.view(side), ack)
+    == (covers(session.view(side).got, ack.sequence)
+      or ack.sequence <= end_of_part(rest_of(session.handed(side))))
 }
 
 // Unless the relay gives up, which `unused_lines` then reports, a side has written its FIN before
@@ -133,6 +150,10 @@ pub fn Session.receive(edit self, side: Side, bytes: [u8], now: Duration) {
 
   completed = @route(side).receive(bytes, now)
   judge_sent(edit @referee, edit @transcript, side, completed, now)
+  prove if old @referee.verdict is none and @referee.verdict is not none {
+    not keeps_protocol(@referee.scenario, side, @view(side))
+  }
+
   prove if @referee.verdict is none {
     @referee.view(:a).wrote == @from_a.as_sent.frames
       and @referee.view(:b).wrote == @from_b.as_sent.frames
@@ -172,6 +193,7 @@ pub fn Session.deliver(edit self, writer: Side, size: Size, now: Duration) {
   claim @verdict() == (old self).verdict()
 
   completed = @route(writer).deliver(size, now)
+  proof part_is_kept((old self).route(writer).as_delivered, @route(writer).as_delivered)
   if @referee.has_undelivered_data(writer) {
     @data_moved_until = max(@data_moved_until, @route(writer).pacer.next_chunk_at)
   }
@@ -180,6 +202,7 @@ pub fn Session.deliver(edit self, writer: Side, size: Size, now: Duration) {
   @transcript.add(now, "{receiver} is handed {size.with_noun("byte", "bytes")}")
   logging.log(:debug, "chunk delivered", [("from", "{writer.name}")], [("size", size)])
   judge_delivered(edit @referee, edit @transcript, writer, completed, now)
+  @referee.observe(:delivered_part(writer, @route(writer).as_delivered.part_end()))
   if @route(writer).pacer.split_wait() is some(time) {
     record_split(edit @transcript, writer, time, now)
   }
@@ -416,11 +439,12 @@ fn judge_sent(
       and referee.view(side) == after
       and referee.view(side.peer()) == (old referee).view(side.peer())
   } else {
-    blames(referee.verdict, side)
+    blames(referee.verdict, side) and referee.view(side).part_end == before.part_end
   }
 
   for at, (frame, fate) in completed {
     invariant referee.scenario == old referee.scenario
+    invariant referee.view(side).part_end == before.part_end
     invariant if old referee.verdict is not none {
       identical(referee, old referee)
     } else if referee.verdict is none {

@@ -13,6 +13,7 @@ spec fn agrees(stream: Stream, writer: Side, events: [Event]) -> Bool {
 spec fn sums_up(stream: Stream, writer: View, reader: View) -> Bool {
   reaches(writer.wrote, stream.bytes_sent)
     and reaches(reader.got, stream.bytes_delivered)
+    and stream.part_end == reader.part_end
     and acknowledges(writer.got, stream.bytes_acknowledged)
     and stream.fin_sent == has_kind(writer.wrote, :fin)
     and stream.fin_delivered == has_kind(reader.got, :fin)
@@ -60,7 +61,7 @@ proof fn view_follows(events: [Event], event: Event, side: Side) {
 // A frame that was allowed stays allowed, whatever its side writes or gets later.
 proof fn stays_allowed(scenario: Scenario, side: Side, earlier: View, later: View, frame: Frame) {
   require earlier.wrote.is_prefix_of(later.wrote) and earlier.got.is_prefix_of(later.got)
-  require may_send(scenario, side, earlier, frame)
+  require earlier.part_end <= later.part_end and may_send(scenario, side, earlier, frame)
   claim may_send(scenario, side, later, frame)
 }
 
