@@ -56,3 +56,26 @@ check("-f s.txt -s torn --no-probe x='python3 peer.py pieces' y='python3 peer.py
 
     2 passed, 2 failed
     """)
+
+# A side may wait for the ACK of an empty DATA, though that's behind a FIN which is to cross.
+write("""
+    scenario bare
+    fins cross
+    """)
+check("-f s.txt -s simultaneous-close -s bare --timeout 4s -j 8 x='python3 peer.py empty-data'", 0, """
+    a      b      simultaneous-close  bare
+    x      x      pass                pass
+    x      probe  pass                pass
+    probe  x      pass                pass
+    probe  probe  pass                pass
+
+    a=x b=probe simultaneous-close: passed, but the FINs didn't cross
+
+    a=x b=probe bare: passed, with unused lines: 2
+
+    a=probe b=x simultaneous-close: passed, but the FINs didn't cross
+
+    a=probe b=x bare: passed, with unused lines: 2
+
+    8 passed, 0 failed
+    """)
