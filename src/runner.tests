@@ -5,8 +5,8 @@ import io
 import sim
 import server/scenarios
 import ./fake_peer { FrameSize, Style, usual_frame_size }
-import ./frames { Parser }
-import ./helpers { ack, encode }
+import ./frames { Frame, Parser }
+import ./helpers { ack, data_frame, encode, fin, fin_ack }
 import ./probe_process
 import ./scenario { BuiltIn }
 import ./scenario_file
@@ -597,6 +597,56 @@ test "a side that waits for an ACK before it closes passes, with 'fins cross' un
     expect report.verdict == :passed and report.unused_lines == [3]
     expect report.transcript.count("{waiter.peer().name}'s FIN is let go without crossing") == 1
   })
+}
+
+fn write_frame(frame: Frame) { io.write_stdout(encode(frame)) }
+
+// Reads until `count` frames of this kind have come in all.
+fn await_frames(edit parser: Parser, edit got: List<Frame>, kind: Kind, count: Int) {
+  while got.count(it => it.kind == kind) < count {
+    got.append(parser.feed(io.read_stdin_chunk() else fail NoAnswer {}))
+  }
+}
+
+// A correct side that's slow to start, expects no data and writes DATA frames of these sizes. It
+// either waits for an ACK after each, or pauses for just under --hold before its FIN.
+fn send_in_frames(sizes: [Small], waits_for_acks: Bool) {
+  var parser = Parser.new(), got = List<Frame>(), sent = 0
+  _ = tasks.sleep(2s)
+  for at, size in sizes {
+    write_frame(data_frame(sent, sent + size))
+    sent += size
+    if waits_for_acks { await_frames(edit parser, edit got, :ack, at + 1) }
+  }
+
+  if not waits_for_acks { _ = tasks.sleep(299ms) }
+  write_frame(fin(sent))
+  await_frames(edit parser, edit got, :fin, 1)
+  write_frame(fin_ack(0))
+  await_frames(edit parser, edit got, :fin_ack, 1)
+}
+
+test "whatever DATA a side writes, it passes, and FINs cross unless it waits for an ACK" (
+  side: Side,
+  sizes: List<Small>,
+  waits_for_acks: Bool,
+  is_held: Bool,
+) with scenarios {
+  sim.set_max_delay(0ms)  // A side that woke late would have paused for too long.
+  hold = if is_held and not sizes.is_empty() { "{side.name} hold DATA 1 for 5s" } else { "" }
+  scenario = scenario_from("fins cross\n{side.name} sends {sizes.sum()}\n{hold}")
+  styles: List<Style?> = Side.all.map(it => if it == side { some(:plain) } else { none })
+  with_probe(
+    _ => {
+      send_in_frames(sizes, waits_for_acks) catch _ { return 3 }
+      0
+    },
+    () => {
+      report = run_written(styles[0], styles[1], scenario)
+      expect report.verdict == :passed
+      expect report.unused_lines == if waits_for_acks and not sizes.is_empty() { [2] } else { [] }
+    },
+  )
 }
 
 test "the relay's own pacing of a long stream is never taken for a wait for an ACK" with scenarios {
