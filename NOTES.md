@@ -1,11 +1,7 @@
 # Notes
 
 ## Open questions about the spec
-1. `fins cross` clashes with rules 6, 9 and 10 when a correct side waits for an ACK before it writes
-   its FIN, and that ACK is behind the FIN that's kept back. Those rules win: the relay lets the FIN
-   go, and lists the line as unused. It can't tell such a side from one that only pauses after some
-   of its data, so it goes by a pause of `--hold`. Is that the right length? Without data that's
-   unacknowledged, a side is waited for until the run times out, as in `simultaneous-close`.
+None.
 
 ## What must always hold
 1. A run never passes unless all the data that a side sent before it closed reached the peer before
@@ -29,8 +25,8 @@
 10. Every rule for the built-in scenarios' bytes, verdicts, blame and transcripts holds for any
     scenario that a file can describe.
 11. Without a scenario file, nothing that files add shows in a run or its answer.
-12. If a run passes and its `fins cross` isn't listed as unused, each side wrote its FIN before it
-    was handed any byte of its peer's FIN.
+12. If a run whose FINs are to cross passes, and the pass doesn't list that they didn't, each side
+    wrote its FIN before it was handed any byte of its peer's FIN.
 13. A side is never blamed for acknowledging bytes that it was handed, even if their frame isn't whole.
 
 ## Other rules
@@ -66,6 +62,8 @@
 - A transcript gives a file's lines without their comments, and with each default TIME written out.
 - The `--hold` before a kept FIN is let go starts once that FIN could otherwise go, and the other side's
   new data has all been handed over. Repeats don't start it again, and nor do other frames.
+- An empty DATA counts as new data if it's further on than its side's earlier empty ones. It never
+  counts as acknowledged, since its ACK looks like any other.
 - While that data can't be handed over, the FIN is only let go if its own side takes nothing for
   `--hold` and has 16 KiB of frames waiting, since it may then be stuck in a write.
 - A run's limit has `--hold` added while a FIN is kept from a side with unacknowledged data, and for

@@ -150,7 +150,7 @@ fn jobs_that_fit(asked: Jobs) -> Jobs {
 // What became of one combination.
 type Finished {
   outcome: Outcome,
-  // What to print below the matrix, which is nothing for a pass that used all of its lines.
+  // What to print below the matrix, which is nothing for a pass that went as its scenario says.
   notice: Text,
   had_file_error: Bool = false,
 }
@@ -204,7 +204,12 @@ fn run_one(
 // A blank line and then a line about the run, or nothing if there's nothing to say.
 fn remark_on(report: Report, run_name: Str) -> Text {
   if not report.verdict.is_pass() { return "\n{run_name}: {report.verdict.describe()}\n" }
-  if report.unused_lines.is_empty() { return "" }
+  if report.unused_lines.is_empty() {
+    // A built-in scenario has no `fins cross` line to list.
+    if not report.gave_up_crossing { return "" }
+    return "\n{run_name}: passed, but the FINs didn't cross\n"
+  }
+
   lines = report.unused_lines.map(line => "{line}").join(", ")
   "\n{run_name}: passed, with unused lines: {lines}\n"
 }

@@ -445,6 +445,28 @@ test "a pass lists its unused lines among the failures, and still counts as a pa
   })
 }
 
+test "a built-in scenario's pass is listed if its FINs didn't cross, and still counts"
+    with scenarios {
+  with_tool(() => {
+    empty = "\u{1}\0\0\0\0\0\0"
+    ack = "\u{2}\0\0\0\0\0\0"
+    fin = "\u{3}\0\0\0\0\0\0"
+    fin_ack = "\u{4}\0\0\0\0\0\0"
+    opening: List<exec.ScriptStep> = [:stdout(empty), :stdout(ack), :read_until(ack), :stdout(fin)]
+    Exec.register("waits", Script { steps: opening + [:sleep(1s), :stdout(fin_ack), :read_to_end] })
+    result = run_command("-s simultaneous-close x=waits")
+    expect result.exit_code == 0
+      and result.stdout.lines()[5..] == [
+        "",
+        "a=x b=probe simultaneous-close: passed, but the FINs didn't cross",
+        "",
+        "a=probe b=x simultaneous-close: passed, but the FINs didn't cross",
+        "",
+        "4 passed, 0 failed",
+      ]
+  })
+}
+
 test "unused lines are listed even if an old transcript can't be removed" with scenarios {
   with_tool(() => {
     write_file("mine.txt", spare_lines)

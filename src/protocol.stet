@@ -45,13 +45,13 @@ pub spec fn closes_in_order(scenario: Scenario, side: Side, own: View, peers: Vi
     or covers(peers.got, scenario.bytes_from(side)) and has_kind(peers.got, :fin)
 }
 
-// Whether the side has written a byte of data that no ACK it was handed covers. That's all that a
-// side which closes first can be waiting for.
+// Whether the side has written a byte of data that no ACK it was handed covers, or an empty DATA,
+// whose ACK looks like any other. That's all that a side which closes first can be waiting for.
 pub spec fn may_await_ack(view: View) -> Bool {
   any frame in view.wrote {
-    frame.kind is :payload
-      and frame.payload.size > 0
-      and every ack in view.got { ack.kind is not :ack or ack.sequence < end_of(frame) }
+    is_empty_data(frame)
+      or frame.kind is :payload
+        and every ack in view.got { ack.kind is not :ack or ack.sequence < end_of(frame) }
   }
 }
 
@@ -74,9 +74,18 @@ pub spec fn covers(frames: [Frame], count: Int) -> Bool {
   every offset in 0..count { has_offset(frames, offset) }
 }
 
-// Whether the DATA that was got has each byte of the DATA that was written.
+// Whether the DATA that was got has each byte of the DATA that was written, and an empty DATA
+// that's as far on as each empty one.
 pub spec fn has_all_data(got: [Frame], wrote: [Frame]) -> Bool {
-  every offset: Int { not has_offset(wrote, offset) or has_offset(got, offset) }
+  (every offset: Int { not has_offset(wrote, offset) or has_offset(got, offset) })
+    and every frame in wrote {
+      not is_empty_data(frame)
+        or any other in got { is_empty_data(other) and other.sequence >= frame.sequence }
+    }
+}
+
+pub spec fn is_empty_data(frame: Frame) -> Bool {
+  frame.kind is :payload and frame.payload.size == 0
 }
 
 pub spec fn has_offset(frames: [Frame], offset: Int) -> Bool {

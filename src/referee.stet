@@ -3,8 +3,8 @@ part proofs/referee
 
 import ./frames { Frame, Kind }
 import ./protocol {
-  View, covers, end_of, has_all_data, has_kind, has_offset, is_intact, keeps_protocol,
-  may_await_ack, may_exit, may_send,
+  View, covers, end_of, has_all_data, has_kind, has_offset, is_empty_data, is_intact,
+  keeps_protocol, may_await_ack, may_exit, may_send,
 }
 import ./scenario { Scenario, Side, byte_at }
 import ./verdict { Exit, Fault, Verdict }
@@ -24,6 +24,9 @@ type Stream {
   bytes_delivered: Size = 0,     // in whole frames
   part_end: Size = 0,            // the furthest that the data delivered in part of a frame has gone
   bytes_acknowledged: Size = 0,  // by the ACKs that the writer was handed
+  // The offsets of the furthest empty DATA.
+  empty_sent: u32? = none,
+  empty_delivered: u32? = none,
   fin_sent: Bool = false,
   fin_delivered: Bool = false,
   final_ack_sent: Bool = false,       // by the peer
@@ -209,20 +212,23 @@ pub fn Referee.have_both_sent_fin(self) -> Bool {
   @from_a.fin_sent and @from_b.fin_sent
 }
 
-// Whether the side has written data that no ACK it was handed covers. It may be waiting for one.
+// Whether the side has written data that no ACK it was handed covers, or an empty DATA. It may be
+// waiting for an ACK.
 pub fn Referee.is_owed_ack(self, side: Side) -> Bool {
   claim result == may_await_ack(@view(side))
 
   sent = @stream(side).bytes_sent
   prove sent == 0 or has_offset(@view(side).wrote, sent - 1)
-  @stream(side).bytes_acknowledged < sent
+  @stream(side).bytes_acknowledged < sent or @stream(side).empty_sent is not none
 }
 
-// Whether the side has written data that its peer hasn't been handed. Repeats don't count.
+// Whether the side has written data, or an empty DATA, that its peer hasn't been handed. Repeats
+// don't count.
 pub fn Referee.has_undelivered_data(self, side: Side) -> Bool {
   claim result == not has_all_data(@view(side.peer()).got, @view(side).wrote)
 
-  @stream(side).bytes_delivered < @stream(side).bytes_sent
+  stream = @stream(side)
+  stream.bytes_delivered < stream.bytes_sent or stream.empty_delivered != stream.empty_sent
 }
 
 pub fn Referee.is_handshake_over(self) -> Bool {
@@ -265,13 +271,19 @@ fn Stream.follow(edit self, writer: Side, event: Event, earlier: ProofOnly<List<
 
   match event {
     :sent(side, frame) => match frame.kind {
-      :payload => if side == writer { @bytes_sent = extended(@bytes_sent, frame) }
+      :payload => if side == writer {
+        @bytes_sent = extended(@bytes_sent, frame)
+        @empty_sent = furthest_empty(@empty_sent, frame)
+      }
       :ack => {}
       :fin => if side == writer { @fin_sent = true }
       :fin_ack => if side != writer { @final_ack_sent = true }
     }
     :delivered(side, frame) => match frame.kind {
-      :payload => if side == writer { @bytes_delivered = extended(@bytes_delivered, frame) }
+      :payload => if side == writer {
+        @bytes_delivered = extended(@bytes_delivered, frame)
+        @empty_delivered = furthest_empty(@empty_delivered, frame)
+      }
       :ack => if side != writer {
         @bytes_acknowledged = max(@bytes_acknowledged, frame.sequence)
       }
@@ -290,6 +302,10 @@ fn Stream.bytes_handed(self) -> Size { max(@bytes_delivered, @part_end) }
 // How many bytes there are without a gap, once this frame's are added to the first `count`.
 fn extended(count: Size, frame: Frame) -> Size {
   if frame.sequence > count { count } else { max(count, Int(frame.sequence) + frame.payload.size) }
+}
+
+fn furthest_empty(earlier: u32?, frame: Frame) -> u32? {
+  if frame.payload.is_empty() { max(earlier else 0, frame.sequence) } else { earlier }
 }
 
 fn Referee.failure_at(self, event: Event) -> Verdict? {

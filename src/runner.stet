@@ -11,7 +11,13 @@ import ./session { Session }
 import ./verdict { Verdict }
 
 pub data Timing { delay: Duration, hold: Delay, timeout: Duration }
-pub data Report { verdict: Verdict, transcript: Text, unused_lines: List<Int> }
+
+pub data Report {
+  verdict: Verdict,
+  transcript: Text,
+  unused_lines: List<Int>,
+  gave_up_crossing: Bool,
+}
 
 // How soon to try again an input whose pipe was full.
 const retry_pause = 1ms
@@ -34,7 +40,10 @@ type Runner {
 
 pub fn run(a: Implementation, b: Implementation, scenario: Scenario, timing: Timing) -> Report {
   claim Runner.relay(_, scenario.time_limit(timing.timeout)) returned result.verdict
-  claim Session.unused_lines(_) returned result.unused_lines
+  claim any Session.unused_lines(session) returned lines {
+    lines == result.unused_lines and session.gave_up == result.gave_up_crossing
+  }
+
   claim before Session.new(played, delay, hold) {
     played == scenario and delay == timing.delay and hold == timing.hold
   }
@@ -75,6 +84,7 @@ pub fn run(a: Implementation, b: Implementation, scenario: Scenario, timing: Tim
     verdict,
     transcript: "{heading}\n\n{lines_to_paste(scenario)}{runner.session.render_transcript()}",
     unused_lines: runner.session.unused_lines(),
+    gave_up_crossing: runner.session.gave_up,
   }
 }
 

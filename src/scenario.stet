@@ -114,7 +114,7 @@ test "each side is told its own part" {
 }
 
 // A correct side may wait for its data to be acknowledged before it sends a FIN, and that ACK could
-// be stuck behind the FIN that's waiting for it. A built-in scenario has no line to list as unused.
+// be stuck behind the FIN that's waiting for it. A built-in scenario shouldn't make it need one.
 test "built-in FINs are only made to wait for each other if neither side needs anything first" {
   for scenario in BuiltIn.all.filter(scenario => scenario.hold is :fins_cross) {
     expect scenario.a_sends == 0 and scenario.b_sends == 0 and scenario.b_closes == :first

@@ -20,7 +20,7 @@ pub type Session {
   from_b: Route,
   transcript: Transcript = Transcript.new(),
   // Whether a FIN that was to cross was let go without the other.
-  gave_up: Bool = false,
+  pub readonly gave_up: Bool = false,
   // The end of the pause after the last chunk that brought new data nearer to being delivered.
   data_moved_until: Duration = 0s,
 }
@@ -105,8 +105,8 @@ pub proof fn acks_go_by_bytes(session: Session, side: Side, ack: Frame) {
       or ack.sequence <= end_of_part(rest_of(session.handed(side))))
 }
 
-// Unless the relay gives up, which `unused_lines` then reports, a side has written its FIN before
-// it's handed any byte of its peer's. This too holds between any two chunks.
+// Unless the relay gives up, which a pass then reports, a side has written its FIN before it's
+// handed any byte of its peer's. This too holds between any two chunks.
 pub proof fn fins_cross(session: Session, side: Side) {
   require session.referee.scenario.pace(side.peer()).hold is :fins_cross
   require session.verdict() is none and not session.gave_up
@@ -231,7 +231,7 @@ pub fn Session.next_due(self, writer: Side) -> Duration? {
 // for an ACK before it closes, and that ACK would be behind the FIN. It looks just like a peer
 // that's slow, so it gets the hold time to go on. Waiting for the relay's pacing doesn't count.
 pub fn Session.give_up_at(self, writer: Side) -> Duration? {
-  // It never gives up on a side that has yet to start, or on one whose data is all acknowledged,
+  // It never gives up on a side that has written no DATA, or only bytes that are all acknowledged,
   // and never until the FIN has been kept for the hold time beyond its own waits.
   claim if @verdict() is none and result is some(due) {
     may_await_ack(@view(writer.peer()))

@@ -208,6 +208,19 @@ test "new data puts off giving up, and repeats don't" {
   expect session.flush(:a) == encode(fin(0)) and session.unused_lines() == []
 }
 
+test "an empty DATA starts the pause once it's handed over, and only a further one starts it again" {
+  var session = crossing_session("b sends 30\nb hold DATA 1 for 1h")
+  session.receive(:a, encode(fin(0)), 0s)
+  session.receive(:b, encode(data_frame(0, 0)), 1s)
+  expect session.give_up_at(:a) is none
+  _ = session.flush(:b)
+  session.relay(:b, data_frame(0, 0), 1h + 1100ms)
+  expect session.give_up_at(:a) == 1h + 1303ms
+  session.relay(:b, data_frame(0, 30), 1h + 1200ms)
+  session.relay(:b, data_frame(30, 30), 1h + 1300ms)
+  expect session.give_up_at(:a) == 1h + 1603ms
+}
+
 test "the time to give up only starts once the FIN could otherwise go" {
   var session = crossing_session("b sends 30\na hold ACK 1 for 1m\na hold FIN 1 for 1h")
   session.relay(:b, data_frame(0, 10), 0s)

@@ -15,6 +15,8 @@ spec fn sums_up(stream: Stream, writer: View, reader: View) -> Bool {
     and reaches(reader.got, stream.bytes_delivered)
     and stream.part_end == reader.part_end
     and acknowledges(writer.got, stream.bytes_acknowledged)
+    and is_furthest_empty(writer.wrote, stream.empty_sent)
+    and is_furthest_empty(reader.got, stream.empty_delivered)
     and stream.fin_sent == has_kind(writer.wrote, :fin)
     and stream.fin_delivered == has_kind(reader.got, :fin)
     and stream.final_ack_sent == has_kind(reader.wrote, :fin_ack)
@@ -32,6 +34,13 @@ spec fn reaches(frames: [Frame], count: Int) -> Bool {
 spec fn acknowledges(frames: [Frame], count: Int) -> Bool {
   (count == 0 or any frame in frames { frame.kind is :ack and frame.sequence == count })
     and every frame in frames { frame.kind is not :ack or frame.sequence <= count }
+}
+
+spec fn is_furthest_empty(frames: [Frame], offset: u32?) -> Bool {
+  (offset is none or any frame in frames { is_empty_data(frame) and frame.sequence == offset })
+    and every frame in frames {
+      not is_empty_data(frame) or offset is some(furthest) and frame.sequence <= furthest
+    }
 }
 
 // Whether the side has kept the protocol, and its peer has got the start of what it wrote.
