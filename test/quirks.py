@@ -79,3 +79,39 @@ check("-f s.txt -s simultaneous-close -s bare --timeout 4s -j 8 x='python3 peer.
 
     8 passed, 0 failed
     """)
+
+# A side's last frames may come through a filter after it has exited. A stray process isn't one.
+check("-s half-close --timeout 4s -j 9 x='python3 peer.py filter' y='python3 peer.py stray'", 0, """
+    a      b      half-close
+    x      x      pass
+    x      y      pass
+    x      probe  pass
+    y      x      pass
+    y      y      pass
+    y      probe  pass
+    probe  x      pass
+    probe  y      pass
+    probe  probe  pass
+
+    9 passed, 0 failed
+    """)
+
+leavers = "x='python3 peer.py stray leaves' y='python3 peer.py stray no-final-ack'"
+check(f"-s late-final-ack --no-probe --timeout 5s {leavers}", 1, """
+    a  b  late-final-ack
+    x  x  FAIL
+    x  y  pass
+    y  x  FAIL
+    y  y  FAIL
+
+    a=x b=x late-final-ack: b exited before the close handshake was complete
+      see transcripts/x.x.late-final-ack.txt
+
+    a=y b=x late-final-ack: b exited before the close handshake was complete
+      see transcripts/y.x.late-final-ack.txt
+
+    a=y b=y late-final-ack: a exited before the close handshake was complete
+      see transcripts/y.y.late-final-ack.txt
+
+    1 passed, 3 failed
+    """)
