@@ -103,7 +103,7 @@ pub fn run_tapped(
   on_write: fn([u8]),
   on_read: fn([u8]),
 ) -> u8 {
-  [_, send, _, wanted, _, turn] = Env.args() else return 2
+  [.., send, _, wanted, _, turn] = Env.args() else return 2
   to_send = Amount.of(send.to_int() else return 2) else return 2
   to_expect = Amount.of(wanted.to_int() else return 2) else return 2
   var peer = Peer { style, frame_size, to_send, waits_for_peer: turn == "after-peer" }

@@ -1,6 +1,5 @@
 // An implementation under test, as the command line names it, and how to start it.
 import exec
-import net
 import shlex
 import ./probe_process
 
@@ -14,9 +13,11 @@ fn is_name_byte(byte: u8) -> Bool {
 pub data Implementation { name: Name, program: Text, arguments: List<Text>, is_probe: Bool = false }
 
 // This path finds the relay's own program from any folder, even if its file is replaced meanwhile.
+pub const own_program: Text = "/proc/self/exe"
+
 pub const probe = Implementation {
   name: "probe",
-  program: "/proc/self/exe",
+  program: own_program,
   arguments: [probe_process.flag],
   is_probe: true,
 }
@@ -46,16 +47,15 @@ pub fn Implementation.describe(self, part: [Text]) -> Text {
   "{@name}, run as {@command_line(part)}"
 }
 
-// The command that plays a part, as it could be typed into a shell.
+// The program and the arguments that play a part.
+pub fn Implementation.words(self, part: [Text]) -> List<Text> { [@program] + @arguments + part }
+
+// The same, as it could be typed into a shell.
 fn Implementation.command_line(self, part: [Text]) -> Text {
-  ([@program] + @arguments + part).map(word => shlex.quote(word)).join(" ")
+  @words(part).map(word => shlex.quote(word)).join(" ")
 }
 
-pub fn Implementation.start(self, part: [Text], input: net.Conn) -> exec.StartResult {
-  // It may be a wrapper script, and a tree also ends whatever that has started.
-  options = exec.Start { input: :conn(input.id()), output: :pipe, error: :pipe, group: :tree(0s) }
-  exec.start(exec.any_program(@program, @arguments + part), options)
-}
+pub fn command_of(words: [Text]) -> Command { exec.any_program(words[0], words[1..]) }
 
 test "an operand is a name and a command" {
   parsed = parse("c++=env MODE=fast './my peer'")

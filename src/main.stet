@@ -8,6 +8,7 @@ import system
 import tasks
 import unix
 import ./implementation { Implementation }
+import ./keeper
 import ./matrix { Combination, Outcome }
 import ./pacing { Delay }
 import ./probe_process
@@ -320,6 +321,7 @@ fn main() -> u8 {
   }
 
   if probe_process.requested_role(Env.args()) is some(role) { return probe_process.run(role) }
+  if keeper.requested_command(Env.args()) is some(words) { return keeper.run(words) }
 
   options = cli.read<Options>("close-relay") catch e { return cli.report(e) }
   known = read_scenarios(options.scenario_files, options.hold) catch e { return cli.report(e) }

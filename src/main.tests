@@ -4,17 +4,14 @@ import exec { Script }
 import json
 import sim
 import server/scenarios { CommandResult, read_file, run_command, set_disk_fault, write_file }
+import ./fake_keeper
 import ./fake_peer { FrameSize, Style }
 import ./frames { Parser }
+import ./implementation { own_program }
 
-// The relay may start a copy of itself. Any other program is a peer.
+// Any program but the probe is this peer, unless a script is registered for its keeper.
 fn with_peer(peer: concurrent fn(Str) -> u8, scene: fn()) {
-  scenarios.run(
-    main,
-    autostart: false,
-    other_programs: program => if program == "/proc/self/exe" { main() } else { peer(program) },
-    scene,
-  )
+  scenarios.run(main, autostart: false, other_programs: _ => fake_keeper.run(peer), scene)
 }
 
 fn with_tool(scene: fn()) { with_peer(program => fake_peer.run(program), scene) }
@@ -115,7 +112,7 @@ test "a side that answers a FIN too soon fails alone, however slowly it starts" 
 test "a run that hangs is stopped at the timeout, and --jobs says how many wait at once"
     with scenarios {
   with_tool(() => {
-    Exec.register("stuck", Script { steps: [:sleep(24h)], ignores_signals: true })
+    Exec.register(own_program, Script { steps: [:sleep(24h)], ignores_signals: true }, ["stuck"])
     (jobs, expected) = each((1, 8m), (4, 2m), (100, 1m))
     began = Clock.monotonic()
     result = run_command("--no-probe --timeout 1m --jobs {jobs} s=stuck")
@@ -144,45 +141,61 @@ test "a wrong command line exits with 2, and starts nothing" with scenarios {
   })
 }
 
+// Writes a FIN after this long.
+fn close_after(time: Duration) {
+  _ = tasks.sleep(time)
+  io.write_stdout("\u{3}\0\0\0\0\0\0") catch _ { panic("the relay is reading") }
+}
+
+fn idle() -> u8 {
+  _ = tasks.sleep(24h)
+  0
+}
+
+fn crash_as_first() -> u8 {
+  if not Env.args().any(word => word == "first") { return idle() }
+  close_after(0s)
+  _ = tasks.sleep(1ms)
+  io.print_error("oops")
+  7
+}
+
 test "a failure is explained, and its transcript is saved" with scenarios {
   sim.set_max_delay(0ms)  // The transcript has exact times.
-  with_tool(() => {
-    Exec.register(
-      "crash",
-      Script { steps: [:stdout("\u{3}\0\0\0\0\0\0"), :sleep(1ms), :stderr("oops\n")], code: 7 },
-      ["first"],
-    )
-    Exec.register("crash", Script { steps: [:read_to_end] }, ["after-peer"])
-    result = run_command("--no-probe -s empty-close --delay 5ms --out logs c=crash")
-    expect result.exit_code == 1
-      and result.stdout.lines() == [
-        "a  b  empty-close",
-        "c  c  FAIL",
+  with_peer(
+    _ => crash_as_first(),
+    () => {
+      result = run_command("--no-probe -s empty-close --delay 5ms --out logs c=crash")
+      expect result.exit_code == 1
+        and result.stdout.lines() == [
+          "a  b  empty-close",
+          "c  c  FAIL",
+          "",
+          "a=c b=c empty-close: a exited with code 7",
+          "  see logs/c.c.empty-close.txt",
+          "",
+          "0 passed, 1 failed",
+        ]
+      expect read_file("logs/c.c.empty-close.txt")?.lines() == [
+        "Scenario: empty-close, with --delay 5ms --hold 300ms --timeout 10s",
+        "Side a:   c, run as crash --send 0 --expect 0 --close first",
+        "Side b:   c, run as crash --send 0 --expect 0 --close after-peer",
+        "Verdict:  a exited with code 7",
         "",
-        "a=c b=c empty-close: a exited with code 7",
-        "  see logs/c.c.empty-close.txt",
+        "      ms  event",
+        "     0.0  a sent FIN seq=0 (delayed 5ms)",
+        "     0.0  a enters fin_wait_1",
+        "     1.0  a exited with code 7",
+        "     1.0  VERDICT: a exited with code 7",
         "",
-        "0 passed, 1 failed",
+        "Standard error of a:",
+        "  oops",
+        "",
+        "a ended in state fin_wait_1",
+        "b ended in state open",
       ]
-    expect read_file("logs/c.c.empty-close.txt")?.lines() == [
-      "Scenario: empty-close, with --delay 5ms --hold 300ms --timeout 10s",
-      "Side a:   c, run as crash --send 0 --expect 0 --close first",
-      "Side b:   c, run as crash --send 0 --expect 0 --close after-peer",
-      "Verdict:  a exited with code 7",
-      "",
-      "      ms  event",
-      "     0.0  a sent FIN seq=0 (delayed 5ms)",
-      "     0.0  a enters fin_wait_1",
-      "     1.0  a exited with code 7",
-      "     1.0  VERDICT: a exited with code 7",
-      "",
-      "Standard error of a:",
-      "  oops",
-      "",
-      "a ended in state fin_wait_1",
-      "b ended in state open",
-    ]
-  })
+    },
+  )
 }
 
 test "just the failures have transcripts, timeouts included" with scenarios {
@@ -201,7 +214,7 @@ test "just the failures have transcripts, timeouts included" with scenarios {
 
 test "a program that can't be started fails its own pairs" with scenarios {
   with_tool(() => {
-    Exec.register("notes.txt", Script { runnable: false })
+    Exec.register(own_program, Script { runnable: false }, ["notes.txt"])
     result = run_command("--no-probe -s half-close p=plain n=notes.txt")
     expect result.stdout.contains("a=p b=n half-close: b couldn't be started: it isn't a program\n")
     expect result.stdout.ends_with("\n1 passed, 3 failed\n") and result.exit_code == 1
@@ -391,7 +404,7 @@ test "a file that can't be used exits with 2, and starts nothing" with scenarios
 
 test "a run's limit is the timeout and every wait of its own scenario, used or not" with scenarios {
   with_tool(() => {
-    Exec.register("stuck", Script { steps: [:sleep(24h)], ignores_signals: true })
+    Exec.register(own_program, Script { steps: [:sleep(24h)], ignores_signals: true }, ["stuck"])
     write_file(
       "mine.txt",
       """
@@ -453,7 +466,11 @@ test "a built-in scenario's pass is listed if its FINs didn't cross, and still c
     fin = "\u{3}\0\0\0\0\0\0"
     fin_ack = "\u{4}\0\0\0\0\0\0"
     opening: List<exec.ScriptStep> = [:stdout(empty), :stdout(ack), :read_until(ack), :stdout(fin)]
-    Exec.register("waits", Script { steps: opening + [:sleep(1s), :stdout(fin_ack), :read_to_end] })
+    Exec.register(
+      own_program,
+      Script { steps: opening + [:sleep(1s), :stdout(fin_ack), :read_to_end] },
+      ["waits"],
+    )
     result = run_command("-s simultaneous-close x=waits")
     expect result.exit_code == 0
       and result.stdout.lines()[5..] == [
@@ -479,10 +496,12 @@ test "unused lines are listed even if an old transcript can't be removed" with s
 test "a transcript has the scenario's lines and each wait, and so has the log" with scenarios {
   sim.set_max_delay(0ms)  // The transcript has exact times.
   with_tool(() => {
-    Exec.register("crash", Script { steps: [:stdout("\u{3}\0\0\0\0\0\0"), :sleep(5s)], code: 7 }, [
-      "first",
-    ])
-    Exec.register("crash", Script { steps: [:read_to_end] }, ["after-peer"])
+    Exec.register(
+      own_program,
+      Script { steps: [:stdout("\u{3}\0\0\0\0\0\0"), :sleep(5s)], code: 7 },
+      ["first"],
+    )
+    Exec.register(own_program, Script { steps: [:read_to_end] }, ["after-peer"])
     write_file(
       "mine.txt",
       """
@@ -522,27 +541,30 @@ test "a transcript has the scenario's lines and each wait, and so has the log" w
 test "a transcript has 'fins cross' to paste, and shows the wait beside a FIN's hold"
     with scenarios {
   sim.set_max_delay(0ms)  // The transcript has exact times.
-  with_tool(() => {
-    fin = "\u{3}\0\0\0\0\0\0"
-    Exec.register("early", Script { steps: [:stdout(fin), :read_to_end] })
-    Exec.register("late", Script { steps: [:sleep(3s), :stdout(fin), :sleep(1s)], code: 7 })
-    write_file("mine.txt", "scenario crossed\n fins\tcross # at once\na hold FIN 1")
-    _ = run_command("--no-probe -f mine.txt -s crossed e=early l=late")
-    expect read_file("transcripts/e.l.crossed.txt")?.lines() is some(lines)
-      and lines[6..19] == [
-        "scenario crossed",
-        "fins cross",
-        "a hold FIN 1 for 300ms",
-        "",
-        "      ms  event",
-        "     0.0  a sent FIN seq=0 (held until both have closed, and delayed 302ms, with a hold of 300ms)",
-        "     0.0  a enters fin_wait_1",
-        "  3000.0  b sent FIN seq=0 (held until both have closed)",
-        "  3000.0  b enters fin_wait_1",
-        "  3000.0  b is handed 7 bytes",
-        "  3000.0  b received FIN seq=0",
-        "  3000.0  b enters closing",
-        "  3002.0  a is handed 7 bytes",
-      ]
-  })
+  with_peer(
+    program => {
+      close_after(if program == "late" { 3s } else { 0s })
+      idle()
+    },
+    () => {
+      write_file("mine.txt", "scenario crossed\n fins\tcross # at once\na hold FIN 1")
+      _ = run_command("--no-probe -f mine.txt -s crossed e=early l=late")
+      expect read_file("transcripts/e.l.crossed.txt")?.lines() is some(lines)
+        and lines[6..19] == [
+          "scenario crossed",
+          "fins cross",
+          "a hold FIN 1 for 300ms",
+          "",
+          "      ms  event",
+          "     0.0  a sent FIN seq=0 (held until both have closed, and delayed 302ms, with a hold of 300ms)",
+          "     0.0  a enters fin_wait_1",
+          "  3000.0  b sent FIN seq=0 (held until both have closed)",
+          "  3000.0  b enters fin_wait_1",
+          "  3000.0  b is handed 7 bytes",
+          "  3000.0  b received FIN seq=0",
+          "  3000.0  b enters closing",
+          "  3002.0  a is handed 7 bytes",
+        ]
+    },
+  )
 }

@@ -1,13 +1,14 @@
 // Runs a pair of implementations as processes, and carries bytes between them through a session.
-import children { Children }
 import exec
 import logging
 import net
 import tasks
 import ./implementation { Implementation }
+import ./keeper { Ending }
 import ./pacing { Delay }
 import ./scenario { Scenario, Side }
 import ./session { Session }
+import ./side_process { SideProcess, Source, usual_read, whole_pipe }
 import ./verdict { Verdict }
 
 pub data Timing { delay: Duration, hold: Delay, timeout: Duration }
@@ -28,8 +29,8 @@ const discard_pause = 100ms
 
 type Runner {
   session: Session,
-  processes: Children<Side> = Children<Side>.new(0),
-  // The relay writes to the inputs itself, since `Children.send` can't say what reached the pipe.
+  // The sides that could be started.
+  processes: Map<Side, SideProcess> = Map(),
   inputs: Map<Side, net.Conn> = Map(),
   began: MonotonicTime,
   // The sides whose input had no room for the chunk that's due.
@@ -48,18 +49,17 @@ pub fn run(a: Implementation, b: Implementation, scenario: Scenario, timing: Tim
     played == scenario and delay == timing.delay and hold == timing.hold
   }
 
-  // Only `feed` writes to a process, and only `handle` tells the session what a process did.
-  claim never uses Children.send
-  claim never uses Net.write_some except [Runner.feed, Children.wait, Children.stop_all]
+  // Only `feed` writes to a process, and only these tell the session what a process did.
+  claim never uses Net.write_some except [Runner.feed]
   claim never uses Session.deliver except [Runner.feed]
-  claim never uses Session.receive except [Runner.handle]
-  claim never uses Session.note_exit except [Runner.handle]
-  claim never uses Session.blame except [Runner.handle]
+  claim never uses Session.receive except [Runner.read_output]
+  claim never uses Session.note_exit except [Runner.note_ending]
+  claim never uses Session.blame except [Runner.read_output, Runner.note_ending]
 
   session = Session.new(scenario, timing.delay, timing.hold)
   var runner = Runner { session, began: Clock.monotonic() }
-  runner.start(:a, a, scenario)
-  runner.start(:b, b, scenario)
+  runner.start(:a, a.words(scenario.arguments(:a)), timing.timeout)
+  runner.start(:b, b.words(scenario.arguments(:b)), timing.timeout)
   fields: List<(LogLine, LogLine)> = [
     ("a", "{a.name}"),
     ("b", "{b.name}"),
@@ -72,7 +72,7 @@ pub fn run(a: Implementation, b: Implementation, scenario: Scenario, timing: Tim
     reached
   }
 
-  runner.processes.stop_all()
+  for _, edit process in runner.processes { process.stop() }
 
   heading = """
     Scenario: {scenario.name}, with --delay {timing.delay} --hold {timing.hold} --timeout {timing.timeout}
@@ -95,16 +95,21 @@ fn lines_to_paste(scenario: Scenario) -> Text {
 
 fn Runner.now(self) -> Duration { Clock.monotonic() - @began }
 
-fn Runner.start(edit self, side: Side, player: Implementation, scenario: Scenario) {
-  started: exec.StartResult = match Exec.pipe() {
-    :ok(read_end, write_end) => {
-      @inputs[side] = write_end
-      player.start(scenario.arguments(side), read_end)
-    }
-    :failed(cause) => :failed(cause)
+// A side that can't be started is blamed at once, ahead of anything that its peer does.
+fn Runner.start(edit self, side: Side, words: [Text], timeout: Duration) {
+  (read_end, write_end) = match Exec.pipe() {
+    :ok(near, far) => (near, far)
+    :failed(cause) => return @note_ending(side, keeper.ending_of(:failed(cause)))
   }
 
-  if not @processes.add(side, started) { panic("each side is only started once") }
+  @inputs[side] = write_end
+  var process = SideProcess.start(words, read_end) catch ending {
+    return @note_ending(side, ending)
+  }
+
+  has_started = process.await_start(timeout - @now())
+  @processes[side] = process
+  if not has_started { @read(side, :report) }
 }
 
 fn Runner.relay(edit self, timeout: Duration) -> Verdict {
@@ -123,23 +128,32 @@ fn Runner.relay(edit self, timeout: Duration) -> Verdict {
     @session.give_up_if_due(:b, now)
     @close_if_due(:a)
     @close_if_due(:b)
-    @wait(now, timeout + @session.extra_time())
-    while @processes.next() is some(event) { @handle(event) }
+    for (side, source) in @wait(now, timeout + @session.extra_time()) { @read(side, source) }
   }
 }
 
-// Waits until a process does something, or the relay has something to do.
-fn Runner.wait(edit self, now: Duration, timeout: Duration) {
+// Waits until a process does something, or the relay has something to do. Returns the sources
+// that are worth reading.
+fn Runner.wait(self, now: Duration, timeout: Duration) -> List<(Side, Source)> {
   // No side is left waiting for an end of input that's already due.
   proved require every side: Side { not @session.should_close_input(side) }
 
-  for side in Side.all {
-    @processes.pause(side, :output, @session.should_pause(side) or now < @read_from[Int(side)])
+  var watched = List<(Side, Source)>(), streams = List<net.ConnId>()
+  for side, process in @processes {
+    is_paused = @session.should_pause(side) or now < @read_from[Int(side)]
+    for source in Source.all {
+      if source is :output and is_paused { continue }
+      streams.push(process.stream(source) else continue)
+      watched.push((side, source))
+    }
   }
 
-  // A time that has passed still lets `wait` poll once.
+  // If the time has already passed, none of them is looked at.
   time_left = max(@next_wake(now, timeout) - @now(), 0s)
-  tasks.limit_waits(time_left, () => @processes.wait())
+  :ready(found) =
+    tasks.limit_waits(time_left, () => Net.wait_for_any(streams, [])) else return watched
+
+  found.map(at => watched[at])
 }
 
 // Hands a side the chunk that's due to it, or as much of that as its input has room for.
@@ -219,45 +233,63 @@ fn Runner.next_wake(self, now: Duration, timeout: Duration) -> Duration {
   wake
 }
 
-fn Runner.handle(edit self, event: children.Event<Side>) {
-  // What the session counts as written is just what the process wrote to its standard output.
-  claim if event is :output(side, bytes) {
-    @session.written(side) == (old @session).written(side) + bytes
-      and @session.written(side.peer()) == (old @session).written(side.peer())
-  } else {
-    @session.has_same_written(old @session)
-  }
+fn Runner.read(edit self, side: Side, source: Source) {
+  if source is :output { return @read_output(side, usual_read) }
+  if source is :error { @read_error(side, usual_read) }
+  edit process = @processes.get(side) else return
+  ending = process.read_ending() else return
 
-  claim @session.has_same_handed(old @session)
-
-  // A fault names the side whose output or exit it was.
-  claim if (old @session).verdict() is none and @session.verdict() is some(:failed(blamed, _)) {
-    event is :output(side, _) | :exited(side, _) and side == blamed
-  }
-
-  match event {
-    :output(side, bytes) => {
-      @session.receive(side, bytes, @now())
-      if not @session.takes_input(side.peer()) { @read_from[Int(side)] = @now() + discard_pause }
-    }
-    :error(side, bytes) => @session.receive_error_output(side, bytes)
-    :writable(_) => panic("nothing is sent through `processes`")
-    :exited(side, result) => @handle_exit(side, result.status)
-  }
+  // The pipes may still hold the last that it wrote.
+  @read_output(side, whole_pipe)
+  @read_error(side, whole_pipe)
+  @note_ending(side, ending)
 }
 
-fn Runner.handle_exit(edit self, side: Side, status: exec.ExitStatus) {
+fn Runner.read_output(edit self, side: Side, max_bytes: Size) {
+  // What the session counts as written is just what was read from the process's standard output.
+  claim SideProcess.read.calls.size <= 1
+  claim every SideProcess.read(_, source, _) returned bytes {
+    source is :output and @session.written(side) == (old @session).written(side) + bytes
+  }
+
+  claim SideProcess.read called or @session.written(side) == (old @session).written(side)
+  claim @session.written(side.peer()) == (old @session).written(side.peer())
+  claim @session.has_same_handed(old @session)
+
+  // A fault names the side whose output it was.
+  claim if (old @session).verdict() is none and @session.verdict() is some(:failed(blamed, _)) {
+    blamed == side
+  }
+
+  edit process = @processes.get(side) else return
+  bytes = process.read(:output, max_bytes)
+  if bytes.is_empty() { return }
+  @session.receive(side, bytes, @now())
+  if not @session.takes_input(side.peer()) { @read_from[Int(side)] = @now() + discard_pause }
+}
+
+fn Runner.read_error(edit self, side: Side, max_bytes: Size) {
+  edit process = @processes.get(side) else return
+  bytes = process.read(:error, max_bytes)
+  if not bytes.is_empty() { @session.receive_error_output(side, bytes) }
+}
+
+fn Runner.note_ending(edit self, side: Side, ending: Ending) {
   // A clean exit is reported as one, and nothing else is.
-  claim (status is :exited(0)) == Session.note_exit(_, side, :code(0), _) called
+  claim (ending is :exited(:code(0))) == Session.note_exit(_, side, :code(0), _) called
+  claim @session.has_same_written(old @session) and @session.has_same_handed(old @session)
+
+  // A fault names the side whose ending it was.
+  claim if (old @session).verdict() is none and @session.verdict() is some(:failed(blamed, _)) {
+    blamed == side
+  }
 
   now = @now()
-  match status {
-    :exited(code) => @session.note_exit(side, :code(code), now)
-    :killed(signal) => @session.note_exit(side, :signal(signal), now)
-    :not_runnable => @session.blame(side, :not_started("it isn't a program"), now)
-    :failed(cause) => @session.blame(side, :not_started("{cause}"), now)
-    :needs_terminal => @session.blame(side, :used_terminal, now)
-    :timed_out | :too_large | :canceled =>
-      panic("a child has no limits, and is only stopped after the verdict")
+  match ending {
+    :exited(exit) => @session.note_exit(side, exit, now)
+    :not_started(reason) => @session.blame(side, :not_started(reason), now)
+    :used_terminal => @session.blame(side, :used_terminal, now)
   }
+
+  if edit @processes.get(side) is some(process) { process.kill() }
 }

@@ -4,10 +4,10 @@ import exec { Script }
 import io
 import sim
 import server/scenarios
+import ./fake_keeper
 import ./fake_peer { FrameSize, Style, usual_frame_size }
 import ./frames { Frame, Parser }
 import ./helpers { ack, data_frame, encode, fin, fin_ack }
-import ./probe_process
 import ./scenario { BuiltIn }
 import ./scenario_file
 import ./frames { Kind }
@@ -94,9 +94,12 @@ fn tapped_peer(program: Str, frame_sizes: [FrameSize; 2] = [usual_frame_size; 2]
   )
 }
 
-fn with_peers(scene: fn()) {
-  scenarios.run(() => 0, autostart: false, other_programs: program => tapped_peer(program), scene)
+// Any program but the probe is this peer.
+fn with_peer(peer: concurrent fn(Str) -> u8, scene: fn()) {
+  scenarios.run(() => 0, autostart: false, other_programs: _ => fake_keeper.run(peer), scene)
 }
+
+fn with_peers(scene: fn()) { with_peer(program => tapped_peer(program), scene) }
 
 fn run_pair(
   a: Style,
@@ -136,10 +139,8 @@ test "a correct pair passes whatever its frames' sizes" (
     Int(scenario.a_sends).ceil_div(a.1).clamp(1, 0xffff),
     Int(scenario.b_sends).ceil_div(b.1).clamp(1, 0xffff),
   ]
-  scenarios.run(
-    () => 0,
-    autostart: false,
-    other_programs: program => tapped_peer(program, sizes),
+  with_peer(
+    program => tapped_peer(program, sizes),
     () => {
       expect run_pair(a.0, b.0, scenario).verdict == :passed and Tap.is_faithful()
     },
@@ -192,10 +193,8 @@ test "no fault lets a buggy peer pass" with scenarios {
 
 test "a hasty peer that's slow to start is caught by a hold that outlasts the wait" with scenarios {
   slow_start = 1s
-  scenarios.run(
-    () => 0,
-    autostart: false,
-    other_programs: program => {
+  with_peer(
+    program => {
       if program.starts_with("b") { _ = tasks.sleep(slow_start) }
       tapped_peer(program)
     },
@@ -220,7 +219,7 @@ test "a process feels the hold and the cuts" with scenarios {
 
 test "a chunk isn't counted as delivered while the pipe to its reader is full" with scenarios {
   with_peers(() => {
-    Exec.register("b-plain", Script { steps: [:sleep(24h)] })
+    Exec.register(implementation.own_program, Script { steps: [:sleep(24h)] }, ["b-plain"])
     report = run_pair(:plain, :plain, :unsent_data)
     expect report.verdict == :timed_out
     expect report.transcript.contains("b received DATA seq=0 ")
@@ -246,12 +245,7 @@ fn lingering_peer(program: Str, period: Duration, last_wait: Duration) -> u8 {
 }
 
 fn with_lingering_peers(period: Duration, last_wait: Duration, scene: fn()) {
-  scenarios.run(
-    () => 0,
-    autostart: false,
-    other_programs: program => lingering_peer(program, period, last_wait),
-    scene,
-  )
+  with_peer(program => lingering_peer(program, period, last_wait), scene)
 }
 
 test "sides that keep repeating a frame still see their inputs end" with scenarios {
@@ -290,10 +284,8 @@ test "frames that can't be delivered are read ten times a second, and none is mi
 ) with scenarios {
   sim.set_max_delay(0ms)  // The transcript has exact times.
   count = 1000 / pause
-  scenarios.run(
-    () => 0,
-    autostart: false,
-    other_programs: program => {
+  with_peer(
+    program => {
       code = tapped_peer(program)
       if program.starts_with(spinner.name) {
         _ = io.read_stdin() catch _ { return 3 }
@@ -325,10 +317,8 @@ test "a sender isn't read to its end while its first DATA is held" with scenario
 }
 
 test "a reader that lets its pipe fill still gets every byte" with scenarios {
-  scenarios.run(
-    () => 0,
-    autostart: false,
-    other_programs: program => {
+  with_peer(
+    program => {
       if program.starts_with("b") { _ = tasks.sleep(1s) }
       tapped_peer(program)
     },
@@ -350,18 +340,6 @@ fn run_with_probe(side: Side, style: Style, built_in: BuiltIn) -> Report {
   }
 }
 
-fn with_probe(peer: concurrent fn(Str) -> u8, scene: fn()) {
-  scenarios.run(
-    () => 0,
-    autostart: false,
-    other_programs: program => {
-      role = probe_process.requested_role(Env.args()) else return peer(program)
-      probe_process.run(role)
-    },
-    scene,
-  )
-}
-
 test "a correct peer passes against the probe whatever its frames' size" (
   side: Side,
   style: CorrectStyle,
@@ -370,7 +348,7 @@ test "a correct peer passes against the probe whatever its frames' size" (
 ) with scenarios {
   size: FrameSize =
     Int(scenario.scenario().bytes_from(side.peer())).ceil_div(frames).clamp(1, 0xffff)
-  with_probe(
+  with_peer(
     program => tapped_peer(program, [size; 2]),
     () => {
       expect run_with_probe(side, style, scenario).verdict == :passed
@@ -379,7 +357,7 @@ test "a correct peer passes against the probe whatever its frames' size" (
 }
 
 test "a peer that lingers and repeats itself passes against the probe" with scenarios {
-  with_probe(
+  with_peer(
     program => lingering_peer(program, 50ms, 6s),
     () => {
       expect run_with_probe(each(Side.all), :plain, each(BuiltIn.all)).verdict == :passed
@@ -389,7 +367,7 @@ test "a peer that lingers and repeats itself passes against the probe" with scen
 
 test "whatever fails, the probe isn't blamed for a frame" with scenarios {
   (side, scenario): (Side, BuiltIn) = each((:a, :simultaneous_data), (:b, :half_close))
-  with_probe(
+  with_peer(
     program => tapped_peer(program),
     () => {
       report = simulate(() => run_with_probe(side, :repeating, scenario))
@@ -407,7 +385,7 @@ test "whatever fails, the probe isn't blamed for a frame" with scenarios {
 
 test "no order of events fails a correct peer of the probe" with scenarios {
   (side, scenario): (Side, BuiltIn) = each((:a, :half_close), (:b, :simultaneous_data))
-  with_probe(
+  with_peer(
     program => tapped_peer(program),
     () => {
       expect simulate(only: [], () => run_with_probe(side, :repeating, scenario)).verdict == :passed
@@ -485,7 +463,7 @@ test "a correct pair passes any scenario that a file can describe" (
   }
 
   scenario = scenario_from(lines)
-  with_probe(
+  with_peer(
     program => tapped_peer(program),
     () => {
       report = run_written(a.style, b.style, scenario)
@@ -529,10 +507,8 @@ test "whatever fails, holds and splits keep the bytes a prefix, and the close in
 // The relay is leaving this side unread when it exits, since its frames can't be delivered.
 test "a frame that's written just before the last exit still uses its line" with scenarios {
   scenario = scenario_from("b hold ACK 2\nb hold ACK 3")
-  scenarios.run(
-    () => 0,
-    autostart: false,
-    other_programs: program => {
+  with_peer(
+    program => {
       code = tapped_peer(program)
       if program.starts_with("b") {
         for pause in [1s, 10ms] {
@@ -552,7 +528,7 @@ test "a frame that's written just before the last exit still uses its line" with
 
 // Both sides are correct peers or the probe, and this one sleeps before it does anything.
 fn with_slow_start(slow: Side, time: Duration, scene: fn()) {
-  with_probe(program => {
+  with_peer(program => {
     if program.starts_with(slow.name) { _ = tasks.sleep(time) }
     tapped_peer(program)
   }, scene)
@@ -636,7 +612,7 @@ test "whatever DATA a side writes, it passes, and FINs cross unless it waits for
   hold = if is_held and not sizes.is_empty() { "{side.name} hold DATA 1 for 5s" } else { "" }
   scenario = scenario_from("fins cross\n{side.name} sends {sizes.sum()}\n{hold}")
   styles: List<Style?> = Side.all.map(it => if it == side { some(:plain) } else { none })
-  with_probe(
+  with_peer(
     _ => {
       send_in_frames(sizes, waits_for_acks) catch _ { return 3 }
       0
@@ -666,7 +642,9 @@ test "a side that never closes times out, and --hold is only added if the relay 
   first_byte = "\u{1}\0\0\0\0\0\u{1}\0"
   (output, limit) = each(("", 10s), (first_byte, 10.3s))
   with_peers(() => {
-    Exec.register("b-plain", Script { steps: [:stdout(output), :sleep(24h)] })
+    Exec.register(implementation.own_program, Script { steps: [:stdout(output), :sleep(24h)] }, [
+      "b-plain",
+    ])
     report = run_written(:plain, :plain, scenario_from("b sends 10\nfins cross"))
     expect report.verdict == :timed_out
     expect report.transcript.contains("{limit.ms()}.0  VERDICT")

@@ -145,3 +145,14 @@ for limit in 48 61 100 128 256 777; do
     test "$count" = 72 || { echo "under a limit of $limit, only $count runs started"; exit 1; }
   )
 done
+
+# The side's own ending is what's reported, and a process that has left its group is killed too.
+printf 'no program' > text
+chmod +x text
+expect_exit 1 "$PROGRAM" --no-probe -s half-close text=./text \
+  signal="sh -c 'setsid sleep 60 & echo \$! >> escaped; sleep 0.2; kill -USR1 0'"
+grep -q "a=signal b=text half-close: b couldn't be started: it isn't a program" out
+grep -q 'a=signal b=signal half-close: . was killed by signal 10' out
+for pid in $(cat escaped); do
+  if kill -0 "$pid" 2> /dev/null; then echo "process $pid was left running"; exit 1; fi
+done
