@@ -671,3 +671,74 @@ test "whatever fails, FINs cross or are listed as unused, and the close stays in
     if not Sim.has_faults() { expect report.verdict == :passed }
   })
 }
+
+// Side a of empty-close, up to the final acknowledgment that it has to give.
+fn close_but_for_final_ack() {
+  var parser = Parser.new(), got = List<Frame>()
+  write_frame(fin(0))
+  await_frames(edit parser, edit got, :fin_ack, 1)
+  await_frames(edit parser, edit got, :fin, 1)
+}
+
+type PieceSize = Int where 1 <= it <= 9
+type Tenths = Int where 0 <= it <= 5
+
+// Some bytes that come through a filter, this many tenths of a second after the ones before.
+data Piece { size: PieceSize, tenths: Tenths }
+
+test "a side that has exited with 0 is judged by all that follows without a silence of --hold" (
+  written_first: Small,
+  pieces: List<Piece>,
+  code: Small,
+) with scenarios {
+  sim.set_max_delay(0ms)  // A piece that came late would look like a silence.
+  exit_code: u8 = if code == 7 { 7 } else { 0 }
+  last_frames = encode(ack(0)) + encode(fin_ack(0))
+  var heard = Int(written_first), waited = 0s
+  for piece in pieces {
+    if piece.tenths == 5 or heard >= last_frames.size { break }
+    heard += piece.size
+    waited += 100ms * piece.tenths
+  }
+
+  (expected, time): (Verdict, Duration) = if exit_code != 0 {
+    (:failed(:a, :bad_exit(:code(7))), 0s)
+  } else if heard >= last_frames.size {
+    (:passed, waited)
+  } else if heard % 7 > 0 {
+    (:failed(:a, :partial_frame(heard % 7)), waited + 450ms)
+  } else {
+    (:failed(:a, :early_exit), waited + 450ms)
+  }
+
+  scenarios.run(
+    () => 0,
+    autostart: false,
+    other_programs: _ => if Env.args()[1] == "b-plain" {
+      fake_keeper.run(program => tapped_peer(program))
+    } else {
+      fake_keeper.run_with_leftover(
+        () => {
+          close_but_for_final_ack() catch _ { return 3 }
+          io.write_stdout(last_frames[..written_first]) catch _ { return 3 }
+          exit_code
+        },
+        () => trickle(last_frames[written_first..], pieces) catch _ {},
+      )
+    },
+    () => {
+      began = Clock.monotonic()
+      expect run_pair(:plain, :plain, :empty_close, hold: 450ms).verdict == expected
+      expect time <= Clock.monotonic() - began < time + 50ms
+    },
+  )
+}
+
+fn trickle(bytes: [u8], pieces: [Piece]) {
+  var rest = bytes
+  for piece in pieces {
+    if rest.is_empty() or tasks.sleep(100ms * piece.tenths) is not :woke { return }
+    io.write_stdout(rest.first_items(piece.size))
+    rest = rest[min(piece.size, rest.size)..]
+  }
+}
