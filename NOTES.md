@@ -28,11 +28,15 @@ None.
 12. If a run whose FINs are to cross passes, and the pass doesn't list that they didn't, each side
     wrote its FIN before it was handed any byte of its peer's FIN.
 13. A side is never blamed for acknowledging bytes that it was handed, even if their frame isn't whole.
+14. A side that exits with 0 is never blamed for a frame that's still coming through its filter, until
+    its output has ended or has been silent for `--hold`.
 
 ## Other rules
 - The relay judges a final acknowledgment, and never holds an early one back until it's due.
 - A side that never reads, and writes the right frames after a sleep, can pass.
 - Once the probe has closed, it doesn't acknowledge repeats that it reads later, and doesn't linger.
+- The wait for an exited side's output counts against the run's limit. That side is handed nothing
+  more, and what it started is killed as soon as its final acknowledgment and a whole frame have come.
 - A run that timed out isn't run again, whatever the load was.
 - A run ends at its first fault, and both processes are killed, along with whatever they started.
 - A side also fails if it skips ahead in its data, acknowledges bytes that weren't delivered, writes

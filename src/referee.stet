@@ -231,6 +231,12 @@ pub fn Referee.has_undelivered_data(self, side: Side) -> Bool {
   stream.bytes_delivered < stream.bytes_sent or stream.empty_delivered != stream.empty_sent
 }
 
+pub fn Referee.has_given_final_ack(self, side: Side) -> Bool {
+  claim result == has_kind(@view(side).wrote, :fin_ack)
+
+  @stream(side.peer()).final_ack_sent
+}
+
 pub fn Referee.is_handshake_over(self) -> Bool {
   @from_a.final_ack_delivered and @from_b.final_ack_delivered
 }

@@ -33,10 +33,14 @@ type Runner {
   processes: Map<Side, SideProcess> = Map(),
   inputs: Map<Side, net.Conn> = Map(),
   began: MonotonicTime,
+  hold: Delay,
   // The sides whose input had no room for the chunk that's due.
   blocked: Set<Side> = Set(),
   // When each side's output may next be read, by `Int(side)`.
   read_from: [Duration; 2] = [0s, 0s],
+  // The sides that have exited with 0 and have yet to be judged for it, and since when each one's
+  // output has been silent.
+  leaving: Map<Side, Duration> = Map(),
 }
 
 pub fn run(a: Implementation, b: Implementation, scenario: Scenario, timing: Timing) -> Report {
@@ -53,11 +57,11 @@ pub fn run(a: Implementation, b: Implementation, scenario: Scenario, timing: Tim
   claim never uses Net.write_some except [Runner.feed]
   claim never uses Session.deliver except [Runner.feed]
   claim never uses Session.receive except [Runner.read_output]
-  claim never uses Session.note_exit except [Runner.note_ending]
-  claim never uses Session.blame except [Runner.read_output, Runner.note_ending]
+  claim never uses Session.judge_exit except [Runner.note_ending, Runner.settle_exit]
+  claim never uses Session.blame except [Runner.note_ending, Session.receive, Session.judge_exit]
 
   session = Session.new(scenario, timing.delay, timing.hold)
-  var runner = Runner { session, began: Clock.monotonic() }
+  var runner = Runner { session, began: Clock.monotonic(), hold: timing.hold }
   runner.start(:a, a.words(scenario.arguments(:a)), timing.timeout)
   runner.start(:b, b.words(scenario.arguments(:b)), timing.timeout)
   fields: List<(LogLine, LogLine)> = [
@@ -129,6 +133,8 @@ fn Runner.relay(edit self, timeout: Duration) -> Verdict {
     @close_if_due(:a)
     @close_if_due(:b)
     for (side, source) in @wait(now, timeout + @session.extra_time()) { @read(side, source) }
+    @settle_exit(:a)
+    @settle_exit(:b)
   }
 }
 
@@ -205,8 +211,8 @@ fn Runner.close_if_due(edit self, side: Side) {
 }
 
 fn Runner.next_wake(self, now: Duration, timeout: Duration) -> Duration {
-  // The relay never sleeps past the timeout, the end of a pause, a chunk that a side could take, or
-  // the time to let a FIN go.
+  // The relay never sleeps past the timeout, the end of a pause, a chunk that a side could take,
+  // the time to let a FIN go, or the end of a silence.
   claim result <= timeout
   claim every at in @read_from { at <= now or result <= at }
   claim every side: Side {
@@ -219,6 +225,10 @@ fn Runner.next_wake(self, now: Duration, timeout: Duration) -> Duration {
     if @session.give_up_at(side) is some(due) { result <= due }
   }
 
+  claim every side: Side {
+    if @silence_ends(side) is some(due) { result <= due }
+  }
+
   var wake = timeout
   for at in @read_from {
     if at > now { wake = min(wake, at) }
@@ -226,6 +236,7 @@ fn Runner.next_wake(self, now: Duration, timeout: Duration) -> Duration {
 
   for side in Side.all {
     if @session.give_up_at(side) is some(due) { wake = min(wake, due) }
+    if @silence_ends(side) is some(due) { wake = min(wake, due) }
     due = @session.next_due(side.peer()) else continue
     wake = min(wake, if @blocked.has(side) { now + retry_pause } else { due })
   }
@@ -243,6 +254,7 @@ fn Runner.read(edit self, side: Side, source: Source) {
   @read_output(side, whole_pipe)
   @read_error(side, whole_pipe)
   @note_ending(side, ending)
+  @settle_exit(side)
 }
 
 fn Runner.read_output(edit self, side: Side, max_bytes: Size) {
@@ -265,6 +277,7 @@ fn Runner.read_output(edit self, side: Side, max_bytes: Size) {
   bytes = process.read(:output, max_bytes)
   if bytes.is_empty() { return }
   @session.receive(side, bytes, @now())
+  if @leaving.has(side) { @leaving[side] = @now() }
   if not @session.takes_input(side.peer()) { @read_from[Int(side)] = @now() + discard_pause }
 }
 
@@ -275,8 +288,10 @@ fn Runner.read_error(edit self, side: Side, max_bytes: Size) {
 }
 
 fn Runner.note_ending(edit self, side: Side, ending: Ending) {
-  // A clean exit is reported as one, and nothing else is.
-  claim (ending is :exited(:code(0))) == Session.note_exit(_, side, :code(0), _) called
+  // A clean exit is left to `settle_exit`, and any other ending ends the run.
+  claim @leaving.has(side) == ((old @leaving).has(side) or ending is :exited(:code(0)))
+  claim Session.judge_exit(_, _, :code(0), _) never called
+  claim ending is :exited(:code(0)) or @session.verdict() is not none
   claim @session.has_same_written(old @session) and @session.has_same_handed(old @session)
 
   // A fault names the side whose ending it was.
@@ -286,10 +301,38 @@ fn Runner.note_ending(edit self, side: Side, ending: Ending) {
 
   now = @now()
   match ending {
-    :exited(exit) => @session.note_exit(side, exit, now)
+    :exited(exit) => {
+      @session.note_exit(side, exit, now)
+      if exit is :code(0) { @leaving[side] = now } else { @session.judge_exit(side, exit, now) }
+    }
     :not_started(reason) => @session.blame(side, :not_started(reason), now)
     :used_terminal => @session.blame(side, :used_terminal, now)
   }
+}
 
-  if edit @processes.get(side) is some(process) { process.kill() }
+// Judges a side that has exited with 0, unless what it wrote may still be coming through a filter.
+fn Runner.settle_exit(edit self, side: Side) {
+  claim before Session.judge_exit(_, judged, _, _) { judged == side and (old @leaving).has(side) }
+
+  if not @leaving.has(side) { return }
+  now = @now()
+
+  // Output that was left unread isn't silence.
+  if @silence_ends(side) is some(due) and due <= now { @read_output(side, usual_read) }
+  has_gone_silent = @silence_ends(side) is some(due) and due <= now
+  edit process = @processes.get(side) else panic("a side that has exited was started")
+  if @session.owes_output(side) and process.stream(:output) is not none and not has_gone_silent {
+    return
+  }
+
+  _ = @leaving.swap_remove(side)
+  process.kill()
+  @session.judge_exit(side, :code(0), @now())
+}
+
+// When to stop waiting for the output of a side that has exited, if no more comes. It's none while
+// that side is held up.
+fn Runner.silence_ends(self, side: Side) -> Duration? {
+  silent_from = try @leaving.get(side)
+  if @session.should_pause(side) { none } else { max(silent_from + @hold, @read_from[Int(side)]) }
 }

@@ -336,7 +336,27 @@ pub fn Session.note_input_closed(edit self, side: Side, now: Duration) {
   @transcript.add(now, "{side.name}'s input is closed")
 }
 
+// Nothing more is handed to the side. What it wrote may still be on its way, so the exit is only
+// judged by `judge_exit`.
 pub fn Session.note_exit(edit self, side: Side, exit: Exit, now: Duration) {
+  claim @has_same_written(old self) and @has_same_handed(old self)
+  claim @verdict() == (old self).verdict() and not @takes_input(side)
+
+  @route(side.peer()).close()
+  @transcript.add(now, "{side.name} {exit.describe()}")
+}
+
+// Whether the side's final acknowledgment, or the rest of a frame, has yet to come.
+pub fn Session.owes_output(self, side: Side) -> Bool {
+  claim if @verdict() is none {
+    result == (not has_kind(@view(side).wrote, :fin_ack) or rest_of(@written(side)).size > 0)
+  }
+
+  not @referee.has_given_final_ack(side) or not @route(side).as_sent.rest.is_empty()
+}
+
+pub fn Session.judge_exit(edit self, side: Side, exit: Exit, now: Duration) {
+  require not @takes_input(side)
   claim @has_same_written(old self) and @has_same_handed(old self)
 
   // A side that has closed may exit with 0 after a whole frame, and the run passes once both have.
@@ -352,8 +372,6 @@ pub fn Session.note_exit(edit self, side: Side, exit: Exit, now: Duration) {
     @verdict() == (old self).verdict()
   }
 
-  @route(side.peer()).close()
-  @transcript.add(now, "{side.name} {exit.describe()}")
   unparsed = @route(side).as_sent.rest.size
 
   // A crash explains a partial frame, so it's the better thing to report.

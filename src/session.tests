@@ -21,6 +21,11 @@ fn Session.relay(edit self, writer: Side, frame: Frame, now: Duration) {
   expect @flush(writer) == encode(frame)
 }
 
+fn Session.exit(edit self, side: Side, exit: Exit, now: Duration) {
+  @note_exit(side, exit, now)
+  @judge_exit(side, exit, now)
+}
+
 fn closed_session() -> Session {
   var session = session_of(:empty_close)
   session.relay(:a, fin(0), 0ms)
@@ -94,10 +99,10 @@ test "a side's input is closed after the handshake, once it has had everything" 
 
 test "a repeat that comes after the peer has exited does no harm" {
   var session = closed_session()
-  session.note_exit(:b, :code(0), 40ms)
+  session.exit(:b, :code(0), 40ms)
   session.receive(:a, encode(fin(0)), 41ms)
   expect session.flush(:a) == []
-  session.note_exit(:a, :code(0), 42ms)
+  session.exit(:a, :code(0), 42ms)
   expect session.verdict() == :passed
 }
 
@@ -106,11 +111,25 @@ test "output that isn't a whole frame fails, even after the handshake" {
   garbled.receive(:a, "bye\n", 40ms)
   expect garbled.verdict() == :failed(:a, :unknown_type('b'))
   truncated.receive(:a, [2, 0], 40ms)
-  truncated.note_exit(:a, :code(0), 41ms)
+  truncated.exit(:a, :code(0), 41ms)
   expect truncated.verdict() == :failed(:a, :partial_frame(2))
   crashed.receive(:a, [2, 0], 40ms)
-  crashed.note_exit(:a, :signal(11), 41ms)
+  crashed.exit(:a, :signal(11), 41ms)
   expect crashed.verdict() == :failed(:a, :bad_exit(:signal(11)))
+}
+
+test "a side that has exited isn't handed its final acknowledgment while its output is awaited" {
+  var session = session_of(:simultaneous_close)
+  session.receive(:a, encode(fin(0)), 0s)
+  session.relay(:b, fin(0), 0s)
+  _ = session.flush(:a)
+  session.receive(:b, encode(fin_ack(0)), 10ms)
+  session.note_exit(:a, :code(0), 11ms)
+  expect session.owes_output(:a) and session.flush(:b) == []
+  session.relay(:a, fin_ack(0), 60ms)
+  expect not session.owes_output(:a)
+  session.judge_exit(:a, :code(0), 62ms)
+  expect session.verdict() == :failed(:a, :early_exit)
 }
 
 test "after the handshake, reading waits for the frames on their way, but not for part of one" {

@@ -115,3 +115,20 @@ check(f"-s late-final-ack --no-probe --timeout 5s {leavers}", 1, """
 
     1 passed, 3 failed
     """)
+
+# However long --hold is, it isn't waited out once the output has ended, or when nothing is owed.
+check("-s empty-close --no-probe --hold 1h y='python3 peer.py no-final-ack' z='python3 peer.py stray'", 1, """
+    a  b  empty-close
+    y  y  FAIL
+    y  z  FAIL
+    z  y  pass
+    z  z  pass
+
+    a=y b=y empty-close: a exited before the close handshake was complete
+      see transcripts/y.y.empty-close.txt
+
+    a=y b=z empty-close: a exited before the close handshake was complete
+      see transcripts/y.z.empty-close.txt
+
+    2 passed, 2 failed
+    """)
