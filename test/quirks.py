@@ -132,3 +132,11 @@ check("-s empty-close --no-probe --hold 1h y='python3 peer.py no-final-ack' z='p
 
     2 passed, 2 failed
     """)
+
+# A transcript has what a side said just before its faulty frame. That's a race, so try it often.
+names = [f"s{number}" for number in range(1, 201)]
+write("".join(f"scenario {name}\n" for name in names))
+result = run(f"-f s.txt -s {' -s '.join(names)} --no-probe -o said x='python3 peer.py talks'")
+assert result.stdout.count("b gave the final acknowledgment before the FIN was delivered") == 200
+mute = [name for name in names if "closing early" not in Path(f"said/x.x.{name}.txt").read_text()]
+assert not mute, f"{len(mute)} transcripts lack the message"
