@@ -742,3 +742,36 @@ fn trickle(bytes: [u8], pieces: [Piece]) {
     rest = rest[min(piece.size, rest.size)..]
   }
 }
+
+type Hundreds = Int where 0 <= it <= 1000
+
+test "a transcript ends with all that a side said before its fault, up to 16 KiB" (
+  talker: Side,
+  lines: List<Hundreds>,
+  is_garbled: Bool,
+) with scenarios {
+  said = lines.first_items(6).map(size => "{"x".repeat(size * 100)}\n").join("") + "closing early\n"
+  fault: List<u8> = if is_garbled { [0] } else { encode(ack(1)) }
+  with_peer(
+    program => {
+      if program.starts_with(talker.name) {
+        io.print_error(said.trim_end())
+        io.write_stdout(fault) catch _ { return 3 }
+      }
+
+      _ = tasks.sleep(24h)
+      0
+    },
+    () => {
+      mark = if said.size > 16_384 {
+        "({(said.size - 16_384).with_noun("byte", "bytes")} left out)\n"
+      } else {
+        ""
+      }
+
+      kept = said.last_bytes(16_384).lines().map(line => "  {line}\n").join("")
+      expect run_pair(:plain, :plain, :empty_close).transcript
+        .contains("Standard error of {talker.name}:\n{mark}{kept}\n")
+    },
+  )
+}
