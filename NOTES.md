@@ -30,6 +30,8 @@ None.
 13. A side is never blamed for acknowledging bytes that it was handed, even if their frame isn't whole.
 14. A side that exits with 0 is never blamed for a frame that's still coming through its filter, until
     its output has ended or has been silent for `--hold`.
+15. Within its size limit, a transcript has all that a side wrote to standard error before its faulty
+    frame.
 
 ## Other rules
 - The relay judges a final acknowledgment, and never holds an early one back until it's due.
@@ -53,6 +55,7 @@ None.
   that can't be saved is printed below the matrix.
 - A transcript shows 12 bytes of each payload, the first and last 50,000 lines, and the last 16 KiB
   of each side's standard error. It marks what it leaves out, which is never a file's hold or split.
+  Standard error is read up to the verdict, so what follows a faulty frame can count towards its limit.
 - A name has only ASCII letters, digits, `-`, `_` and `+`, and two can't differ just in case.
 - A command is split into words as a shell would, but no shell runs it and nothing is expanded.
 - Ctrl-C kills the implementations and prints no matrix. Transcripts that were saved stay.

@@ -123,7 +123,12 @@ fn Runner.relay(edit self, timeout: Duration) -> Verdict {
   loop {
     now = @now()
     if now >= timeout + @session.extra_time() { @session.time_out(now) }
-    if @session.verdict() is some(verdict) { return verdict }
+    if @session.verdict() is some(verdict) {
+      // What a side said before its fault is in the pipe by now, but may not have been read.
+      @read_error(:a, whole_pipe)
+      @read_error(:b, whole_pipe)
+      return verdict
+    }
 
     // Either delivery may end the handshake, so both come before either input is closed.
     @feed(:a)
@@ -250,9 +255,7 @@ fn Runner.read(edit self, side: Side, source: Source) {
   edit process = @processes.get(side) else return
   ending = process.read_ending() else return
 
-  // The pipes may still hold the last that it wrote.
-  @read_output(side, whole_pipe)
-  @read_error(side, whole_pipe)
+  @read_output(side, whole_pipe)  // The pipe may still hold the last that it wrote.
   @note_ending(side, ending)
   @settle_exit(side)
 }
