@@ -140,3 +140,26 @@ result = run(f"-f s.txt -s {' -s '.join(names)} --no-probe -o said x='python3 pe
 assert result.stdout.count("b gave the final acknowledgment before the FIN was delivered") == 200
 mute = [name for name in names if "closing early" not in Path(f"said/x.x.{name}.txt").read_text()]
 assert not mute, f"{len(mute)} transcripts lack the message"
+
+# A side's own waiting frames don't hide a final acknowledgment that it gave too soon.
+for size, quirk, hold in [(60_000, "", 1500), (120_000, "filter", 2000), (400_000, "big-pipe", 3000)]:
+    write(f"""
+        scenario busy
+        a sends 1
+        a hold DATA 1 for {hold}ms
+        b closes first
+        b sends {size}
+        b hold DATA 1 for {hold + 1000}ms
+        """)
+    check(f"-f s.txt -s busy x='python3 peer.py hasty-when-busy {quirk}'", 1, """
+        a      b      busy
+        x      x      pass
+        x      probe  pass
+        probe  x      FAIL
+        probe  probe  pass
+
+        a=probe b=x busy: b gave the final acknowledgment when 0 of 1 bytes had been delivered
+          see transcripts/probe.x.busy.txt
+
+        3 passed, 1 failed
+        """)

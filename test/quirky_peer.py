@@ -1,13 +1,14 @@
 # An implementation for test/quirks.py. It's correct unless its arguments name a flaw:
 # hasty-when-busy, acks-header, leaves, no-final-ack or talks. It's still correct with pieces,
-# filter, stray or empty-data.
-import os, struct, sys, time
+# filter, stray, empty-data or big-pipe.
+import fcntl, os, struct, sys, time
 words = sys.argv
 given = lambda name: words[words.index(name) + 1]
 send, expect, first = int(given("--send")), int(given("--expect")), given("--close") == "first"
 pattern = lambda size: bytes(at % 251 for at in range(size))
 frame = lambda kind, at, payload=b"": struct.pack(">BIH", kind, at, len(payload)) + payload
 def put(*parts): os.write(1, frame(*parts))
+if "big-pipe" in words: fcntl.fcntl(1, fcntl.F_SETPIPE_SZ, 1 << 20)
 if "talks" in words:
     if not first:
         for _ in range(50): put(2, 0)
