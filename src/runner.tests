@@ -11,6 +11,7 @@ import ./helpers { ack, data_frame, encode, fin, fin_ack }
 import ./scenario { BuiltIn }
 import ./scenario_file
 import ./frames { Kind }
+import ./verdict { Fault }
 
 shared port Tap = Streams {
   note_write,
@@ -772,6 +773,54 @@ test "a transcript ends with all that a side said before its fault, up to 16 KiB
       kept = said.last_bytes(16_384).lines().map(line => "  {line}\n").join("")
       expect run_pair(:plain, :plain, :empty_close).transcript
         .contains("Standard error of {talker.name}:\n{mark}{kept}\n")
+    },
+  )
+}
+
+type Kilobytes = Int where 0 <= it <= 200
+type EarlyMs = Int where 100 <= it <= 900
+
+// Side b writes its data, its FIN and its final acknowledgment without reading anything. Its data
+// is held for longer than the frame of a's that makes that acknowledgment due.
+test "a final acknowledgment that's 100 ms early fails, however much is waiting ahead of it" (
+  backlog: Kilobytes,
+  early: EarlyMs,
+  is_fin_last: Bool,
+  chunks: Small,
+) with scenarios {
+  set_time_limit(120s)
+  sim.set_max_delay(0ms)  // A side that woke late wouldn't be as early.
+  scenario = scenario_from("""
+    a sends 1
+    a hold {if is_fin_last { "FIN" } else { "DATA" }} 1 for 1s
+    {if chunks > 0 { "a chunks {chunks}" } else { "" }}
+    b closes first
+    b sends {backlog * 1000}
+    b hold {if backlog > 0 { "DATA" } else { "FIN" }} 1 for 5s
+    """)
+  with_peer(
+    program => {
+      if program.starts_with("a") { return tapped_peer(program) }
+      {
+        for at in 0..backlog { write_frame(data_frame(at * 1000, at * 1000 + 1000)) }
+        write_frame(fin(backlog * 1000))
+        _ = tasks.sleep(1s - 1ms * early)
+        write_frame(fin_ack(1))
+        _ = io.read_stdin()
+      } catch _ {
+        return 3
+      }
+
+      0
+    },
+    () => {
+      (a, fault): (Style, Fault) = if is_fin_last {
+        (:plain, :final_ack_before_fin)
+      } else {
+        (:repeating, :final_ack_before_data(0, 1))
+      }
+
+      expect run_written(a, :plain, scenario).verdict == :failed(:b, fault)
     },
   )
 }
