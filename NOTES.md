@@ -15,8 +15,7 @@ None.
    leaves to it, such as its frame size, its window or when it retransmits.
 7. Unless the probe is left out, an implementation that answers a FIN within `--hold`, without
    waiting for the data, fails `byte-by-byte` and `data-with-fin` as side a, even when it's the only
-   one given and is slow to start. That goes by when the relay reads the answer, and the relay stops
-   reading a side while 16 KiB of its frames wait.
+   one given and is slow to start.
 8. The probe keeps the protocol, whatever its peer does. It's never blamed for a frame, and a correct
    implementation that finishes in time passes against it.
 9. However a side's writes are cut, no byte is handed over before its holds and splits allow, no
@@ -32,9 +31,16 @@ None.
     its output has ended or has been silent for `--hold`.
 15. Within its size limit, a transcript has all that a side wrote to standard error before its faulty
     frame.
+16. A side's own waiting frames never hide a final acknowledgment that it wrote 100 ms or more too
+    early. A sender is still held up, and a flood can't use up memory.
 
 ## Other rules
 - The relay judges a final acknowledgment, and never holds an early one back until it's due.
+- A side isn't read while 16 KiB of its frames wait, except just before the chunk that makes its final
+  acknowledgment due. Its pipe is emptied then, up to 1 MiB. If that leaves it held up, the chunk waits
+  100 ms, once, while the side is read until 256 KiB wait. That time counts against the run's limit.
+- A frame that's still in a side's own queue isn't written yet, and one in its filter counts from when
+  it comes out.
 - A side that never reads, and writes the right frames after a sleep, can pass.
 - Once the probe has closed, it doesn't acknowledge repeats that it reads later, and doesn't linger.
 - The wait for an exited side's output counts against the run's limit. That side is handed nothing

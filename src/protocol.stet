@@ -13,7 +13,7 @@ pub spec data View { wrote: [Frame], got: [Frame], part_end: Int, has_exited: Bo
 pub spec fn may_send(scenario: Scenario, side: Side, view: View, frame: Frame) -> Bool {
   own_length = scenario.bytes_from(side)
   peer_length = scenario.bytes_from(side.peer())
-  has_peer_ended = has_kind(view.got, :fin) and covers(view.got, peer_length)
+  has_peer_ended = is_whole_stream(view.got, peer_length)
   is_its_turn = scenario.turn_of(side) is :first or has_peer_ended
   match frame.kind {
     :payload => is_its_turn
@@ -25,6 +25,10 @@ pub spec fn may_send(scenario: Scenario, side: Side, view: View, frame: Frame) -
     :fin => frame.payload.size == 0 and is_its_turn and frame.sequence == own_length
     :fin_ack => frame.payload.size == 0 and has_peer_ended and frame.sequence == peer_length
   }
+}
+
+pub spec fn is_whole_stream(frames: [Frame], length: Int) -> Bool {
+  has_kind(frames, :fin) and covers(frames, length)
 }
 
 // Whether each frame that it wrote was allowed after those before it, given what it has got.

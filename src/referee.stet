@@ -4,7 +4,7 @@ part proofs/referee
 import ./frames { Frame, Kind }
 import ./protocol {
   View, covers, end_of, has_all_data, has_kind, has_offset, is_empty_data, is_intact,
-  keeps_protocol, may_await_ack, may_exit, may_send,
+  is_whole_stream, keeps_protocol, may_await_ack, may_exit, may_send,
 }
 import ./scenario { Scenario, Side, byte_at }
 import ./verdict { Exit, Fault, Verdict }
@@ -229,6 +229,24 @@ pub fn Referee.has_undelivered_data(self, side: Side) -> Bool {
 
   stream = @stream(side)
   stream.bytes_delivered < stream.bytes_sent or stream.empty_delivered != stream.empty_sent
+}
+
+// Whether delivering these frames next would make the peer's final acknowledgment due.
+pub fn Referee.is_ended_by(self, writer: Side, frames: [Frame]) -> Bool {
+  spec got = @view(writer.peer()).got
+  spec length = @scenario.bytes_from(writer)
+  claim if is_whole_stream(got, length) {
+    not result
+  } else if is_whole_stream(got + frames, length) {
+    result
+  }
+
+  stream = @stream(writer)
+  total = @scenario.bytes_from(writer)
+  has_fin = stream.fin_delivered or frames.any(it => it.kind is :fin)
+  has_last_byte = stream.bytes_delivered >= total
+    or frames.any(it => it.kind is :payload and Int(it.sequence) + it.payload.size >= total)
+  has_fin and has_last_byte and not @has_ended(writer)
 }
 
 pub fn Referee.has_given_final_ack(self, side: Side) -> Bool {

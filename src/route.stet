@@ -1,6 +1,6 @@
 // The way from one side to its peer. The bytes are parsed at both ends, so the referee hears what
 // was really handed over.
-import ./frames { Frame, Parser, frames_follow_bytes, size_of }
+import ./frames { Frame, Parser, encoded, frames_follow_bytes, frames_in, size_of }
 import ./link { Link }
 import ./pacing { Delay, Pace, Pacer, Slot, longest_wait }
 import ./protocol { ends_before_fin }
@@ -199,7 +199,19 @@ pub fn Route.next_due(self) -> Duration? {
 pub fn Route.is_backed_up(self) -> Bool {
   claim if result { @is_open and not @pacer.waiting.is_empty() }
 
-  @is_open and @link.in_transit.size - @as_sent.rest.size >= read_ahead
+  @is_open and @backlog() >= read_ahead
+}
+
+// How many bytes of whole frames are waiting, as long as the peer takes input.
+pub fn Route.backlog(self) -> Int { @link.in_transit.size - @as_sent.rest.size }
+
+// The frames that the chunk which is due would complete.
+pub fn Route.due_frames(self, now: Duration) -> List<Frame> {
+  claim frames_in(@as_delivered.stream + @due_chunk(now))
+    == (@as_delivered.frames + result).map(frame => encoded(frame))
+
+  var parser = copy @as_delivered
+  parser.feed(@due_chunk(now))
 }
 
 // Whether the peer still takes input, and has had every whole frame so far.

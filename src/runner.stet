@@ -27,6 +27,11 @@ const retry_pause = 1ms
 // hold such a side up, and one that spins would take the core that all the runs share.
 const discard_pause = 100ms
 
+// How long a side that's held up is read on before its final acknowledgment falls due, and up to
+// what backlog. That has room for a filter's buffer, and for a full pipe on each side of it.
+const catch_up_time = 100ms
+const catch_up_backlog = 256 << 10
+
 type Runner {
   session: Session,
   // The sides that could be started.
@@ -38,6 +43,8 @@ type Runner {
   blocked: Set<Side> = Set(),
   // When each side's output may next be read, by `Int(side)`.
   read_from: [Duration; 2] = [0s, 0s],
+  // When each side's time to catch up ends, once that has begun.
+  catching_up: Map<Side, Duration> = Map(),
   // The sides that have exited with 0 and have yet to be judged for it, and since when each one's
   // output has been silent.
   leaving: Map<Side, Duration> = Map(),
@@ -56,6 +63,7 @@ pub fn run(a: Implementation, b: Implementation, scenario: Scenario, timing: Tim
   // Only `feed` writes to a process, and only these tell the session what a process did.
   claim never uses Net.write_some except [Runner.feed]
   claim never uses Session.deliver except [Runner.feed]
+  claim never uses Runner.feed except [Runner.serve]
   claim never uses Session.receive except [Runner.read_output]
   claim never uses Session.judge_exit except [Runner.note_ending, Runner.settle_exit]
   claim never uses Session.blame except [Runner.note_ending, Session.receive, Session.judge_exit]
@@ -131,8 +139,9 @@ fn Runner.relay(edit self, timeout: Duration) -> Verdict {
     }
 
     // Either delivery may end the handshake, so both come before either input is closed.
-    @feed(:a)
-    @feed(:b)
+    @serve(:a)
+    @serve(:b)
+    if @session.verdict() is not none { continue }
     @session.give_up_if_due(:a, now)
     @session.give_up_if_due(:b, now)
     @close_if_due(:a)
@@ -151,7 +160,8 @@ fn Runner.wait(self, now: Duration, timeout: Duration) -> List<(Side, Source)> {
 
   var watched = List<(Side, Source)>(), streams = List<net.ConnId>()
   for side, process in @processes {
-    is_paused = @session.should_pause(side) or now < @read_from[Int(side)]
+    has_leeway = now < @caught_up_at(side) and @session.backlog(side) < catch_up_backlog
+    is_paused = @session.should_pause(side) and not has_leeway or now < @read_from[Int(side)]
     for source in Source.all {
       if source is :output and is_paused { continue }
       streams.push(process.stream(source) else continue)
@@ -167,8 +177,49 @@ fn Runner.wait(self, now: Duration, timeout: Duration) -> List<(Side, Source)> {
   found.map(at => watched[at])
 }
 
+// A frame is judged when it's read. So all that a side has written is read before it's handed the
+// chunk that makes its final acknowledgment due, or an early one would look timely.
+fn Runner.serve(edit self, side: Side) {
+  claim before Runner.feed(_, fed, at) {
+    fed == side
+      and (Runner.catch_up(_, side, _) returned true
+        or not (old @session).is_last_chunk_due(side.peer(), at))
+  }
+
+  if @session.verdict() is not none { return }
+  now = @now()
+  if not @session.is_last_chunk_due(side.peer(), now) {
+    @feed(side, now)
+  } else if @catch_up(side, now) {
+    @feed(side, @now())
+  }
+}
+
+// Reads what the side has written, even if it's held up. Returns whether it may now be fed.
+fn Runner.catch_up(edit self, side: Side, now: Duration) -> Bool {
+  claim if result { Runner.read_output(_, side, whole_pipe) called }
+
+  // A flood would be read without end if that went on while the chunk can't go.
+  if now < @caught_up_at(side) or @blocked.has(side) and not @has_room(side) { return false }
+  @read_output(side, whole_pipe)
+  if @session.should_pause(side) and not @catching_up.has(side) {
+    // More may be stuck in a filter, behind the pipe that was full.
+    @catching_up[side] = now + catch_up_time
+    return false
+  }
+
+  @session.verdict() is none
+}
+
+fn Runner.caught_up_at(self, side: Side) -> Duration { @catching_up.get(side) else 0s }
+
+fn Runner.has_room(self, side: Side) -> Bool {
+  input = @inputs.get(side) else return false
+  tasks.limit_waits(retry_pause, () => Net.wait_for_any([], [input.id()])) is :ready(_)
+}
+
 // Hands a side the chunk that's due to it, or as much of that as its input has room for.
-fn Runner.feed(edit self, side: Side) {
+fn Runner.feed(edit self, side: Side, now: Duration) {
   // Nothing counts as handed over until the system has taken it for the process's input.
   claim before Session.deliver(_, _, size, _) { last Net.write_some(_, _) returned :sent(size) }
 
@@ -192,7 +243,6 @@ fn Runner.feed(edit self, side: Side) {
   claim @session.handed(side.peer()) == (old @session).handed(side.peer())
   claim @session.has_same_written(old @session) and @session.verdict() == (old @session).verdict()
 
-  now = @now()
   chunk = @session.due_chunk(side.peer(), now)
   @blocked.swap_remove(side)
   if not chunk.is_empty() and @inputs.get(side) is some(input) {
@@ -222,7 +272,7 @@ fn Runner.next_wake(self, now: Duration, timeout: Duration) -> Duration {
   claim every at in @read_from { at <= now or result <= at }
   claim every side: Side {
     if @session.next_due(side.peer()) is some(due) {
-      result <= if @blocked.has(side) { now + retry_pause } else { due }
+      result <= max(if @blocked.has(side) { now + retry_pause } else { due }, @caught_up_at(side))
     }
   }
 
@@ -243,7 +293,8 @@ fn Runner.next_wake(self, now: Duration, timeout: Duration) -> Duration {
     if @session.give_up_at(side) is some(due) { wake = min(wake, due) }
     if @silence_ends(side) is some(due) { wake = min(wake, due) }
     due = @session.next_due(side.peer()) else continue
-    wake = min(wake, if @blocked.has(side) { now + retry_pause } else { due })
+    next_try = if @blocked.has(side) { now + retry_pause } else { due }
+    wake = min(wake, max(next_try, @caught_up_at(side)))
   }
 
   wake

@@ -178,6 +178,11 @@ pub fn Session.due_chunk(self, writer: Side, now: Duration) -> [u8] {
   @route(writer).due_chunk(now)
 }
 
+// Whether that chunk would make the peer's final acknowledgment due.
+pub fn Session.is_last_chunk_due(self, writer: Side, now: Duration) -> Bool {
+  @referee.is_ended_by(writer, @route(writer).due_frames(now))
+}
+
 // Notes that the peer was handed this many bytes of the chunk that `due_chunk` returned.
 pub fn Session.deliver(edit self, writer: Side, size: Size, now: Duration) {
   proved require 0 < size <= @due_chunk(writer, now).size
@@ -310,6 +315,8 @@ pub fn Session.should_pause(self, writer: Side) -> Bool {
   route.is_backed_up()
     or @referee.is_handshake_over() and route.is_open and not route.is_caught_up()
 }
+
+pub fn Session.backlog(self, writer: Side) -> Int { @route(writer).backlog() }
 
 pub fn Session.takes_input(self, side: Side) -> Bool { @route(side.peer()).is_open }
 

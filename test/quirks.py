@@ -163,3 +163,27 @@ for size, quirk, hold in [(60_000, "", 1500), (120_000, "filter", 2000), (400_00
 
         3 passed, 1 failed
         """)
+
+# A flood is still held up, both once it has been handed its peer's whole stream, and while its input
+# is too full to take the end of that.
+Path("flood.py").write_text(dedent("""
+    import os, sys
+    if sys.argv[-1] == "first" and sys.argv[2] != "0":
+        os.execvp("python3", ["python3", "peer.py", *sys.argv[1:]])
+    with open("flooded", "wb", buffering=0) as copy:
+        while True:
+            os.write(1, b"\\2\\0\\0\\0\\0\\0\\0" * 1000)
+            copy.write(b".")
+    """))
+for size in [1, 80_000]:
+    write(f"""
+        scenario flood
+        a sends {size}
+        a chunks 100000
+        a hold DATA 1 for 1s
+        b closes first
+        b hold ACK 1 for 2s
+        """)
+    assert "TIMEOUT" in run("-f s.txt -s flood --no-probe --timeout 1s x='python3 flood.py'").stdout
+    flooded = Path("flooded").stat().st_size * 7000
+    assert 250_000 < flooded < 4_000_000, f"{flooded} bytes of a flood were taken"
