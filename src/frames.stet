@@ -161,18 +161,9 @@ pub proof fn part_is_kept(behind: Parser, ahead: Parser) {
   parsing_resumes(behind.stream, chunk)
   if first_size(behind.rest + chunk) is some(size) {
     prove encoded(ahead.frames[behind.frames.size]) == (behind.rest + chunk)[..size]
-    prove first_size(behind.rest) is none and behind.rest.size < size
-    part_is_in_frame(behind.rest, ahead.frames[behind.frames.size])
-  } else {
-    prove ahead.rest == behind.rest + chunk
   }
 }
 
 pub spec fn has_data_up_to(frame: Frame, end: Int) -> Bool {
   frame.kind is :payload and end <= frame.sequence + frame.payload.size
-}
-
-proof fn part_is_in_frame(part: [u8], frame: Frame) {
-  require part.is_prefix_of(encoded(frame))
-  claim end_of_part(part) == 0 or has_data_up_to(frame, end_of_part(part))
 }

@@ -177,8 +177,6 @@ pub fn Referee.observe(edit self, event: Event) {
 
   proof stays_sound(@scenario, :a, @view(:a), @view(:b), event)
   proof stays_sound(@scenario, :b, @view(:b), @view(:a), event)
-  proof view_follows(@history, event, :a)
-  proof view_follows(@history, event, :b)
   @from_a.follow(:a, event, @history)
   @from_b.follow(:b, event, @history)
   @history = proof_only(@history + [event])

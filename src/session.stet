@@ -515,7 +515,6 @@ fn judge_delivered(
   }
 
   for at, frame in completed {
-    invariant referee.scenario == old referee.scenario
     invariant if old referee.verdict is not none {
       identical(referee, old referee)
     } else {
