@@ -142,7 +142,8 @@ mute = [name for name in names if "closing early" not in Path(f"said/x.x.{name}.
 assert not mute, f"{len(mute)} transcripts lack the message"
 
 # A side's own waiting frames don't hide a final acknowledgment that it gave too soon.
-for size, quirk, hold in [(60_000, "", 1500), (120_000, "filter", 2000), (400_000, "big-pipe", 3000)]:
+backlogs = [(60_000, "", 1500), (120_000, "quick filter", 2000), (400_000, "big-pipe", 3000)]
+for size, quirk, hold in backlogs:
     write(f"""
         scenario busy
         a sends 1

@@ -15,11 +15,12 @@ if "talks" in words:
         os.write(2, b"closing early\n")
         put(4, 0)
     time.sleep(3)
-if "filter" in words:  # A second process passes the output on, 50 ms later.
+if "filter" in words:  # A second process passes the output on, 50 ms later, or 10 if it's quick.
+    lag = 0.01 if "quick" in words else 0.05
     source, sink = os.pipe()
     if not os.fork():
         os.close(0); os.close(sink)
-        while more := os.read(source, 65536): time.sleep(0.05); os.write(1, more)
+        while more := os.read(source, 65536): time.sleep(lag); os.write(1, more)
         os._exit(0)
     os.dup2(sink, 1); os.close(sink); os.close(source)
 if "stray" in words and not os.fork():  # A second process keeps the streams open, and does nothing.
