@@ -1,7 +1,9 @@
 # Notes
 
 ## Open questions about the spec
-None.
+1. Rule 15 keeps standard error "within its size limit", which is the last 16 KiB. The relay can't tell
+   what came before a faulty frame from what came just after it, so a side that at once writes 16 KiB
+   more pushes its message out, with a mark. Should a transcript keep the start as well?
 
 ## What must always hold
 1. A run never passes unless all the data that a side sent before it closed reached the peer before
@@ -44,7 +46,8 @@ None.
 - A side that never reads, and writes the right frames after a sleep, can pass.
 - Once the probe has closed, it doesn't acknowledge repeats that it reads later, and doesn't linger.
 - The wait for an exited side's output counts against the run's limit. That side is handed nothing
-  more, and what it started is killed as soon as its final acknowledgment and a whole frame have come.
+  more, and a fault of its peer's meanwhile is the one that's reported. What the side started is killed
+  as soon as its final acknowledgment has come, and no frame is unfinished.
 - A run that timed out isn't run again, whatever the load was.
 - A run ends at its first fault, and both processes are killed, along with whatever they started.
 - A side also fails if it skips ahead in its data, acknowledges bytes that weren't delivered, writes
@@ -61,7 +64,7 @@ None.
   that can't be saved is printed below the matrix.
 - A transcript shows 12 bytes of each payload, the first and last 50,000 lines, and the last 16 KiB
   of each side's standard error. It marks what it leaves out, which is never a file's hold or split.
-  Standard error is read up to the verdict, so what follows a faulty frame can count towards its limit.
+  Standard error that's still in a side's own filter at the verdict is lost.
 - A name has only ASCII letters, digits, `-`, `_` and `+`, and two can't differ just in case.
 - A command is split into words as a shell would, but no shell runs it and nothing is expanded.
 - Ctrl-C kills the implementations and prints no matrix. Transcripts that were saved stay.
