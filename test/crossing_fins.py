@@ -1,31 +1,16 @@
 #!/usr/bin/env python3
 """Tests `fins cross` in the built program, $PROGRAM."""
-import os
-import shlex
 import shutil
-import subprocess
 from pathlib import Path
-from textwrap import dedent
+
+from harness import check, write
 
 here = Path(__file__).parent
 shutil.copy(here / "crossing_peer.py", "peer.py")
 shutil.copy(here / "waiting_peer.py", "waiting.py")
 shutil.copy(here.parent / "examples" / "peer.py", "windowed.py")
 
-
-def write(text):
-    Path("s.txt").write_text(dedent(text).lstrip())
-
-
-def check(arguments, code, output):
-    command = [os.environ["PROGRAM"], "-f", "s.txt", *shlex.split(arguments)]
-    result = subprocess.run(command, capture_output=True, text=True)
-    found = (result.returncode, result.stdout)
-    assert found == (code, dedent(output).lstrip()), f"{arguments}: exit {found[0]}\n{found[1]}"
-    return result
-
-
-write("""
+write("s.txt", """
     scenario timed
     a sends 300
     b sends 200
@@ -43,7 +28,7 @@ write("""
     b sends 200
     b closes after-peer
     """)
-check("--no-probe -s timed -s crossed -s plain x='python3 peer.py slow no-closing'", 1, """
+check("-f s.txt --no-probe -s timed -s crossed -s plain x='python3 peer.py slow no-closing'", 1, """
     a  b  timed  crossed  plain
     x  x  pass   FAIL     pass
 
@@ -53,7 +38,7 @@ check("--no-probe -s timed -s crossed -s plain x='python3 peer.py slow no-closin
     2 passed, 1 failed
     """)
 
-write("""
+write("s.txt", """
     scenario bare
     fins cross
 
@@ -63,7 +48,7 @@ write("""
     a sends 40
     b sends 900
     """)
-check("-s bare -s both x='python3 peer.py slow'", 0, """
+check("-f s.txt -s bare -s both x='python3 peer.py slow'", 0, """
     a      b      bare  both
     x      x      pass  pass
     x      probe  pass  pass
@@ -73,14 +58,14 @@ check("-s bare -s both x='python3 peer.py slow'", 0, """
     8 passed, 0 failed
     """)
 
-write("""
+write("s.txt", """
     scenario reply
     b closes first
     a sends 10
     fins cross
     b sends 500
     """)
-check("-s reply x='python3 peer.py slow no-closing'", 1, """
+check("-f s.txt -s reply x='python3 peer.py slow no-closing'", 1, """
     a      b      reply
     x      x      FAIL
     x      probe  pass
@@ -96,7 +81,7 @@ check("-s reply x='python3 peer.py slow no-closing'", 1, """
     2 passed, 2 failed
     """)
 
-write("""
+write("s.txt", """
     scenario torn
     a sends 20
     fins cross
@@ -110,7 +95,7 @@ write("""
     b hold FIN 1 for 100ms
     b hold DATA 1
     """)
-check("--no-probe -s torn -s held x='python3 peer.py slow whole-reads'", 1, """
+check("-f s.txt --no-probe -s torn -s held x='python3 peer.py slow whole-reads'", 1, """
     a  b  torn  held
     x  x  FAIL  pass
 
@@ -122,24 +107,24 @@ check("--no-probe -s torn -s held x='python3 peer.py slow whole-reads'", 1, """
     1 passed, 1 failed
     """)
 
-write("""
+write("s.txt", """
     scenario one
     b closes after-peer
     a sends 5
     fins cross
     b sends 5
     """)
-assert "s.txt:4" in check("x='python3 peer.py'", 2, "").stderr
+assert "s.txt:4" in check("-f s.txt x='python3 peer.py'", 2, "").stderr
 
-write("""
+write("s.txt", """
     scenario one
     fins cross
 
     b closes after-peer
     """)
-assert "s.txt:4" in check("-s empty-close x='python3 peer.py'", 2, "").stderr
+assert "s.txt:4" in check("-f s.txt -s empty-close x='python3 peer.py'", 2, "").stderr
 
-write("""
+write("s.txt", """
     scenario one
     fins cross
     scenario two
@@ -147,16 +132,16 @@ write("""
     a sends 1
     fins cross
     """)
-assert "s.txt:6" in check("x='python3 peer.py'", 2, "").stderr
+assert "s.txt:6" in check("-f s.txt x='python3 peer.py'", 2, "").stderr
 
 # A side whose window is too small for its data needs an ACK from behind the FIN.
-write("""
+write("s.txt", """
     scenario long
     a sends 50000
     fins cross
     b sends 200000
     """)
-check("-s long w='python3 windowed.py' --timeout 30s", 0, """
+check("-f s.txt -s long w='python3 windowed.py' --timeout 30s", 0, """
     a      b      long
     w      w      pass
     w      probe  pass
@@ -173,12 +158,12 @@ check("-s long w='python3 windowed.py' --timeout 30s", 0, """
     """)
 
 # Its repeats don't keep the relay waiting, and a wait that's longer than --timeout doesn't fail it.
-write("""
+write("s.txt", """
     scenario one-way
     fins cross
     b sends 6000
     """)
-check("-s one-way --no-probe --hold 4s --timeout 3s r='python3 waiting.py retransmits'", 0, """
+check("-f s.txt -s one-way --no-probe --hold 4s --timeout 3s r='python3 waiting.py retransmits'", 0, """
     a  b  one-way
     r  r  pass
 
@@ -188,7 +173,7 @@ check("-s one-way --no-probe --hold 4s --timeout 3s r='python3 waiting.py retran
     """)
 
 # A side that keeps going is waited for, though it takes longer than --hold in all.
-check("-s one-way --no-probe --hold 2s p='python3 waiting.py pauses'", 0, """
+check("-f s.txt -s one-way --no-probe --hold 2s p='python3 waiting.py pauses'", 0, """
     a  b  one-way
     p  p  pass
 
@@ -196,7 +181,7 @@ check("-s one-way --no-probe --hold 2s p='python3 waiting.py pauses'", 0, """
     """)
 
 # The ACKs pile up behind a's FIN until a is stuck in a write, and stops taking b's data.
-write("""
+write("s.txt", """
     scenario clogged
     fins cross
     a chunks 65536
@@ -204,7 +189,7 @@ write("""
     b sends 50000
     """)
 tiny = "tiny='python3 windowed.py --frame-size 1 --window 50000'"
-check(f"-s clogged --no-probe -j 1 --hold 2s --timeout 30s blocks='python3 waiting.py' {tiny}", 0, """
+check(f"-f s.txt -s clogged --no-probe -j 1 --hold 2s --timeout 30s blocks='python3 waiting.py' {tiny}", 0, """
     a       b       clogged
     blocks  blocks  pass
     blocks  tiny    pass

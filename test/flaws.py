@@ -1,21 +1,10 @@
 #!/usr/bin/env python3
 """Tests that the built program, $PROGRAM, finds flaws that only an unusual sender provokes."""
-import os
-import shlex
 import shutil
-import subprocess
-from textwrap import dedent
 
-shutil.copy(os.path.join(os.path.dirname(__file__), "flawed_peer.py"), "peer.py")
+from harness import ROOT, check
 
-
-def check(arguments, code, output):
-    command = [os.environ["PROGRAM"], *shlex.split(arguments)]
-    result = subprocess.run(command, capture_output=True, text=True)
-    found = (result.returncode, result.stdout)
-    assert found == (code, dedent(output).lstrip()), f"{arguments}: exit {found[0]}\n{found[1]}"
-    return result
-
+shutil.copy(ROOT / "test/flawed_peer.py", "peer.py")
 
 check("-s data-with-fin --hold 1s early='python3 peer.py early'", 1, """
     a      b      data-with-fin

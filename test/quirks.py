@@ -1,29 +1,12 @@
 #!/usr/bin/env python3
 """Tests that the built program, $PROGRAM, is fair to sides that read, write or exit in odd ways."""
-import os
-import shlex
 import shutil
-import subprocess
 from pathlib import Path
 from textwrap import dedent
 
-shutil.copy(Path(__file__).with_name("quirky_peer.py"), "peer.py")
+from harness import ROOT, check, run, write
 
-
-def write(text):
-    Path("s.txt").write_text(dedent(text).lstrip())
-
-
-def run(arguments):
-    command = [os.environ["PROGRAM"], *shlex.split(arguments)]
-    return subprocess.run(command, capture_output=True, text=True)
-
-
-def check(arguments, code, output):
-    result = run(arguments)
-    found = (result.returncode, result.stdout)
-    assert found == (code, dedent(output).lstrip()), f"{arguments}: exit {found[0]}\n{found[1]}"
-
+shutil.copy(ROOT / "test/quirky_peer.py", "peer.py")
 
 # A side may acknowledge the part of a payload that it has, and no more.
 check("-s byte-by-byte -s simultaneous-data -s unsent-data x='python3 peer.py pieces'", 0, """
@@ -36,7 +19,7 @@ check("-s byte-by-byte -s simultaneous-data -s unsent-data x='python3 peer.py pi
     12 passed, 0 failed
     """)
 
-write("""
+write("s.txt", """
     scenario torn
     a sends 100
     a split DATA 1 after 17 for 1500ms
@@ -58,7 +41,7 @@ check("-f s.txt -s torn --no-probe x='python3 peer.py pieces' y='python3 peer.py
     """)
 
 # A side may wait for the ACK of an empty DATA, though that's behind a FIN which is to cross.
-write("""
+write("s.txt", """
     scenario bare
     fins cross
     """)
@@ -135,8 +118,8 @@ check("-s empty-close --no-probe --hold 1h y='python3 peer.py no-final-ack' z='p
 
 # A transcript has what a side said just before its faulty frame. That's a race, so try it often.
 names = [f"s{number}" for number in range(1, 201)]
-write("".join(f"scenario {name}\n" for name in names))
-result = run(f"-f s.txt -s {' -s '.join(names)} --no-probe -o said x='python3 peer.py talks'")
+write("s.txt", "".join(f"scenario {name}\n" for name in names))
+result = run(f"-f s.txt -s {' -s '.join(names)} --no-probe -o said x='python3 peer.py talks'", 1)
 assert result.stdout.count("b gave the final acknowledgment before the FIN was delivered") == 200
 mute = [name for name in names if "closing early" not in Path(f"said/x.x.{name}.txt").read_text()]
 assert not mute, f"{len(mute)} transcripts lack the message"
@@ -144,7 +127,7 @@ assert not mute, f"{len(mute)} transcripts lack the message"
 # A side's own waiting frames don't hide a final acknowledgment that it gave too soon.
 backlogs = [(60_000, "", 1500), (120_000, "quick filter", 2000), (400_000, "big-pipe", 3000)]
 for size, quirk, hold in backlogs:
-    write(f"""
+    write("s.txt", f"""
         scenario busy
         a sends 1
         a hold DATA 1 for {hold}ms
@@ -177,7 +160,7 @@ Path("flood.py").write_text(dedent("""
             copy.write(b".")
     """))
 for size in [1, 80_000]:
-    write(f"""
+    write("s.txt", f"""
         scenario flood
         a sends {size}
         a chunks 100000
@@ -185,6 +168,6 @@ for size in [1, 80_000]:
         b closes first
         b hold ACK 1 for 2s
         """)
-    assert "TIMEOUT" in run("-f s.txt -s flood --no-probe --timeout 1s x='python3 flood.py'").stdout
+    assert "TIMEOUT" in run("-f s.txt -s flood --no-probe --timeout 1s x='python3 flood.py'", 1).stdout
     flooded = Path("flooded").stat().st_size * 7000
     assert 250_000 < flooded < 4_000_000, f"{flooded} bytes of a flood were taken"

@@ -1,27 +1,13 @@
 #!/usr/bin/env python3
 """Tests that the built program, $PROGRAM, runs the scenarios in files."""
-import os
 import re
-import shlex
 import shutil
-import subprocess
 from pathlib import Path
 from textwrap import dedent
 
-shutil.copy(Path(__file__).parent / "field_peer.py", "peer.py")
+from harness import ROOT, check, write
 
-
-def write(name, text):
-    Path(name).write_text(dedent(text).lstrip())
-
-
-def check(arguments, code, output):
-    command = [os.environ["PROGRAM"], *shlex.split(arguments)]
-    result = subprocess.run(command, capture_output=True, text=True)
-    found = (result.returncode, result.stdout)
-    assert found == (code, dedent(output).lstrip()), f"{arguments}: exit {found[0]}\n{found[1]}"
-    return result
-
+shutil.copy(ROOT / "test/field_peer.py", "peer.py")
 
 write("mine.txt", """
     # A short question, and a long answer.
@@ -188,9 +174,8 @@ write("mine.txt", """
 assert "mine.txt:2" in check("-f mine.txt good='python3 peer.py'", 2, "").stderr
 
 # README.md shows the example file as it is, and its command prints what it shows.
-root = Path(__file__).parent.parent
-shutil.copytree(root / "examples", "examples")
-section = (root / "README.md").read_text().split("## Your own scenarios")[1]
+shutil.copytree(ROOT / "examples", "examples")
+section = (ROOT / "README.md").read_text().split("## Your own scenarios")[1]
 blocks = re.findall(r":\n((?:\n| {4}.*)+)", section)
 shown, command, output = (dedent(block).strip() + "\n" for block in blocks[:3])
 assert shown == Path("examples/scenarios.txt").read_text()
