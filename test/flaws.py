@@ -1,12 +1,10 @@
 #!/usr/bin/env python3
 """Tests that the built program, $PROGRAM, finds flaws that only an unusual sender provokes."""
-import shutil
+from harness import check, install_peers
 
-from harness import ROOT, check
+install_peers()
 
-shutil.copy(ROOT / "test/flawed_peer.py", "peer.py")
-
-check("-s data-with-fin --hold 1s early='python3 peer.py early'", 1, """
+check("-s data-with-fin --hold 1s early='python3 peer.py hasty'", 1, """
     a      b      data-with-fin
     early  early  pass
     early  probe  FAIL
@@ -38,7 +36,7 @@ check("-s half-close twice='python3 peer.py keeps-repeats'", 1, """
     2 passed, 2 failed
     """)
 
-check("-s byte-by-byte slow='python3 peer.py slow early-if-first'", 1, """
+check("-s byte-by-byte slow='python3 peer.py slow first:hasty'", 1, """
     a      b      byte-by-byte
     slow   slow   pass
     slow   probe  FAIL
@@ -98,7 +96,7 @@ check("-j 8 good='python3 peer.py'", 0, """
     32 passed, 0 failed
     """)
 
-check("--no-probe -s data-with-fin probe='python3 peer.py early'", 0, """
+check("--no-probe -s data-with-fin probe='python3 peer.py hasty'", 0, """
     a      b      data-with-fin
     probe  probe  pass
 

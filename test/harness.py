@@ -1,12 +1,19 @@
 """What the scripts here share. Each tests the built program, $PROGRAM, in an empty folder."""
 import os
 import shlex
+import shutil
 import subprocess
 from pathlib import Path
 from textwrap import dedent
 
 PROGRAM = os.environ["PROGRAM"]
 ROOT = Path(__file__).resolve().parent.parent
+
+
+def install_peers():
+    """Copies the implementations into the script's folder, so that a command can name them briefly."""
+    shutil.copy(ROOT / "test/peer.py", ".")
+    shutil.copytree(ROOT / "examples", "examples")
 
 
 def write(name, text):

@@ -1,13 +1,12 @@
 #!/usr/bin/env python3
 """Tests that the built program, $PROGRAM, runs the scenarios in files."""
 import re
-import shutil
 from pathlib import Path
 from textwrap import dedent
 
-from harness import ROOT, check, write
+from harness import ROOT, check, install_peers, write
 
-shutil.copy(ROOT / "test/field_peer.py", "peer.py")
+install_peers()
 
 write("mine.txt", """
     # A short question, and a long answer.
@@ -17,7 +16,7 @@ write("mine.txt", """
 
     scenario not-chosen
     """)
-check("-f mine.txt -s big-reply -s half-close short='python3 peer.py short-reply'", 1, """
+check("-f mine.txt -s big-reply -s half-close short='python3 peer.py second:stops-short'", 1, """
     a      b      half-close  big-reply
     short  short  pass        FAIL
     short  probe  pass        pass
@@ -174,7 +173,6 @@ write("mine.txt", """
 assert "mine.txt:2" in check("-f mine.txt good='python3 peer.py'", 2, "").stderr
 
 # README.md shows the example file as it is, and its command prints what it shows.
-shutil.copytree(ROOT / "examples", "examples")
 section = (ROOT / "README.md").read_text().split("## Your own scenarios")[1]
 blocks = re.findall(r":\n((?:\n| {4}.*)+)", section)
 shown, command, output = (dedent(block).strip() + "\n" for block in blocks[:3])

@@ -1,0 +1,156 @@
+"""The implementation that the scripts give to the relay. It's correct unless it's given a flaw.
+
+Unlike examples/peer.py, it has no window and its writes block. When its turn comes, it writes all of
+its data and its FIN before it reads on.
+
+Each operand is a habit or a flaw from the lists below. A prefix keeps it to some runs: `first:hasty`
+only applies when this side closes first, `second:` when it closes after its peer, and `longer:` when it
+has more to send than its peer.
+"""
+import argparse
+import os
+import select
+import struct
+import sys
+import time
+
+DATA, ACK, FIN, FIN_ACK = 1, 2, 3, 4
+HEADER = struct.Struct(">BIH")
+PATIENCE = 0.6  # seconds
+
+# The protocol allows these.
+HABITS = {
+    "slow",  # takes a second to start
+}
+
+FLAWS = {
+    "hasty",  # acknowledges a FIN without waiting for the data that it overtook
+    "gives-up",  # does the same once it has run out of patience
+    "forgets-fin",  # forgets a FIN that overtook data
+    "keeps-repeats",  # hands repeated DATA to its application again, and so exits with 1
+    "one-fin",  # exits with 3 at a repeated FIN
+    "impatient",  # exits with 4 if it runs out of patience for the rest of a frame
+    "whole-reads",  # exits with 5 if a read ends inside a frame
+    "stops-short",  # closes after 8,192 bytes
+}
+
+
+def read_options():
+    parser = argparse.ArgumentParser()
+    parser.add_argument("traits", nargs="*")
+    parser.add_argument("--send", type=int, required=True)
+    parser.add_argument("--expect", type=int, required=True)
+    parser.add_argument("--close", choices=["first", "after-peer"], required=True)
+    options = parser.parse_args()
+
+    options.first = options.close == "first"
+    applies = {"": True, "first": options.first, "second": not options.first, "longer": options.send > options.expect}
+    given = [word.rpartition(":") for word in options.traits]
+    assert all(name in HABITS | FLAWS for _, _, name in given), options.traits
+    options.traits = {name for prefix, _, name in given if applies[prefix]}
+    return options
+
+
+def pattern(size):
+    return bytes(offset % 251 for offset in range(size))
+
+
+def frame(kind, sequence, payload=b""):
+    return HEADER.pack(kind, sequence, len(payload)) + payload
+
+
+def write_frame(kind, sequence, payload=b""):
+    os.write(1, frame(kind, sequence, payload))
+
+
+def has_input_within(seconds):
+    return bool(select.select([0], [], [], seconds)[0])
+
+
+class Peer:
+    def __init__(self, options):
+        self.options = options
+        self.unread = b""
+        self.received = bytearray()  # what its application got
+        self.arrived = 0  # how far its peer's stream has come
+        self.peer_length = None
+        self.peer_ended = self.fin_acknowledged = False
+
+    def has(self, trait):
+        return trait in self.options.traits
+
+    def run(self):
+        self.start()
+        while not (self.options.first or self.peer_ended):
+            self.read()
+        self.send_and_close()
+        while not (self.peer_ended and self.fin_acknowledged):
+            self.read()
+        return 0 if self.received == pattern(self.options.expect) else 1
+
+    def start(self):
+        if self.has("slow"):
+            time.sleep(1)
+
+    def send_and_close(self):
+        data = pattern(self.options.send)
+        if self.has("stops-short"):
+            data = data[:8192]
+        self.send(data)
+        write_frame(FIN, len(data))
+
+    def send(self, data):
+        size = 4000
+        for at in range(0, len(data), size):
+            write_frame(DATA, at, data[at:at + size])
+
+    def read(self):
+        """Reads once, and answers the frames that came."""
+        if self.has("impatient") and self.unread and not has_input_within(PATIENCE):
+            sys.exit(4)
+        awaits_data = self.peer_length is not None and not self.peer_ended
+        if self.has("gives-up") and awaits_data and not has_input_within(PATIENCE):
+            return self.give_final_ack()
+
+        self.unread += os.read(0, 4096) or sys.exit(2)
+        while len(self.unread) >= HEADER.size:
+            kind, sequence, size = HEADER.unpack_from(self.unread)
+            payload = self.unread[HEADER.size:HEADER.size + size]
+            if len(payload) < size:
+                break
+            self.unread = self.unread[HEADER.size + size:]
+            self.take_frame(kind, sequence, payload)
+        if self.has("whole-reads") and self.unread:
+            sys.exit(5)
+
+    def take_frame(self, kind, sequence, payload):
+        if kind == DATA:
+            self.take_data(sequence, payload)
+        elif kind == FIN:
+            self.take_fin(sequence)
+        elif kind == FIN_ACK:
+            self.fin_acknowledged = True
+
+        if self.peer_length is not None and not self.peer_ended:
+            if self.arrived == self.peer_length or self.has("hasty"):
+                self.give_final_ack()
+
+    def take_data(self, sequence, payload):
+        self.received += payload if self.has("keeps-repeats") else payload[self.arrived - sequence:]
+        self.arrived = max(self.arrived, sequence + len(payload))
+        write_frame(ACK, self.arrived)
+
+    def take_fin(self, length):
+        is_repeat = self.peer_length is not None
+        if self.has("one-fin") and is_repeat:
+            sys.exit(3)
+        if not (self.has("forgets-fin") and self.arrived < length):
+            self.peer_length = length
+
+    def give_final_ack(self):
+        write_frame(FIN_ACK, self.peer_length)
+        self.peer_ended = True
+
+
+if __name__ == "__main__":
+    sys.exit(Peer(read_options()).run())
