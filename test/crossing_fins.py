@@ -1,14 +1,11 @@
 #!/usr/bin/env python3
 """Tests `fins cross` in the built program, $PROGRAM."""
-import shutil
-from pathlib import Path
+from harness import check, install_peers, write
 
-from harness import check, write
+install_peers()
 
-here = Path(__file__).parent
-shutil.copy(here / "crossing_peer.py", "peer.py")
-shutil.copy(here / "waiting_peer.py", "waiting.py")
-shutil.copy(here.parent / "examples" / "peer.py", "windowed.py")
+# Unless its peer's FIN is kept, the side that starts late finds it waiting, and the FINs don't cross.
+LATE = "python3 peer.py reads-first longer:slow"
 
 write("s.txt", """
     scenario timed
@@ -28,7 +25,7 @@ write("s.txt", """
     b sends 200
     b closes after-peer
     """)
-check("-f s.txt --no-probe -s timed -s crossed -s plain x='python3 peer.py slow no-closing'", 1, """
+check(f"-f s.txt --no-probe -s timed -s crossed -s plain x='{LATE} longer:no-closing'", 1, """
     a  b  timed  crossed  plain
     x  x  pass   FAIL     pass
 
@@ -48,7 +45,7 @@ write("s.txt", """
     a sends 40
     b sends 900
     """)
-check("-f s.txt -s bare -s both x='python3 peer.py slow'", 0, """
+check(f"-f s.txt -s bare -s both x='{LATE}'", 0, """
     a      b      bare  both
     x      x      pass  pass
     x      probe  pass  pass
@@ -65,7 +62,7 @@ write("s.txt", """
     fins cross
     b sends 500
     """)
-check("-f s.txt -s reply x='python3 peer.py slow no-closing'", 1, """
+check(f"-f s.txt -s reply x='{LATE} longer:no-closing'", 1, """
     a      b      reply
     x      x      FAIL
     x      probe  pass
@@ -95,7 +92,7 @@ write("s.txt", """
     b hold FIN 1 for 100ms
     b hold DATA 1
     """)
-check("-f s.txt --no-probe -s torn -s held x='python3 peer.py slow whole-reads'", 1, """
+check(f"-f s.txt --no-probe -s torn -s held x='{LATE} longer:whole-reads'", 1, """
     a  b  torn  held
     x  x  FAIL  pass
 
@@ -141,7 +138,7 @@ write("s.txt", """
     fins cross
     b sends 200000
     """)
-check("-f s.txt -s long w='python3 windowed.py' --timeout 30s", 0, """
+check("-f s.txt -s long w='python3 examples/peer.py' --timeout 30s", 0, """
     a      b      long
     w      w      pass
     w      probe  pass
@@ -163,7 +160,7 @@ write("s.txt", """
     fins cross
     b sends 6000
     """)
-check("-f s.txt -s one-way --no-probe --hold 4s --timeout 3s r='python3 waiting.py retransmits'", 0, """
+check("-f s.txt -s one-way --no-probe --hold 4s --timeout 3s r='python3 peer.py retransmits --frame-size 1000'", 0, """
     a  b  one-way
     r  r  pass
 
@@ -173,7 +170,7 @@ check("-f s.txt -s one-way --no-probe --hold 4s --timeout 3s r='python3 waiting.
     """)
 
 # A side that keeps going is waited for, though it takes longer than --hold in all.
-check("-f s.txt -s one-way --no-probe --hold 2s p='python3 waiting.py pauses'", 0, """
+check("-f s.txt -s one-way --no-probe --hold 2s p='python3 peer.py --frame-size 1000 --pause 0.5'", 0, """
     a  b  one-way
     p  p  pass
 
@@ -188,8 +185,9 @@ write("s.txt", """
     b chunks 65536
     b sends 50000
     """)
-tiny = "tiny='python3 windowed.py --frame-size 1 --window 50000'"
-check(f"-f s.txt -s clogged --no-probe -j 1 --hold 2s --timeout 30s blocks='python3 waiting.py' {tiny}", 0, """
+blocks = "blocks='python3 peer.py --frame-size 1000'"
+tiny = "tiny='python3 examples/peer.py --frame-size 1 --window 50000'"
+check(f"-f s.txt -s clogged --no-probe -j 1 --hold 2s --timeout 30s {blocks} {tiny}", 0, """
     a       b       clogged
     blocks  blocks  pass
     blocks  tiny    pass

@@ -13,6 +13,7 @@ ROOT = Path(__file__).resolve().parent.parent
 def install_peers():
     """Copies the implementations into the script's folder, so that a command can name them briefly."""
     shutil.copy(ROOT / "test/peer.py", ".")
+    shutil.copy(ROOT / "test/rogue.py", ".")
     shutil.copytree(ROOT / "examples", "examples")
 
 

@@ -1,12 +1,11 @@
 #!/usr/bin/env python3
 """Tests that the built program, $PROGRAM, is fair to sides that read, write or exit in odd ways."""
-import shutil
 from pathlib import Path
 from textwrap import dedent
 
-from harness import ROOT, check, run, write
+from harness import check, install_peers, run, write
 
-shutil.copy(ROOT / "test/quirky_peer.py", "peer.py")
+install_peers()
 
 # A side may acknowledge the part of a payload that it has, and no more.
 check("-s byte-by-byte -s simultaneous-data -s unsent-data x='python3 peer.py pieces'", 0, """
@@ -64,7 +63,7 @@ check("-f s.txt -s simultaneous-close -s bare --timeout 4s -j 8 x='python3 peer.
     """)
 
 # A side's last frames may come through a filter after it has exited. A stray process isn't one.
-check("-s half-close --timeout 4s -j 9 x='python3 peer.py filter' y='python3 peer.py stray'", 0, """
+check("-s half-close --timeout 4s -j 9 x='python3 peer.py --filter 0.05' y='python3 peer.py stray'", 0, """
     a      b      half-close
     x      x      pass
     x      y      pass
@@ -79,7 +78,7 @@ check("-s half-close --timeout 4s -j 9 x='python3 peer.py filter' y='python3 pee
     9 passed, 0 failed
     """)
 
-leavers = "x='python3 peer.py stray leaves' y='python3 peer.py stray no-final-ack'"
+leavers = "x='python3 peer.py stray second:leaves' y='python3 peer.py stray first:no-final-ack'"
 check(f"-s late-final-ack --no-probe --timeout 5s {leavers}", 1, """
     a  b  late-final-ack
     x  x  FAIL
@@ -100,7 +99,7 @@ check(f"-s late-final-ack --no-probe --timeout 5s {leavers}", 1, """
     """)
 
 # However long --hold is, it isn't waited out once the output has ended, or when nothing is owed.
-check("-s empty-close --no-probe --hold 1h y='python3 peer.py no-final-ack' z='python3 peer.py stray'", 1, """
+check("-s empty-close --no-probe --hold 1h y='python3 peer.py first:no-final-ack' z='python3 peer.py stray'", 1, """
     a  b  empty-close
     y  y  FAIL
     y  z  FAIL
@@ -119,14 +118,14 @@ check("-s empty-close --no-probe --hold 1h y='python3 peer.py no-final-ack' z='p
 # A transcript has what a side said just before its faulty frame. That's a race, so try it often.
 names = [f"s{number}" for number in range(1, 201)]
 write("s.txt", "".join(f"scenario {name}\n" for name in names))
-result = run(f"-f s.txt -s {' -s '.join(names)} --no-probe -o said x='python3 peer.py talks'", 1)
+result = run(f"-f s.txt -s {' -s '.join(names)} --no-probe -o said x='python3 rogue.py talks'", 1)
 assert result.stdout.count("b gave the final acknowledgment before the FIN was delivered") == 200
 mute = [name for name in names if "closing early" not in Path(f"said/x.x.{name}.txt").read_text()]
 assert not mute, f"{len(mute)} transcripts lack the message"
 
 # A side's own waiting frames don't hide a final acknowledgment that it gave too soon.
-backlogs = [(60_000, "", 1500), (120_000, "quick filter", 2000), (400_000, "big-pipe", 3000)]
-for size, quirk, hold in backlogs:
+backlogs = [(60_000, "", 1500), (120_000, "--filter 0.01", 2000), (400_000, "big-pipe", 3000)]
+for size, habit, hold in backlogs:
     write("s.txt", f"""
         scenario busy
         a sends 1
@@ -135,7 +134,7 @@ for size, quirk, hold in backlogs:
         b sends {size}
         b hold DATA 1 for {hold + 1000}ms
         """)
-    check(f"-f s.txt -s busy x='python3 peer.py hasty-when-busy {quirk}'", 1, """
+    check(f"-f s.txt -s busy x='python3 peer.py longer:hasty {habit} --pause 0.01'", 1, """
         a      b      busy
         x      x      pass
         x      probe  pass
