@@ -8,6 +8,7 @@ from textwrap import dedent
 
 PROGRAM = os.environ["PROGRAM"]
 ROOT = Path(__file__).resolve().parent.parent
+EXAMPLE = "python3 examples/peer.py"
 
 
 def install_peers():

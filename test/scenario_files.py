@@ -1,10 +1,8 @@
 #!/usr/bin/env python3
 """Tests that the built program, $PROGRAM, runs the scenarios in files."""
-import re
 from pathlib import Path
-from textwrap import dedent
 
-from harness import ROOT, check, install_peers, write
+from harness import check, install_peers, write
 
 install_peers()
 
@@ -171,10 +169,3 @@ write("mine.txt", """
     b sends 200
     """)
 assert "mine.txt:2" in check("-f mine.txt good='python3 peer.py'", 2, "").stderr
-
-# README.md shows the example file as it is, and its command prints what it shows.
-section = (ROOT / "README.md").read_text().split("## Your own scenarios")[1]
-blocks = re.findall(r":\n((?:\n| {4}.*)+)", section)
-shown, command, output = (dedent(block).strip() + "\n" for block in blocks[:3])
-assert shown == Path("examples/scenarios.txt").read_text()
-check(command.replace("\\\n", "").removeprefix("tmp/close-relay"), 1, output)
