@@ -1,6 +1,6 @@
 #!/usr/bin/env python3
-"""Tests `fins cross` in the built program, $PROGRAM."""
-from harness import check, install_peers, write
+"""Tests that FINs are made to cross, unless a side may need an ACK from behind one."""
+from harness import EXAMPLE, check, install_peers, write
 
 install_peers()
 
@@ -138,7 +138,7 @@ write("s.txt", """
     fins cross
     b sends 200000
     """)
-check("-f s.txt -s long w='python3 examples/peer.py' --timeout 30s", 0, """
+check(f"-f s.txt -s long w='{EXAMPLE}' --timeout 30s", 0, """
     a      b      long
     w      w      pass
     w      probe  pass
@@ -186,7 +186,7 @@ write("s.txt", """
     b sends 50000
     """)
 blocks = "blocks='python3 peer.py --frame-size 1000'"
-tiny = "tiny='python3 examples/peer.py --frame-size 1 --window 50000'"
+tiny = f"tiny='{EXAMPLE} --frame-size 1 --window 50000'"
 check(f"-f s.txt -s clogged --no-probe -j 1 --hold 2s --timeout 30s {blocks} {tiny}", 0, """
     a       b       clogged
     blocks  blocks  pass
@@ -197,4 +197,27 @@ check(f"-f s.txt -s clogged --no-probe -j 1 --hold 2s --timeout 30s {blocks} {ti
     a=blocks b=tiny clogged: passed, with unused lines: 2
 
     4 passed, 0 failed
+    """)
+
+# A side may wait for the ACK of an empty DATA, though that's behind a FIN which is to cross.
+write("s.txt", """
+    scenario bare
+    fins cross
+    """)
+check("-f s.txt -s simultaneous-close -s bare --timeout 4s -j 8 x='python3 peer.py empty-data'", 0, """
+    a      b      simultaneous-close  bare
+    x      x      pass                pass
+    x      probe  pass                pass
+    probe  x      pass                pass
+    probe  probe  pass                pass
+
+    a=x b=probe simultaneous-close: passed, but the FINs didn't cross
+
+    a=x b=probe bare: passed, with unused lines: 2
+
+    a=probe b=x simultaneous-close: passed, but the FINs didn't cross
+
+    a=probe b=x bare: passed, with unused lines: 2
+
+    8 passed, 0 failed
     """)

@@ -7,11 +7,11 @@ from peer import ACK, FIN, FIN_ACK, frame, write_frame
 
 name, *part = sys.argv[1:]
 closes_first = part[-1] == "first"
+has_data = part[1] != "0"
 
 
-def leave_side_a_to(peer):
-    if closes_first:
-        os.execvp("python3", ["python3", peer, *part])
+def become(peer):
+    os.execvp("python3", ["python3", peer, *part])
 
 
 def talks():
@@ -26,7 +26,8 @@ def talks():
 
 def shuts_input():
     """As side b, shuts its input at its peer's FIN, and then answers and closes."""
-    leave_side_a_to("examples/peer.py")
+    if closes_first:
+        become("examples/peer.py")
     os.read(0, 7)
     os.close(0)
     os.write(1, frame(FIN_ACK, 0) + frame(FIN, 0))
@@ -38,6 +39,16 @@ def floods():
     while True:
         os.write(1, frame(ACK, 0) * 10000)
         os.write(2, b"x" * 10000)
+
+
+def floods_and_counts():
+    """As the side with no data, writes ACKs without end, and a byte to `flooded` for each 7,000 bytes."""
+    if has_data:
+        become("peer.py")
+    with open("flooded", "wb", buffering=0) as count:
+        while True:
+            os.write(1, frame(ACK, 0) * 1000)
+            count.write(b".")
 
 
 def spins():

@@ -1,5 +1,5 @@
 #!/usr/bin/env python3
-"""Tests that the built program, $PROGRAM, runs the scenarios in files."""
+"""Tests that the relay runs the scenarios in files."""
 from pathlib import Path
 
 from harness import check, install_peers, write

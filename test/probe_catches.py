@@ -1,5 +1,5 @@
 #!/usr/bin/env python3
-"""Tests that the built program, $PROGRAM, finds flaws that only an unusual sender provokes."""
+"""Tests that the probe catches flaws that only an unusual sender provokes."""
 from harness import check, install_peers
 
 install_peers()
