@@ -42,6 +42,23 @@ check(f"-s late-final-ack --no-probe --timeout 5s {leavers}", 1, """
     1 passed, 3 failed
     """)
 
+# A filter may be silent for up to --hold.
+write("s.txt", """
+    scenario brief
+    a sends 600
+    scenario long
+    a sends 6000
+    """)
+check("-f s.txt --no-probe --hold 2s -s brief -s long x='python3 peer.py first:lags'", 1, """
+    a  b  brief  long
+    x  x  pass   FAIL
+
+    a=x b=x long: a exited before the close handshake was complete
+      see transcripts/x.x.long.txt
+
+    1 passed, 1 failed
+    """)
+
 # However long --hold is, it isn't waited out once the output has ended, or when nothing is owed.
 check("-s empty-close --no-probe --hold 1h y='python3 peer.py first:no-final-ack' z='python3 peer.py stray'", 1, """
     a  b  empty-close

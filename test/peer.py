@@ -11,6 +11,7 @@ import argparse
 import fcntl
 import os
 import select
+import signal
 import struct
 import sys
 import time
@@ -18,6 +19,15 @@ import time
 DATA, ACK, FIN, FIN_ACK = 1, 2, 3, 4
 HEADER = struct.Struct(">BIH")
 PATIENCE = 0.6  # seconds
+
+
+def pattern(size):
+    return bytes(offset % 251 for offset in range(size))
+
+
+def frame(kind, sequence, payload=b""):
+    return HEADER.pack(kind, sequence, len(payload)) + payload
+
 
 # The protocol allows these.
 HABITS = {
@@ -27,10 +37,23 @@ HABITS = {
     "retransmits",  # repeats its data every 50 ms until that's acknowledged, and only then closes
     "empty-data",  # with nothing to send, writes an empty DATA and waits for its ACK
     "big-pipe",  # makes its output's pipe hold 1 MiB
+    "lags",  # writes through a process that delays its FIN_ACK by 1 ms for each byte that it sends
+    "lingers",  # doesn't exit until its input ends
     "stray",  # leaves a process behind, which only keeps the streams open
 }
 
+# With one of these flaws, it writes these bytes before anything else.
+BAD_OPENINGS = {
+    "text": b"hello\n",
+    "loaded-ack": frame(ACK, 0, b"x"),
+    "gap": frame(DATA, 0, pattern(4)) + frame(DATA, 6, pattern(13)[6:]),
+    "wrong-byte": frame(DATA, 0, pattern(5) + b"x"),
+    "sixteen-bytes": frame(DATA, 0, pattern(16)),
+    "fin-at-once": frame(FIN, 0),
+}
+
 FLAWS = {
+    *BAD_OPENINGS,
     "hasty",  # acknowledges a FIN without waiting for the data that it overtook
     "gives-up",  # does the same once it has run out of patience
     "forgets-fin",  # forgets a FIN that overtook data
@@ -43,6 +66,9 @@ FLAWS = {
     "acks-header",  # acknowledges a whole payload when it only has the start
     "leaves",  # exits with 0 as soon as it has written its FIN
     "no-final-ack",  # never gives one, and exits with 0 a second after it would have
+    "miscounts",  # gives one for a byte too many
+    "torn-end",  # writes 3 bytes of a frame before it exits
+    "killed",  # is killed as it starts
 }
 
 
@@ -63,14 +89,6 @@ def read_options():
     assert all(name in HABITS | FLAWS for _, _, name in given), options.traits
     options.traits = {name for prefix, _, name in given if applies[prefix]}
     return options
-
-
-def pattern(size):
-    return bytes(offset % 251 for offset in range(size))
-
-
-def frame(kind, sequence, payload=b""):
-    return HEADER.pack(kind, sequence, len(payload)) + payload
 
 
 def write_frame(kind, sequence, payload=b""):
@@ -100,6 +118,14 @@ def delay_each_read(source, seconds):
         os.write(1, more)
 
 
+def delay_final_ack(source, seconds):
+    while header := source.read(HEADER.size):
+        kind, _, size = HEADER.unpack(header)
+        if kind == FIN_ACK:
+            time.sleep(seconds)
+        os.write(1, header + source.read(size))
+
+
 class Peer:
     def __init__(self, options):
         self.options = options
@@ -123,10 +149,17 @@ class Peer:
         return 0 if self.received == pattern(self.options.expect) else 1
 
     def start(self):
+        if self.has("killed"):
+            os.kill(os.getpid(), signal.SIGKILL)
+        for flaw, opening in BAD_OPENINGS.items():
+            if self.has(flaw):
+                os.write(1, opening)
         if self.has("big-pipe"):
             fcntl.fcntl(1, fcntl.F_SETPIPE_SZ, 1 << 20)
         if self.options.filter:
             start_filter(lambda source: delay_each_read(source, self.options.filter))
+        if self.has("lags"):
+            start_filter(lambda source: delay_final_ack(source, self.options.send / 1000))
         if self.has("stray") and not os.fork():
             time.sleep(8)
             os._exit(0)
@@ -136,6 +169,10 @@ class Peer:
             self.read()
 
     def finish(self):
+        if self.has("torn-end"):
+            os.write(1, frame(ACK, 0)[:3])
+        if self.has("lingers"):
+            sys.stdin.buffer.read()
         if self.has("no-final-ack"):
             time.sleep(1)
 
@@ -221,7 +258,7 @@ class Peer:
 
     def give_final_ack(self):
         if not self.has("no-final-ack"):
-            write_frame(FIN_ACK, self.peer_length)
+            write_frame(FIN_ACK, self.peer_length + (1 if self.has("miscounts") else 0))
         self.peer_ended = True
 
 

@@ -169,3 +169,14 @@ write("mine.txt", """
     b sends 200
     """)
 assert "mine.txt:2" in check("-f mine.txt good='python3 peer.py'", 2, "").stderr
+
+# A built-in name may be spelled with _, unless a file has that name. Lines may end in CR LF.
+Path("mine.txt").write_bytes(b"scenario half_close\r\na sends 5\r\n\r\nb hold DATA 1\r\n")
+check("-f mine.txt --no-probe -s half_close -s empty_close -s empty-close x='python3 peer.py'", 0, """
+    a  b  empty-close  half_close
+    x  x  pass         pass
+
+    a=x b=x half_close: passed, with unused lines: 4
+
+    2 passed, 0 failed
+    """)
