@@ -1,5 +1,8 @@
-// Frames for tests, written out from README.md without the code under test.
+// Frames and scenarios for tests. The frames are written out from README.md, without the code under
+// test.
 import ./frames { Frame }
+import ./scenario { Scenario }
+import ./scenario_file
 
 pub fn encode(frame: Frame) -> List<u8> {
   var bytes: List<u8> = [
@@ -24,3 +27,10 @@ pub fn data_frame(from: Int, to: Int) -> Frame {
 pub fn ack(sequence: Int) -> Frame { Frame { kind: :ack, sequence: u32(sequence) } }
 pub fn fin(sequence: Int) -> Frame { Frame { kind: :fin, sequence: u32(sequence) } }
 pub fn fin_ack(sequence: Int) -> Frame { Frame { kind: :fin_ack, sequence: u32(sequence) } }
+
+// The scenario that has these lines in a file, where the first of them is line 2.
+pub fn scenario_from(lines: Str) -> Scenario {
+  var known = List<Scenario>()
+  scenario_file.add_scenarios(edit known, "scenario mine\n{lines}", 300ms)
+  known[0]
+}

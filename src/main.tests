@@ -6,7 +6,8 @@ import sim
 import server/scenarios { CommandResult, read_file, run_command, set_disk_fault, write_file }
 import ./fake_keeper
 import ./fake_peer { FrameSize, Style }
-import ./frames { Parser }
+import ./frames { Frame, Parser }
+import ./helpers { ack, data_frame, encode, fin, fin_ack }
 import ./implementation { own_program }
 
 // Any program but the probe is this peer, unless a script is registered for its keeper.
@@ -15,6 +16,9 @@ fn with_peer(peer: concurrent fn(Str) -> u8, scene: fn()) {
 }
 
 fn with_tool(scene: fn()) { with_peer(program => fake_peer.run(program), scene) }
+
+// A Script can only read and write text.
+fn as_text(frame: Frame) -> Text { encode(frame).into_text() else panic("its bytes are ASCII") }
 
 // The verdicts in one pair's row, in the order of the scenarios.
 fn row(result: CommandResult, a: Str, b: Str) -> Text {
@@ -144,7 +148,7 @@ test "a wrong command line exits with 2, and starts nothing" with scenarios {
 // Writes a FIN after this long.
 fn close_after(time: Duration) {
   _ = tasks.sleep(time)
-  io.write_stdout("\u{3}\0\0\0\0\0\0") catch _ { panic("the relay is reading") }
+  io.write_stdout(encode(fin(0))) catch _ { panic("the relay is reading") }
 }
 
 fn idle() -> u8 {
@@ -461,16 +465,16 @@ test "a pass lists its unused lines among the failures, and still counts as a pa
 test "a built-in scenario's pass is listed if its FINs didn't cross, and still counts"
     with scenarios {
   with_tool(() => {
-    empty = "\u{1}\0\0\0\0\0\0"
-    ack = "\u{2}\0\0\0\0\0\0"
-    fin = "\u{3}\0\0\0\0\0\0"
-    fin_ack = "\u{4}\0\0\0\0\0\0"
-    opening: List<exec.ScriptStep> = [:stdout(empty), :stdout(ack), :read_until(ack), :stdout(fin)]
-    Exec.register(
-      own_program,
-      Script { steps: opening + [:sleep(1s), :stdout(fin_ack), :read_to_end] },
-      ["waits"],
-    )
+    steps: List<exec.ScriptStep> = [
+      :stdout(as_text(data_frame(0, 0))),
+      :stdout(as_text(ack(0))),
+      :read_until(as_text(ack(0))),
+      :stdout(as_text(fin(0))),
+      :sleep(1s),
+      :stdout(as_text(fin_ack(0))),
+      :read_to_end,
+    ]
+    Exec.register(own_program, Script { steps }, ["waits"])
     result = run_command("-s simultaneous-close x=waits")
     expect result.exit_code == 0
       and result.stdout.lines()[5..] == [
@@ -496,11 +500,9 @@ test "unused lines are listed even if an old transcript can't be removed" with s
 test "a transcript has the scenario's lines and each wait, and so has the log" with scenarios {
   sim.set_max_delay(0ms)  // The transcript has exact times.
   with_tool(() => {
-    Exec.register(
-      own_program,
-      Script { steps: [:stdout("\u{3}\0\0\0\0\0\0"), :sleep(5s)], code: 7 },
-      ["first"],
-    )
+    Exec.register(own_program, Script { steps: [:stdout(as_text(fin(0))), :sleep(5s)], code: 7 }, [
+      "first",
+    ])
     Exec.register(own_program, Script { steps: [:read_to_end] }, ["after-peer"])
     write_file(
       "mine.txt",

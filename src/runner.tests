@@ -7,9 +7,8 @@ import server/scenarios
 import ./fake_keeper
 import ./fake_peer { FrameSize, Style, usual_frame_size }
 import ./frames { Frame, Parser }
-import ./helpers { ack, data_frame, encode, fin, fin_ack }
+import ./helpers { ack, data_frame, encode, fin, fin_ack, scenario_from }
 import ./scenario { BuiltIn }
-import ./scenario_file
 import ./frames { Kind }
 import ./verdict { Fault }
 
@@ -102,19 +101,48 @@ fn with_peer(peer: concurrent fn(Str) -> u8, scene: fn()) {
 
 fn with_peers(scene: fn()) { with_peer(program => tapped_peer(program), scene) }
 
+// The styles of sides a and b, where none is the probe.
+type Pair = (Style?, Style?)
+
+// The pair that has this player on this side.
+fn pair_with(side: Side, own: Style?, other: Style?) -> Pair {
+  if side is :a { (own, other) } else { (other, own) }
+}
+
+fn player(side: Side, style: Style?) -> Implementation {
+  name = (style else return implementation.probe).name
+  Implementation { name: "peer", program: "{side.name}-{name}", arguments: [] }
+}
+
 fn run_pair(
-  a: Style,
-  b: Style,
-  built_in: BuiltIn,
-  hold: Duration = 300ms,
+  pair: Pair,
+  scenario: Scenario,
   delay: Duration = 2ms,
+  hold: Duration = 300ms,
+  timeout: Duration = 10s,
 ) -> Report {
-  run(
-    Implementation { name: "a", program: "a-{a.name}", arguments: [] },
-    Implementation { name: "b", program: "b-{b.name}", arguments: [] },
-    built_in.scenario(),
-    Timing { delay, hold, timeout: 10s + hold * 3 },
+  run(player(:a, pair.0), player(:b, pair.1), scenario, Timing { delay, hold, timeout })
+}
+
+// Runs a correct pair while anything may fail, and checks what has to hold even then.
+fn run_with_faults(pair: Pair, scenario: Scenario) -> Report {
+  report = always(
+    () => Tap.is_faithful() and Tap.closes_in_order(scenario),
+    () => simulate(() => run_pair(pair, scenario)),
   )
+
+  expect report.transcript.contains("VERDICT: {report.verdict.describe()}\n")
+  expect report.transcript.count("VERDICT") == 1
+
+  // The simulation may hang a process, signal it, refuse to start it or break its streams, on
+  // which a fake peer exits with 3. A correct pair fails for that, but never for breaking the
+  // protocol.
+  if report.verdict is :failed(_, fault) {
+    expect fault is :bad_exit(:signal(9 | 15) | :code(3)) | :not_started(_)
+  }
+
+  if not Sim.has_faults() { expect report.verdict == :passed }
+  report
 }
 
 test "a correct pair gets every byte, and only ever a prefix of what was sent" with scenarios {
@@ -122,7 +150,7 @@ test "a correct pair gets every byte, and only ever a prefix of what was sent" w
   b: Style = each(:plain, :windowed)
   scenario = each(BuiltIn.all)
   with_peers(() => {
-    report = always(() => Tap.is_faithful(), () => run_pair(a, b, scenario))
+    report = always(() => Tap.is_faithful(), () => run_pair((a, b), scenario.scenario()))
     expect report.verdict == :passed and Tap.is_complete()
   })
 }
@@ -143,7 +171,7 @@ test "a correct pair passes whatever its frames' sizes" (
   with_peer(
     program => tapped_peer(program, sizes),
     () => {
-      expect run_pair(a.0, b.0, scenario).verdict == :passed and Tap.is_faithful()
+      expect run_pair((a.0, b.0), scenario.scenario()).verdict == :passed and Tap.is_faithful()
     },
   )
 }
@@ -152,29 +180,15 @@ test "whatever fails, the bytes stay a prefix, and no data arrives after its fin
     with scenarios {
   scenario: BuiltIn = each(:half_close, :simultaneous_close, :data_with_fin)
   with_peers(() => {
-    report = always(
-      () => Tap.is_faithful() and Tap.closes_in_order(scenario.scenario()),
-      () => simulate(() => run_pair(:repeating, :windowed, scenario)),
-    )
-
-    expect report.transcript.contains("VERDICT: {report.verdict.describe()}\n")
-    expect report.transcript.count("VERDICT") == 1
-
-    // The simulation may hang a process, signal it, refuse to start it or break its streams, on
-    // which a fake peer exits with 3. A correct pair fails for that, but never for breaking the
-    // protocol.
-    if report.verdict is :failed(_, fault) {
-      expect fault is :bad_exit(:signal(9 | 15) | :code(3)) | :not_started(_)
-    }
-
-    if not Sim.has_faults() { expect report.verdict == :passed }
+    _ = run_with_faults((:repeating, :windowed), scenario.scenario())
   })
 }
 
 test "no order of events fails a correct pair" with scenarios {
   scenario: BuiltIn = each(:half_close, :simultaneous_close, :simultaneous_data)
   with_peers(() => {
-    expect simulate(only: [], () => run_pair(:repeating, :plain, scenario)).verdict == :passed
+    expect simulate(only: [], () => run_pair((:repeating, :plain), scenario.scenario())).verdict
+      == :passed
   })
 }
 
@@ -186,7 +200,9 @@ test "no fault lets a buggy peer pass" with scenarios {
   with_peers(() => {
     report = always(
       () => Tap.is_faithful(),
-      () => simulate(() => run_pair(:repeating, b, scenario, hold: 15m)),
+      () => simulate(
+        () => run_pair((:repeating, b), scenario.scenario(), hold: 15m, timeout: 45m + 10s)
+      ),
     )
     expect report.verdict != :passed
   })
@@ -194,23 +210,20 @@ test "no fault lets a buggy peer pass" with scenarios {
 
 test "a hasty peer that's slow to start is caught by a hold that outlasts the wait" with scenarios {
   slow_start = 1s
-  with_peer(
-    program => {
-      if program.starts_with("b") { _ = tasks.sleep(slow_start) }
-      tapped_peer(program)
-    },
-    () => {
-      expect run_pair(:repeating, :hasty, :byte_by_byte, hold: slow_start * 2).verdict
-        == :failed(:b, :final_ack_before_data(0, 40))
-    },
-  )
+  with_slow_start(:b, slow_start, () => {
+    expect run_pair(
+      (:repeating, :hasty),
+      BuiltIn.byte_by_byte.scenario(),
+      hold: slow_start * 2,
+    ).verdict == :failed(:b, :final_ack_before_data(0, 40))
+  })
 }
 
 test "a process feels the hold and the cuts" with scenarios {
   sim.set_max_delay(0ms)
   with_peers(() => {
     began = Clock.monotonic()
-    expect run_pair(:plain, :plain, :byte_by_byte, hold: 1s).verdict == :passed
+    expect run_pair((:plain, :plain), BuiltIn.byte_by_byte.scenario(), hold: 1s).verdict == :passed
 
     // a's DATA and FIN have 54 bytes, and the first waits for the delay and the hold.
     reads = Tap.reads_of(:b).map(((at, size)) => (at - began, size))
@@ -221,7 +234,7 @@ test "a process feels the hold and the cuts" with scenarios {
 test "a chunk isn't counted as delivered while the pipe to its reader is full" with scenarios {
   with_peers(() => {
     Exec.register(implementation.own_program, Script { steps: [:sleep(24h)] }, ["b-plain"])
-    report = run_pair(:plain, :plain, :unsent_data)
+    report = run_pair((:plain, :plain), BuiltIn.unsent_data.scenario())
     expect report.verdict == :timed_out
     expect report.transcript.contains("b received DATA seq=0 ")
     expect not report.transcript.contains("b received FIN")
@@ -251,14 +264,15 @@ fn with_lingering_peers(period: Duration, last_wait: Duration, scene: fn()) {
 
 test "sides that keep repeating a frame still see their inputs end" with scenarios {
   with_lingering_peers(50ms, 0s, () => {
-    expect run_pair(:plain, :plain, :empty_close, delay: 100ms).verdict == :passed
+    expect run_pair((:plain, :plain), BuiltIn.empty_close.scenario(), delay: 100ms).verdict
+      == :passed
   })
 }
 
 // The run has time for one such wait, but not for one after the other.
 test "neither side's input stays open until the other exits" with scenarios {
   with_lingering_peers(24h, 6s, () => {
-    expect run_pair(:plain, :plain, :empty_close).verdict == :passed
+    expect run_pair((:plain, :plain), BuiltIn.empty_close.scenario()).verdict == :passed
   })
 }
 
@@ -272,7 +286,7 @@ test "a lingering pair passes whatever the delay, and however often it repeats i
   delay: DelayMs,
 ) with scenarios {
   with_lingering_peers(1ms * period, 6s, () => {
-    expect run_pair(:plain, :plain, scenario, delay: 1ms * delay).verdict == :passed
+    expect run_pair((:plain, :plain), scenario.scenario(), delay: 1ms * delay).verdict == :passed
   })
 }
 
@@ -299,7 +313,7 @@ test "frames that can't be delivered are read ten times a second, and none is mi
       code
     },
     () => {
-      report = run_pair(:plain, :plain, :half_close)
+      report = run_pair((:plain, :plain), BuiltIn.half_close.scenario())
       times =
         report.transcript.lines().filter(it => it.contains("too late")).map(it => Text(it[..8]))
       expect report.verdict == :passed and times.size == count
@@ -310,7 +324,7 @@ test "frames that can't be delivered are read ten times a second, and none is mi
 
 test "a sender isn't read to its end while its first DATA is held" with scenarios {
   with_peers(() => {
-    lines = run_pair(:plain, :plain, :unsent_data).transcript.lines()
+    lines = run_pair((:plain, :plain), BuiltIn.unsent_data.scenario()).transcript.lines()
     expect lines.find_where(it => it.contains("b received DATA")) is some(released)
       and lines.find_where(it => it.contains("a sent FIN")) is some(closed)
       and released < closed
@@ -318,27 +332,13 @@ test "a sender isn't read to its end while its first DATA is held" with scenario
 }
 
 test "a reader that lets its pipe fill still gets every byte" with scenarios {
-  with_peer(
-    program => {
-      if program.starts_with("b") { _ = tasks.sleep(1s) }
-      tapped_peer(program)
-    },
-    () => {
-      report = always(() => Tap.is_faithful(), () => run_pair(:plain, :plain, :unsent_data))
-      expect report.verdict == :passed and Tap.is_complete()
-    },
-  )
-}
-
-// Runs the probe on one side, and a peer of this style on the other.
-fn run_with_probe(side: Side, style: Style, built_in: BuiltIn) -> Report {
-  scenario = built_in.scenario()
-  peer = Implementation { name: "peer", program: "{side.peer().name}-{style.name}", arguments: [] }
-  timing = Timing { delay: 2ms, hold: 300ms, timeout: 10s }
-  match side {
-    :a => run(implementation.probe, peer, scenario, timing)
-    :b => run(peer, implementation.probe, scenario, timing)
-  }
+  with_slow_start(:b, 1s, () => {
+    report = always(
+      () => Tap.is_faithful(),
+      () => run_pair((:plain, :plain), BuiltIn.unsent_data.scenario()),
+    )
+    expect report.verdict == :passed and Tap.is_complete()
+  })
 }
 
 test "a correct peer passes against the probe whatever its frames' size" (
@@ -352,62 +352,41 @@ test "a correct peer passes against the probe whatever its frames' size" (
   with_peer(
     program => tapped_peer(program, [size; 2]),
     () => {
-      expect run_with_probe(side, style, scenario).verdict == :passed
+      expect run_pair(pair_with(side, none, style), scenario.scenario()).verdict == :passed
     },
   )
 }
 
 test "a peer that lingers and repeats itself passes against the probe" with scenarios {
-  with_peer(
-    program => lingering_peer(program, 50ms, 6s),
-    () => {
-      expect run_with_probe(each(Side.all), :plain, each(BuiltIn.all)).verdict == :passed
-    },
-  )
+  with_lingering_peers(50ms, 6s, () => {
+    pair = pair_with(each(Side.all), none, :plain)
+    expect run_pair(pair, each(BuiltIn.all).scenario()).verdict == :passed
+  })
 }
 
 test "whatever fails, the probe isn't blamed for a frame" with scenarios {
   (side, scenario): (Side, BuiltIn) = each((:a, :simultaneous_data), (:b, :half_close))
-  with_peer(
-    program => tapped_peer(program),
-    () => {
-      report = simulate(() => run_with_probe(side, :repeating, scenario))
+  with_peers(() => {
+    report = simulate(() => run_pair(pair_with(side, none, :repeating), scenario.scenario()))
 
-      // If the simulation breaks its streams, the probe exits with 1, and a fake peer with 3.
-      if report.verdict is :failed(blamed, fault) {
-        expect fault is :bad_exit(:signal(9 | 15)) | :not_started(_)
-          or fault == :bad_exit(:code(if blamed == side { 1 } else { 3 }))
-      }
+    // If the simulation breaks its streams, the probe exits with 1, and a fake peer with 3.
+    if report.verdict is :failed(blamed, fault) {
+      expect fault is :bad_exit(:signal(9 | 15)) | :not_started(_)
+        or fault == :bad_exit(:code(if blamed == side { 1 } else { 3 }))
+    }
 
-      if not Sim.has_faults() { expect report.verdict == :passed }
-    },
-  )
+    if not Sim.has_faults() { expect report.verdict == :passed }
+  })
 }
 
 test "no order of events fails a correct peer of the probe" with scenarios {
   (side, scenario): (Side, BuiltIn) = each((:a, :half_close), (:b, :simultaneous_data))
-  with_peer(
-    program => tapped_peer(program),
-    () => {
-      expect simulate(only: [], () => run_with_probe(side, :repeating, scenario)).verdict == :passed
-    },
-  )
-}
-
-fn scenario_from(lines: Str) -> Scenario {
-  var known = List<Scenario>()
-  scenario_file.add_scenarios(edit known, "scenario mine\n{lines}", 300ms)
-  known[0]
-}
-
-// None is the probe.
-fn player(side: Side, style: Style?) -> Implementation {
-  name = (style else return implementation.probe).name
-  Implementation { name: "peer", program: "{side.name}-{name}", arguments: [] }
-}
-
-fn run_written(a: Style?, b: Style?, scenario: Scenario) -> Report {
-  run(player(:a, a), player(:b, b), scenario, Timing { delay: 2ms, hold: 300ms, timeout: 10s })
+  with_peers(() => {
+    expect simulate(
+      only: [],
+      () => run_pair(pair_with(side, none, :repeating), scenario.scenario()),
+    ).verdict == :passed
+  })
 }
 
 test "a process feels its peer's holds and splits, and not its own" with scenarios {
@@ -421,7 +400,7 @@ test "a process feels its peer's holds and splits, and not its own" with scenari
     """)
   with_peers(() => {
     began = Clock.monotonic()
-    expect run_written(:plain, :plain, scenario).verdict == :passed
+    expect run_pair((:plain, :plain), scenario).verdict == :passed
     reads = Side.all.map(side => Tap.reads_of(side).map(((at, size)) => (at - began, size)))
     expect reads[1][..3] == [(20_002ms, 8), (20_302ms, 15), (50_302ms, 1)]
     expect reads[0] == [(20_304ms, 7), (50_304ms, 7), (50_305ms, 7)]
@@ -464,19 +443,16 @@ test "a correct pair passes any scenario that a file can describe" (
   }
 
   scenario = scenario_from(lines)
-  with_peer(
-    program => tapped_peer(program),
-    () => {
-      report = run_written(a.style, b.style, scenario)
-      expect report.verdict == :passed
-      expect a.style is none or b.style is none or Tap.is_faithful()
-      if scenario.crossing_line is some(line) {
-        is_unused = report.unused_lines.has(line)
-        expect not is_unused or a.style == :windowed or b.style == :windowed
-        expect a.style is none or b.style is none or is_unused != Tap.did_fins_cross()
-      }
-    },
-  )
+  with_peers(() => {
+    report = run_pair((a.style, b.style), scenario)
+    expect report.verdict == :passed
+    expect a.style is none or b.style is none or Tap.is_faithful()
+    if scenario.crossing_line is some(line) {
+      is_unused = report.unused_lines.has(line)
+      expect not is_unused or a.style == :windowed or b.style == :windowed
+      expect a.style is none or b.style is none or is_unused != Tap.did_fins_cross()
+    }
+  })
 }
 
 test "whatever fails, holds and splits keep the bytes a prefix, and the close in order"
@@ -490,19 +466,7 @@ test "whatever fails, holds and splits keep the bytes a prefix, and the close in
     b hold DATA 1
     b split FIN_ACK 1 after 6
     """)
-  with_peers(() => {
-    report = always(
-      () => Tap.is_faithful() and Tap.closes_in_order(scenario),
-      () => simulate(() => run_written(:repeating, :windowed, scenario)),
-    )
-
-    expect report.transcript.count("VERDICT") == 1
-    if report.verdict is :failed(_, fault) {
-      expect fault is :bad_exit(:signal(9 | 15) | :code(3)) | :not_started(_)
-    }
-
-    if not Sim.has_faults() { expect report.verdict == :passed }
-  })
+  with_peers(() => { _ = run_with_faults((:repeating, :windowed), scenario) })
 }
 
 // The relay is leaving this side unread when it exits, since its frames can't be delivered.
@@ -521,7 +485,7 @@ test "a frame that's written just before the last exit still uses its line" with
       code
     },
     () => {
-      report = run_written(:plain, :plain, scenario)
+      report = run_pair((:plain, :plain), scenario)
       expect report.verdict == :passed and report.unused_lines == [3]
     },
   )
@@ -541,7 +505,7 @@ test "a FIN is kept for a side that's slow to start, and the data ahead of it is
   slow = each(Side.all)
   scenario = scenario_from("a sends 10\nb sends 10\nfins cross")
   with_slow_start(slow, 9s, () => {
-    report = run_written(:plain, :plain, scenario)
+    report = run_pair((:plain, :plain), scenario)
     expect report.verdict == :passed and report.unused_lines == []
     lines = report.transcript.lines()
     expect lines.has("     2.0  {slow.name} received DATA seq=0 len=10 00010203040506070809")
@@ -554,7 +518,7 @@ test "a FIN that's to cross still has its delay, holds and splits" with scenario
   scenario = scenario_from("fins cross\na hold FIN 1 for 5s\nb split FIN 1 after 3 for 20s")
   with_slow_start(:a, 1s, () => {
     began = Clock.monotonic()
-    expect run_written(:plain, :plain, scenario).verdict == :passed
+    expect run_pair((:plain, :plain), scenario).verdict == :passed
     reads = Side.all.map(side => Tap.reads_of(side).map(((at, size)) => (at - began, size)))
     expect reads[0][..2] == [(1s, 3), (21s, 4)] and reads[1][0] == (6002ms, 7)
   })
@@ -568,9 +532,8 @@ test "a side that waits for an ACK before it closes passes, with 'fins cross' un
   hold = each(0s, 300ms, 1h)
   scenario =
     scenario_from("{waiter.name} sends 5000\nfins cross\n{waiter.peer().name} sends {length}")
-  players = Side.all.map(side => player(side, if side == waiter { :windowed } else { other }))
   with_slow_start(waiter, 2s, () => {
-    report = run(players[0], players[1], scenario, Timing { delay: 2ms, hold, timeout: 3s })
+    report = run_pair(pair_with(waiter, :windowed, other), scenario, hold: hold, timeout: 3s)
     expect report.verdict == :passed and report.unused_lines == [3]
     expect report.transcript.count("{waiter.peer().name}'s FIN is let go without crossing") == 1
   })
@@ -612,14 +575,13 @@ test "whatever DATA a side writes, it passes, and FINs cross unless it waits for
   sim.set_max_delay(0ms)  // A side that woke late would have paused for too long.
   hold = if is_held and not sizes.is_empty() { "{side.name} hold DATA 1 for 5s" } else { "" }
   scenario = scenario_from("fins cross\n{side.name} sends {sizes.sum()}\n{hold}")
-  styles: List<Style?> = Side.all.map(it => if it == side { some(:plain) } else { none })
   with_peer(
     _ => {
       send_in_frames(sizes, waits_for_acks) catch _ { return 3 }
       0
     },
     () => {
-      report = run_written(styles[0], styles[1], scenario)
+      report = run_pair(pair_with(side, :plain, none), scenario)
       expect report.verdict == :passed
       expect report.unused_lines == if waits_for_acks and not sizes.is_empty() { [2] } else { [] }
     },
@@ -630,9 +592,9 @@ test "the relay's own pacing of a long stream is never taken for a wait for an A
   hold = each(0s, 300ms)
   if hold == 0s { sim.set_max_delay(0ms) }  // A read that's late would look like a pause.
   scenario = scenario_from("a sends 10\nb sends 200000\nfins cross\nb hold byte 150000 for 5s")
-  a = player(:a, each(Style.plain, none))
+  a: Style? = each(:plain, none)
   with_slow_start(each(Side.all), 2s, () => {
-    report = run(a, player(:b, :plain), scenario, Timing { delay: 2ms, hold, timeout: 10s })
+    report = run_pair((a, :plain), scenario, hold: hold)
     expect report.verdict == :passed and report.unused_lines == []
   })
 }
@@ -646,7 +608,7 @@ test "a side that never closes times out, and --hold is only added if the relay 
     Exec.register(implementation.own_program, Script { steps: [:stdout(output), :sleep(24h)] }, [
       "b-plain",
     ])
-    report = run_written(:plain, :plain, scenario_from("b sends 10\nfins cross"))
+    report = run_pair((:plain, :plain), scenario_from("b sends 10\nfins cross"))
     expect report.verdict == :timed_out
     expect report.transcript.contains("{limit.ms()}.0  VERDICT")
   })
@@ -657,19 +619,10 @@ test "whatever fails, FINs cross or are listed as unused, and the close stays in
   scenario = scenario_from("fins cross\na sends 30\nb sends 20\na split FIN 1 after 1")
   b: Style = each(:plain, :windowed)
   with_peers(() => {
-    report = always(
-      () => Tap.is_faithful() and Tap.closes_in_order(scenario),
-      () => simulate(() => run_written(:repeating, b, scenario)),
-    )
-
-    expect report.transcript.count("VERDICT") == 1
-    match report.verdict {
-      :passed => expect report.unused_lines == if Tap.did_fins_cross() { [] } else { [2] }
-      :failed(_, fault) => expect fault is :bad_exit(:signal(9 | 15) | :code(3)) | :not_started(_)
-      :timed_out => {}
+    report = run_with_faults((:repeating, b), scenario)
+    if report.verdict is :passed {
+      expect report.unused_lines == if Tap.did_fins_cross() { [] } else { [2] }
     }
-
-    if not Sim.has_faults() { expect report.verdict == :passed }
   })
 }
 
@@ -729,7 +682,8 @@ test "a side that has exited with 0 is judged by all that follows without a sile
     },
     () => {
       began = Clock.monotonic()
-      expect run_pair(:plain, :plain, :empty_close, hold: 450ms).verdict == expected
+      expect run_pair((:plain, :plain), BuiltIn.empty_close.scenario(), hold: 450ms).verdict
+        == expected
       expect time <= Clock.monotonic() - began < time + 50ms
     },
   )
@@ -771,7 +725,7 @@ test "a transcript ends with all that a side said before its fault, up to 16 KiB
       }
 
       kept = said.last_bytes(16_384).lines().map(line => "  {line}\n").join("")
-      expect run_pair(:plain, :plain, :empty_close).transcript
+      expect run_pair((:plain, :plain), BuiltIn.empty_close.scenario()).transcript
         .contains("Standard error of {talker.name}:\n{mark}{kept}\n")
     },
   )
@@ -820,7 +774,7 @@ test "a final acknowledgment that's 100 ms early fails, however much is waiting 
         (:repeating, :final_ack_before_data(0, 1))
       }
 
-      expect run_written(a, :plain, scenario).verdict == :failed(:b, fault)
+      expect run_pair((a, :plain), scenario).verdict == :failed(:b, fault)
     },
   )
 }

@@ -1,8 +1,8 @@
-import ./helpers { ack, data_frame, encode, fin, fin_ack }
+import ./helpers { ack, data_frame, encode, fin, fin_ack, scenario_from }
 import ./scenario { BuiltIn }
-import ./scenario_file
 
 fn session_of(built_in: BuiltIn) -> Session { Session.new(built_in.scenario(), 2ms, 300ms) }
+fn session_from(lines: Str) -> Session { Session.new(scenario_from(lines), 2ms, 300ms) }
 
 // Delivers all of the writer's chunks that time will release, and returns their bytes.
 fn Session.flush(edit self, writer: Side) -> List<u8> {
@@ -138,12 +138,6 @@ test "after the handshake, reading waits for the frames on their way, but not fo
   expect session.should_pause(:a) and not session.should_pause(:b)
   expect session.flush(:a) == encode(fin(0))
   expect session.should_close_input(:b) and not session.should_pause(:a)
-}
-
-fn session_from(lines: Str) -> Session {
-  var known = List<Scenario>()
-  scenario_file.add_scenarios(edit known, "scenario mine\n{lines}", 300ms)
-  Session.new(known[0], 2ms, 300ms)
 }
 
 // The verdict if side b were to write this frame next.
