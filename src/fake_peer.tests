@@ -18,6 +18,8 @@ pub type Style =
   | strict     // takes a repeated FIN for an error
   | forgetful  // forgets a FIN that overtook data
 
+pub type CorrectStyle = Style where it is :plain | :windowed | :repeating
+
 pub type FrameSize = Int where 1 <= it <= 0xffff
 
 pub const usual_frame_size = 2000

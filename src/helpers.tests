@@ -18,6 +18,9 @@ pub fn encode(frame: Frame) -> List<u8> {
   bytes + frame.payload
 }
 
+// The same for an exec.Script, which only reads and writes text.
+pub fn as_text(frame: Frame) -> Text { encode(frame).into_text() else panic("its bytes are ASCII") }
+
 // The bytes of an application's stream from one offset up to another.
 pub fn data_frame(from: Int, to: Int) -> Frame {
   payload = List.filled_by(to - from, at => u8((from + at) % 251))

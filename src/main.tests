@@ -6,8 +6,8 @@ import sim
 import server/scenarios { CommandResult, read_file, run_command, set_disk_fault, write_file }
 import ./fake_keeper
 import ./fake_peer { FrameSize, Style }
-import ./frames { Frame, Parser }
-import ./helpers { ack, data_frame, encode, fin, fin_ack }
+import ./frames { Parser }
+import ./helpers { ack, as_text, data_frame, encode, fin, fin_ack }
 import ./implementation { own_program }
 
 // Any program but the probe is this peer, unless a script is registered for its keeper.
@@ -16,9 +16,6 @@ fn with_peer(peer: concurrent fn(Str) -> u8, scene: fn()) {
 }
 
 fn with_tool(scene: fn()) { with_peer(program => fake_peer.run(program), scene) }
-
-// A Script can only read and write text.
-fn as_text(frame: Frame) -> Text { encode(frame).into_text() else panic("its bytes are ASCII") }
 
 // The verdicts in one pair's row, in the order of the scenarios.
 fn row(result: CommandResult, a: Str, b: Str) -> Text {

@@ -1,128 +1,21 @@
-// Simulated runs, watched from inside the two processes, so that nothing here trusts the relay's
-// own account of what it delivered.
+// Simulated runs.
 import exec { Script }
 import io
 import sim
 import server/scenarios
 import ./fake_keeper
-import ./fake_peer { FrameSize, Style, usual_frame_size }
-import ./frames { Frame, Parser }
-import ./helpers { ack, data_frame, encode, fin, fin_ack, scenario_from }
+import ./fake_pair {
+  Pair, await_frames, pair_with, run_pair, tapped_peer, with_peer, with_peers, with_slow_start,
+  write_frame,
+}
+import ./fake_peer { CorrectStyle, FrameSize, Style }
+import ./frames { Frame, Kind, Parser }
+import ./helpers { ack, as_text, data_frame, encode, fin, fin_ack, scenario_from }
 import ./scenario { BuiltIn }
-import ./frames { Kind }
+import ./tap { Streams, Tap }
 import ./verdict { Fault }
 
-shared port Tap = Streams {
-  note_write,
-  note_read,
-  reads_of,
-  is_faithful,
-  is_complete,
-  closes_in_order,
-  did_fins_cross,
-}
-
-// What each side has written and read, by `Int(side)`.
-type Streams {
-  written: [List<u8>; 2] = [[], []],
-  read: [List<u8>; 2] = [[], []],
-  reads: [List<(MonotonicTime, Int)>; 2] = [[], []],
-  // How many bytes it had written and read in all, at each write.
-  writes: [List<(Int, Int)>; 2] = [[], []],
-}
-
-fn Streams.note_write(edit self, side: Side, bytes: [u8]) {
-  @written[Int(side)].extend(bytes)
-  @writes[Int(side)].push((@written[Int(side)].size, @read[Int(side)].size))
-}
-
-fn Streams.note_read(edit self, side: Side, bytes: [u8], at: MonotonicTime) {
-  @read[Int(side)].extend(bytes)
-  @reads[Int(side)].push((at, bytes.size))
-}
-
-// The time and the size of each read.
-fn Streams.reads_of(self, side: Side) -> List<(MonotonicTime, Int)> { @reads[Int(side)] }
-
-fn Streams.is_faithful(self) -> Bool {
-  @written[0].starts_with(@read[1]) and @written[1].starts_with(@read[0])
-}
-
-fn Streams.is_complete(self) -> Bool { @written[0] == @read[1] and @written[1] == @read[0] }
-
-// Whether each side that has read a final acknowledgment has had its data read by its peer.
-fn Streams.closes_in_order(self, scenario: Scenario) -> Bool {
-  Side.all.all(side => {
-    var own = Parser.new(), peers = Parser.new()
-    is_acknowledged = own.feed(@read[Int(side)]).any(frame => frame.kind is :fin_ack)
-    var arrived = 0
-    for frame in peers.feed(@read[Int(side.peer())]) {
-      if frame.kind is :payload and frame.sequence == arrived { arrived += frame.payload.size }
-    }
-
-    not is_acknowledged or arrived == scenario.bytes_from(side)
-  })
-}
-
-// Whether each side wrote its first FIN before it read any byte of its peer's.
-fn Streams.did_fins_cross(self) -> Bool {
-  Side.all.all(side => {
-    own = first_fin_at(@written[Int(side)])
-    @writes[Int(side)].first_where(((written, _)) => written > own) is some((_, read))
-      and read <= first_fin_at(@written[Int(side.peer())])
-  })
-}
-
-fn first_fin_at(stream: [u8]) -> Int {
-  var parser = Parser.new()
-  frames = parser.feed(stream)
-  at = frames.find_where(frame => frame.kind is :fin) else panic("both sides have closed")
-  frames[..at].sum(frame => encode(frame).size)
-}
-
-with Tap = Streams {}
-
-// A peer's program is named for its side and its style, as in "a-plain".
-fn tapped_peer(program: Str, frame_sizes: [FrameSize; 2] = [usual_frame_size; 2]) -> u8 {
-  side = Side.from_name(program[..1]) else panic("the name begins with a side")
-  style = Style.from_name(program[2..]) else panic("the name ends with a style")
-  fake_peer.run_tapped(
-    style,
-    frame_sizes[Int(side)],
-    bytes => Tap.note_write(side, bytes),
-    bytes => Tap.note_read(side, bytes, Clock.monotonic()),
-  )
-}
-
-// Any program but the probe is this peer.
-fn with_peer(peer: concurrent fn(Str) -> u8, scene: fn()) {
-  scenarios.run(() => 0, autostart: false, other_programs: _ => fake_keeper.run(peer), scene)
-}
-
-fn with_peers(scene: fn()) { with_peer(program => tapped_peer(program), scene) }
-
-// The styles of sides a and b, where none is the probe.
-type Pair = (Style?, Style?)
-
-// The pair that has this player on this side.
-fn pair_with(side: Side, own: Style?, other: Style?) -> Pair {
-  if side is :a { (own, other) } else { (other, own) }
-}
-
-fn player(side: Side, style: Style?) -> Implementation {
-  name = (style else return implementation.probe).name
-  Implementation { name: "peer", program: "{side.name}-{name}", arguments: [] }
-}
-
-fn run_pair(
-  pair: Pair,
-  scenario: Scenario,
-  delay: Duration = 2ms,
-  hold: Duration = 300ms,
-  timeout: Duration = 10s,
-) -> Report {
-  run(player(:a, pair.0), player(:b, pair.1), scenario, Timing { delay, hold, timeout })
-}
+with Tap = Streams.new()
 
 // Runs a correct pair while anything may fail, and checks what has to hold even then.
 fn run_with_faults(pair: Pair, scenario: Scenario) -> Report {
@@ -155,7 +48,6 @@ test "a correct pair gets every byte, and only ever a prefix of what was sent" w
   })
 }
 
-type CorrectStyle = Style where it is :plain | :windowed | :repeating
 type FrameCount = Int where 1 <= it <= 60
 
 // src/protocol.stet could be too strict, and the referee would still be proved to agree with it.
@@ -491,14 +383,6 @@ test "a frame that's written just before the last exit still uses its line" with
   )
 }
 
-// Both sides are correct peers or the probe, and this one sleeps before it does anything.
-fn with_slow_start(slow: Side, time: Duration, scene: fn()) {
-  with_peer(program => {
-    if program.starts_with(slow.name) { _ = tasks.sleep(time) }
-    tapped_peer(program)
-  }, scene)
-}
-
 test "a FIN is kept for a side that's slow to start, and the data ahead of it isn't"
     with scenarios {
   sim.set_max_delay(0ms)
@@ -537,15 +421,6 @@ test "a side that waits for an ACK before it closes passes, with 'fins cross' un
     expect report.verdict == :passed and report.unused_lines == [3]
     expect report.transcript.count("{waiter.peer().name}'s FIN is let go without crossing") == 1
   })
-}
-
-fn write_frame(frame: Frame) { io.write_stdout(encode(frame)) }
-
-// Reads until `count` frames of this kind have come in all.
-fn await_frames(edit parser: Parser, edit got: List<Frame>, kind: Kind, count: Int) {
-  while got.count(it => it.kind == kind) < count {
-    got.append(parser.feed(io.read_stdin_chunk() else fail NoAnswer {}))
-  }
 }
 
 // A correct side that's slow to start, expects no data and writes DATA frames of these sizes. It
@@ -602,8 +477,7 @@ test "the relay's own pacing of a long stream is never taken for a wait for an A
 test "a side that never closes times out, and --hold is only added if the relay gave up on it"
     with scenarios {
   sim.set_max_delay(0ms)  // The transcript has exact times.
-  first_byte = "\u{1}\0\0\0\0\0\u{1}\0"
-  (output, limit) = each(("", 10s), (first_byte, 10.3s))
+  (output, limit): (Text, Duration) = each(("", 10s), (as_text(data_frame(0, 1)), 10.3s))
   with_peers(() => {
     Exec.register(implementation.own_program, Script { steps: [:stdout(output), :sleep(24h)] }, [
       "b-plain",
