@@ -34,21 +34,29 @@ const catch_up_backlog = 256 << 10
 
 type Runner {
   session: Session,
-  // The sides that could be started.
-  processes: Map<Side, SideProcess> = Map(),
-  inputs: Map<Side, net.Conn> = Map(),
   began: MonotonicTime,
   hold: Delay,
-  // The sides whose input had no room for the chunk that's due.
-  blocked: Set<Side> = Set(),
-  // When each side's output may next be read, by `Int(side)`.
-  read_from: [Duration; 2] = [0s, 0s],
-  // When each side's time to catch up ends, once that has begun.
-  catching_up: Map<Side, Duration> = Map(),
-  // The sides that have exited with 0 and have yet to be judged for it, and since when each one's
-  // output has been silent.
-  leaving: Map<Side, Duration> = Map(),
+  a: SideState = SideState {},
+  b: SideState = SideState {},
 }
+
+// All that the runner keeps about one side. Times are measured from the start of the run.
+type SideState {
+  // It's none if the side couldn't be started.
+  process: SideProcess? = none,
+  // The pipe to its standard input, until that's closed.
+  input: net.Conn? = none,
+  // Whether that pipe had no room for the chunk that's due.
+  is_blocked: Bool = false,
+  // When its output may next be read.
+  read_from: Duration = 0s,
+  // When its time to catch up ends, once that has begun.
+  catch_up_ends: Duration? = none,
+  // If it has exited with 0 and has yet to be judged for it, since when its output has been silent.
+  silent_from: Duration? = none,
+}
+
+fn SideState.is_leaving(self) -> Bool { @silent_from is not none }
 
 pub fn run(a: Implementation, b: Implementation, scenario: Scenario, timing: Timing) -> Report {
   claim Runner.relay(_, scenario.time_limit(timing.timeout)) returned result.verdict
@@ -84,7 +92,9 @@ pub fn run(a: Implementation, b: Implementation, scenario: Scenario, timing: Tim
     reached
   }
 
-  for _, edit process in runner.processes { process.stop() }
+  for side in Side.all {
+    if edit runner.state(side).process is some(process) { process.stop() }
+  }
 
   heading = """
     Scenario: {scenario.name}, with --delay {timing.delay} --hold {timing.hold} --timeout {timing.timeout}
@@ -107,6 +117,13 @@ fn lines_to_paste(scenario: Scenario) -> Text {
 
 fn Runner.now(self) -> Duration { Clock.monotonic() - @began }
 
+fn Runner.state(self, side: Side) -> edit SideState {
+  match side {
+    :a => @a
+    :b => @b
+  }
+}
+
 // A side that can't be started is blamed at once, ahead of anything that its peer does.
 fn Runner.start(edit self, side: Side, words: [Text], timeout: Duration) {
   (read_end, write_end) = match Exec.pipe() {
@@ -114,13 +131,13 @@ fn Runner.start(edit self, side: Side, words: [Text], timeout: Duration) {
     :failed(cause) => return @note_ending(side, keeper.ending_of(:failed(cause)))
   }
 
-  @inputs[side] = write_end
+  @state(side).input = write_end
   var process = SideProcess.start(words, read_end) catch ending {
     return @note_ending(side, ending)
   }
 
   has_started = process.await_start(timeout - @now())
-  @processes[side] = process
+  @state(side).process = process
   if not has_started { @read(side, :report) }
 }
 
@@ -159,9 +176,10 @@ fn Runner.wait(self, now: Duration, timeout: Duration) -> List<(Side, Source)> {
   proved require every side: Side { not @session.should_close_input(side) }
 
   var watched = List<(Side, Source)>(), streams = List<net.ConnId>()
-  for side, process in @processes {
+  for side in Side.all {
+    process = @state(side).process else continue
     has_leeway = now < @caught_up_at(side) and @session.backlog(side) < catch_up_backlog
-    is_paused = @session.should_pause(side) and not has_leeway or now < @read_from[Int(side)]
+    is_paused = @session.should_pause(side) and not has_leeway or now < @state(side).read_from
     for source in Source.all {
       if source is :output and is_paused { continue }
       streams.push(process.stream(source) else continue)
@@ -200,21 +218,21 @@ fn Runner.catch_up(edit self, side: Side, now: Duration) -> Bool {
   claim if result { Runner.read_output(_, side, whole_pipe) called }
 
   // A flood would be read without end if that went on while the chunk can't go.
-  if now < @caught_up_at(side) or @blocked.has(side) and not @has_room(side) { return false }
+  if now < @caught_up_at(side) or @state(side).is_blocked and not @has_room(side) { return false }
   @read_output(side, whole_pipe)
-  if @session.should_pause(side) and not @catching_up.has(side) {
+  if @session.should_pause(side) and @state(side).catch_up_ends is none {
     // More may be stuck in a filter, behind the pipe that was full.
-    @catching_up[side] = now + catch_up_time
+    @state(side).catch_up_ends = now + catch_up_time
     return false
   }
 
   @session.verdict() is none
 }
 
-fn Runner.caught_up_at(self, side: Side) -> Duration { @catching_up.get(side) else 0s }
+fn Runner.caught_up_at(self, side: Side) -> Duration { @state(side).catch_up_ends else 0s }
 
 fn Runner.has_room(self, side: Side) -> Bool {
-  input = @inputs.get(side) else return false
+  input = @state(side).input else return false
   tasks.limit_waits(retry_pause, () => Net.wait_for_any([], [input.id()])) is :ready(_)
 }
 
@@ -231,7 +249,7 @@ fn Runner.feed(edit self, side: Side, now: Duration) {
   // What the session counts as handed over is just what the process's input took.
   claim Net.write_some.calls.size <= 1
   claim before Net.write_some(pipe, _) {
-    (old @inputs).get(side) is some(own) and identical(pipe, own)
+    (old self).state(side).input is some(own) and identical(pipe, own)
   }
 
   claim every Net.write_some(_, bytes) returned answer {
@@ -243,11 +261,11 @@ fn Runner.feed(edit self, side: Side, now: Duration) {
   claim @session.handed(side.peer()) == (old @session).handed(side.peer())
   claim @session.has_same_written(old @session) and @session.verdict() == (old @session).verdict()
 
+  @state(side).is_blocked = false
   chunk = @session.due_chunk(side.peer(), now)
-  @blocked.swap_remove(side)
-  if not chunk.is_empty() and @inputs.get(side) is some(input) {
+  if not chunk.is_empty() and @state(side).input is some(input) {
     match Net.write_some(input, chunk) {
-      :sent(0) => @blocked.add(side)
+      :sent(0) => @state(side).is_blocked = true
       :sent(size) => @session.deliver(side.peer(), size, now)
       :closed => @session.note_input_closed(side, now)
       :secured => panic("a pipe has no TLS")
@@ -261,7 +279,7 @@ fn Runner.close_if_due(edit self, side: Side) {
   claim @session.should_close_input(side.peer()) == (old @session).should_close_input(side.peer())
 
   if not @session.should_close_input(side) { return }
-  _ = @inputs.swap_remove(side)  // Dropping it closes it.
+  @state(side).input = none  // Dropping it closes it.
   @session.note_input_closed(side, @now())
 }
 
@@ -269,10 +287,14 @@ fn Runner.next_wake(self, now: Duration, timeout: Duration) -> Duration {
   // The relay never sleeps past the timeout, the end of a pause, a chunk that a side could take,
   // the time to let a FIN go, or the end of a silence.
   claim result <= timeout
-  claim every at in @read_from { at <= now or result <= at }
+  claim every side: Side {
+    @state(side).read_from <= now or result <= @state(side).read_from
+  }
+
   claim every side: Side {
     if @session.next_due(side.peer()) is some(due) {
-      result <= max(if @blocked.has(side) { now + retry_pause } else { due }, @caught_up_at(side))
+      result
+        <= max(if @state(side).is_blocked { now + retry_pause } else { due }, @caught_up_at(side))
     }
   }
 
@@ -285,15 +307,12 @@ fn Runner.next_wake(self, now: Duration, timeout: Duration) -> Duration {
   }
 
   var wake = timeout
-  for at in @read_from {
-    if at > now { wake = min(wake, at) }
-  }
-
   for side in Side.all {
+    if @state(side).read_from > now { wake = min(wake, @state(side).read_from) }
     if @session.give_up_at(side) is some(due) { wake = min(wake, due) }
     if @silence_ends(side) is some(due) { wake = min(wake, due) }
     due = @session.next_due(side.peer()) else continue
-    next_try = if @blocked.has(side) { now + retry_pause } else { due }
+    next_try = if @state(side).is_blocked { now + retry_pause } else { due }
     wake = min(wake, max(next_try, @caught_up_at(side)))
   }
 
@@ -303,7 +322,7 @@ fn Runner.next_wake(self, now: Duration, timeout: Duration) -> Duration {
 fn Runner.read(edit self, side: Side, source: Source) {
   if source is :output { return @read_output(side, usual_read) }
   if source is :error { @read_error(side, usual_read) }
-  edit process = @processes.get(side) else return
+  edit process = @state(side).process else return
   ending = process.read_ending() else return
 
   @read_output(side, whole_pipe)  // The pipe may still hold the last that it wrote.
@@ -327,23 +346,24 @@ fn Runner.read_output(edit self, side: Side, max_bytes: Size) {
     blamed == side
   }
 
-  edit process = @processes.get(side) else return
+  edit process = @state(side).process else return
   bytes = process.read(:output, max_bytes)
   if bytes.is_empty() { return }
   @session.receive(side, bytes, @now())
-  if @leaving.has(side) { @leaving[side] = @now() }
-  if not @session.takes_input(side.peer()) { @read_from[Int(side)] = @now() + discard_pause }
+  if @state(side).is_leaving() { @state(side).silent_from = @now() }
+  if not @session.takes_input(side.peer()) { @state(side).read_from = @now() + discard_pause }
 }
 
 fn Runner.read_error(edit self, side: Side, max_bytes: Size) {
-  edit process = @processes.get(side) else return
+  edit process = @state(side).process else return
   bytes = process.read(:error, max_bytes)
   if not bytes.is_empty() { @session.receive_error_output(side, bytes) }
 }
 
 fn Runner.note_ending(edit self, side: Side, ending: Ending) {
   // A clean exit is left to `settle_exit`, and any other ending ends the run.
-  claim @leaving.has(side) == ((old @leaving).has(side) or ending is :exited(:code(0)))
+  claim @state(side).is_leaving()
+    == ((old self).state(side).is_leaving() or ending is :exited(:code(0)))
   claim Session.judge_exit(_, _, :code(0), _) never called
   claim ending is :exited(:code(0)) or @session.verdict() is not none
   claim @session.has_same_written(old @session) and @session.has_same_handed(old @session)
@@ -357,7 +377,11 @@ fn Runner.note_ending(edit self, side: Side, ending: Ending) {
   match ending {
     :exited(exit) => {
       @session.note_exit(side, exit, now)
-      if exit is :code(0) { @leaving[side] = now } else { @session.judge_exit(side, exit, now) }
+      if exit is :code(0) {
+        @state(side).silent_from = now
+      } else {
+        @session.judge_exit(side, exit, now)
+      }
     }
     :not_started(reason) => @session.blame(side, :not_started(reason), now)
     :used_terminal => @session.blame(side, :used_terminal, now)
@@ -366,27 +390,28 @@ fn Runner.note_ending(edit self, side: Side, ending: Ending) {
 
 // Judges a side that has exited with 0, unless what it wrote may still be coming through a filter.
 fn Runner.settle_exit(edit self, side: Side) {
-  claim before Session.judge_exit(_, judged, _, _) { judged == side and (old @leaving).has(side) }
+  claim before Session.judge_exit(_, judged, _, _) {
+    judged == side and (old self).state(side).is_leaving()
+  }
 
-  if not @leaving.has(side) { return }
+  if not @state(side).is_leaving() { return }
   now = @now()
 
   // Output that was left unread isn't silence.
   if @silence_ends(side) is some(due) and due <= now { @read_output(side, usual_read) }
   has_gone_silent = @silence_ends(side) is some(due) and due <= now
-  edit process = @processes.get(side) else panic("a side that has exited was started")
-  if @session.owes_output(side) and process.stream(:output) is not none and not has_gone_silent {
-    return
-  }
+  owes_output = @session.owes_output(side)
+  edit process = @state(side).process else panic("a side that has exited was started")
+  if owes_output and process.stream(:output) is not none and not has_gone_silent { return }
 
-  _ = @leaving.swap_remove(side)
   process.kill()
+  @state(side).silent_from = none
   @session.judge_exit(side, :code(0), @now())
 }
 
 // When to stop waiting for the output of a side that has exited, if no more comes. It's none while
 // that side is held up.
 fn Runner.silence_ends(self, side: Side) -> Duration? {
-  silent_from = try @leaving.get(side)
-  if @session.should_pause(side) { none } else { max(silent_from + @hold, @read_from[Int(side)]) }
+  silent_from = try @state(side).silent_from
+  if @session.should_pause(side) { none } else { max(silent_from + @hold, @state(side).read_from) }
 }
