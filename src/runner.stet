@@ -1,4 +1,6 @@
 // Runs a pair of implementations as processes, and carries bytes between them through a session.
+part catching_up
+
 import exec
 import logging
 import net
@@ -26,11 +28,6 @@ const retry_pause = 1ms
 // How long to leave a side's output unread after bytes that can't be delivered. No waiting frames
 // hold such a side up, and one that spins would take the core that all the runs share.
 const discard_pause = 100ms
-
-// How long a side that's held up is read on before its final acknowledgment falls due, and up to
-// what backlog. That has room for a filter's buffer, and for a full pipe on each side of it.
-const catch_up_time = 100ms
-const catch_up_backlog = 256 << 10
 
 type Runner {
   session: Session,
@@ -178,8 +175,7 @@ fn Runner.wait(self, now: Duration, timeout: Duration) -> List<(Side, Source)> {
   var watched = List<(Side, Source)>(), streams = List<net.ConnId>()
   for side in Side.all {
     process = @state(side).process else continue
-    has_leeway = now < @caught_up_at(side) and @session.backlog(side) < catch_up_backlog
-    is_paused = @session.should_pause(side) and not has_leeway or now < @state(side).read_from
+    is_paused = @is_held_up(side, now) or now < @state(side).read_from
     for source in Source.all {
       if source is :output and is_paused { continue }
       streams.push(process.stream(source) else continue)
@@ -193,47 +189,6 @@ fn Runner.wait(self, now: Duration, timeout: Duration) -> List<(Side, Source)> {
     tasks.limit_waits(time_left, () => Net.wait_for_any(streams, [])) else return watched
 
   found.map(at => watched[at])
-}
-
-// A frame is judged when it's read. So all that a side has written is read before it's handed the
-// chunk that makes its final acknowledgment due, or an early one would look timely.
-fn Runner.serve(edit self, side: Side) {
-  claim before Runner.feed(_, fed, at) {
-    fed == side
-      and (Runner.catch_up(_, side, _) returned true
-        or not (old @session).is_last_chunk_due(side.peer(), at))
-  }
-
-  if @session.verdict() is not none { return }
-  now = @now()
-  if not @session.is_last_chunk_due(side.peer(), now) {
-    @feed(side, now)
-  } else if @catch_up(side, now) {
-    @feed(side, @now())
-  }
-}
-
-// Reads what the side has written, even if it's held up. Returns whether it may now be fed.
-fn Runner.catch_up(edit self, side: Side, now: Duration) -> Bool {
-  claim if result { Runner.read_output(_, side, whole_pipe) called }
-
-  // A flood would be read without end if that went on while the chunk can't go.
-  if now < @caught_up_at(side) or @state(side).is_blocked and not @has_room(side) { return false }
-  @read_output(side, whole_pipe)
-  if @session.should_pause(side) and @state(side).catch_up_ends is none {
-    // More may be stuck in a filter, behind the pipe that was full.
-    @state(side).catch_up_ends = now + catch_up_time
-    return false
-  }
-
-  @session.verdict() is none
-}
-
-fn Runner.caught_up_at(self, side: Side) -> Duration { @state(side).catch_up_ends else 0s }
-
-fn Runner.has_room(self, side: Side) -> Bool {
-  input = @state(side).input else return false
-  tasks.limit_waits(retry_pause, () => Net.wait_for_any([], [input.id()])) is :ready(_)
 }
 
 // Hands a side the chunk that's due to it, or as much of that as its input has room for.
@@ -311,9 +266,7 @@ fn Runner.next_wake(self, now: Duration, timeout: Duration) -> Duration {
     if @state(side).read_from > now { wake = min(wake, @state(side).read_from) }
     if @session.give_up_at(side) is some(due) { wake = min(wake, due) }
     if @silence_ends(side) is some(due) { wake = min(wake, due) }
-    due = @session.next_due(side.peer()) else continue
-    next_try = if @state(side).is_blocked { now + retry_pause } else { due }
-    wake = min(wake, max(next_try, @caught_up_at(side)))
+    if @next_serving(side, now) is some(due) { wake = min(wake, due) }
   }
 
   wake
