@@ -47,7 +47,7 @@ fn Runner.catch_up(edit self, side: Side, now: Duration) -> Bool {
 
   // A flood would be read without end if that went on while the chunk can't go.
   if now < @caught_up_at(side) or @state(side).is_blocked and not @has_room(side) { return false }
-  @read_output(side, whole_pipe)
+  _ = @read_output(side, whole_pipe)
   if @session.should_pause(side) and @state(side).catch_up_ends is none {
     @state(side).catch_up_ends = now + catch_up_time
     return false

@@ -135,7 +135,7 @@ fn Runner.start(edit self, side: Side, words: [Text], timeout: Duration) {
 
   has_started = process.await_start(timeout - @now())
   @state(side).process = process
-  if not has_started { @read(side, :report) }
+  if not has_started { @read_ending(side) }
 }
 
 fn Runner.relay(edit self, timeout: Duration) -> Verdict {
@@ -273,17 +273,29 @@ fn Runner.next_wake(self, now: Duration, timeout: Duration) -> Duration {
 }
 
 fn Runner.read(edit self, side: Side, source: Source) {
-  if source is :output { return @read_output(side, usual_read) }
-  if source is :error { @read_error(side, usual_read) }
+  match source {
+    :output => _ = @read_output(side, usual_read)
+    :report => @read_ending(side)
+    :error => {
+      @read_error(side, usual_read)
+
+      // A keeper that's killed leaves no report, and the end of this stream is the sign of that.
+      @read_ending(side)
+    }
+  }
+}
+
+fn Runner.read_ending(edit self, side: Side) {
   edit process = @state(side).process else return
   ending = process.read_ending() else return
 
-  @read_output(side, whole_pipe)  // The pipe may still hold the last that it wrote.
+  _ = @read_output(side, whole_pipe)  // The pipe may still hold the last that it wrote.
   @note_ending(side, ending)
   @settle_exit(side)
 }
 
-fn Runner.read_output(edit self, side: Side, max_bytes: Size) {
+// Returns whether there was any.
+fn Runner.read_output(edit self, side: Side, max_bytes: Size) -> Bool {
   // What the session counts as written is just what was read from the process's standard output.
   claim SideProcess.read.calls.size <= 1
   claim every SideProcess.read(_, source, _) returned bytes {
@@ -299,12 +311,13 @@ fn Runner.read_output(edit self, side: Side, max_bytes: Size) {
     blamed == side
   }
 
-  edit process = @state(side).process else return
+  edit process = @state(side).process else return false
   bytes = process.read(:output, max_bytes)
-  if bytes.is_empty() { return }
+  if bytes.is_empty() { return false }
   @session.receive(side, bytes, @now())
   if @state(side).is_leaving() { @state(side).silent_from = @now() }
   if not @session.takes_input(side.peer()) { @state(side).read_from = @now() + discard_pause }
+  true
 }
 
 fn Runner.read_error(edit self, side: Side, max_bytes: Size) {
@@ -348,18 +361,20 @@ fn Runner.settle_exit(edit self, side: Side) {
   }
 
   if not @state(side).is_leaving() { return }
-  now = @now()
-
-  // Output that was left unread isn't silence.
-  if @silence_ends(side) is some(due) and due <= now { @read_output(side, usual_read) }
-  has_gone_silent = @silence_ends(side) is some(due) and due <= now
-  owes_output = @session.owes_output(side)
+  has_gone_silent = @check_silence(side)
+  is_awaited = @session.owes_output(side) and not has_gone_silent
   edit process = @state(side).process else panic("a side that has exited was started")
-  if owes_output and process.stream(:output) is not none and not has_gone_silent { return }
+  if is_awaited and process.stream(:output) is not none { return }
 
   process.kill()
   @state(side).silent_from = none
   @session.judge_exit(side, :code(0), @now())
+}
+
+// Returns whether the side's output has been silent for the hold time. Output that was left unread
+// isn't silence, so this ends with one more read.
+fn Runner.check_silence(edit self, side: Side) -> Bool {
+  @silence_ends(side) is some(due) and due <= @now() and not @read_output(side, usual_read)
 }
 
 // When to stop waiting for the output of a side that has exited, if no more comes. It's none while
