@@ -20,7 +20,7 @@ pub fn run(peer: fn(Str) -> u8) -> u8 {
 // does `leftover`, and then keeps the streams open.
 pub fn run_with_leftover(side: fn() -> u8, leftover: fn()) -> u8 {
   :ok(reports) = Exec.inherited("3") else panic("the relay passes it")
-  _ = Net.write(reports, keeper.has_started)
+  _ = Net.write(reports, keeper.start_mark)
   _ = Net.write(reports, json.encode(Ending.exited(:code(side()))))
   leftover()
   _ = tasks.sleep(forever)

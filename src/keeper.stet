@@ -15,12 +15,16 @@ import ./verdict { Exit }
 // The first argument of a copy that's to be a keeper. The command's words follow.
 pub const flag = "--as-keeper"
 
-// A keeper's report is its side's Ending as JSON. If the side started, this comes first, at once.
-pub const has_started = " "
+// A keeper's report has two parts. It writes this byte as soon as its side has started, and leaves
+// it out if the side couldn't be. The side's Ending follows, as JSON, once that's known.
+pub const start_mark = "+"
 
 pub type Ending = exited(Exit) | not_started(reason: Text) | used_terminal
 
 Ending is Json
+
+// The ending in as much of a report as has come, or none if that isn't whole yet.
+pub fn ending_in(report: Str) -> Ending? { json.try_decode<Ending>(report.trim_prefix(start_mark)) }
 
 // The command that these arguments ask a keeper to run, or none if they're not for a keeper.
 pub fn requested_command(arguments: [Setting]) -> List<Text>? {
@@ -37,7 +41,7 @@ pub fn run(words: [Text]) -> u8 {
   options = exec.Start { input: :inherit, output: :inherit, error: :inherit, group: :new_group }
   var side = Children<Int>.new(0)
   started = exec.start(implementation.command_of(words), options)
-  if started is :started(_) { _ = Net.write(reports, has_started) }
+  if started is :started(_) { _ = Net.write(reports, start_mark) }
   _ = side.add(0, started)
 
   // The relay can only tell that the side has closed a stream if it isn't also open here.
@@ -54,6 +58,7 @@ pub fn run(words: [Text]) -> u8 {
   1
 }
 
+// An exit status only becomes an Ending here, whether it's the side's or its keeper's.
 pub fn ending_of(status: exec.ExitStatus) -> Ending {
   // A clean exit is reported as one, and nothing else is.
   claim (status is :exited(0)) == (result is :exited(:code(0)))
@@ -67,4 +72,10 @@ pub fn ending_of(status: exec.ExitStatus) -> Ending {
     :timed_out | :too_large | :canceled =>
       panic("a side has no limits, and its keeper never stops it")
   }
+}
+
+test "a report gives its ending once it's whole, with or without the mark" (ending: Ending) {
+  report = "{each(start_mark, "")}{json.encode(ending)}"
+  expect ending_in(report) == ending
+  for size in 0..report.size { expect ending_in(report.first_bytes(size)) is none }
 }

@@ -70,6 +70,7 @@ pub fn run(a: Implementation, b: Implementation, scenario: Scenario, timing: Tim
   claim never uses Session.deliver except [Runner.feed]
   claim never uses Runner.feed except [Runner.serve]
   claim never uses Session.receive except [Runner.read_output]
+  claim never uses Session.note_exit except [Runner.note_ending]
   claim never uses Session.judge_exit except [Runner.note_ending, Runner.settle_exit]
   claim never uses Session.blame except [Runner.note_ending, Session.receive, Session.judge_exit]
 
@@ -327,6 +328,8 @@ fn Runner.read_error(edit self, side: Side, max_bytes: Size) {
 }
 
 fn Runner.note_ending(edit self, side: Side, ending: Ending) {
+  claim (ending is :exited(:code(0))) == Session.note_exit(_, side, :code(0), _) called
+
   // A clean exit is left to `settle_exit`, and any other ending ends the run.
   claim @state(side).is_leaving()
     == ((old self).state(side).is_leaving() or ending is :exited(:code(0)))

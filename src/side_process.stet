@@ -2,7 +2,6 @@
 //
 // `Children` doesn't fit here, since it can't read on demand, or say that a stream has ended.
 import exec
-import json
 import net
 import sockets
 import tasks
@@ -20,7 +19,7 @@ pub type Source = output | error | report
 
 pub type SideProcess {
   keeper: exec.Child,
-  // The streams that haven't ended.
+  // The streams that are still to be read.
   streams: Map<Source, net.ConnId>,
   report: List<u8> = [],
   has_ended: Bool = false,
@@ -56,11 +55,12 @@ pub fn SideProcess.start(words: [Text], input: net.Conn) -> SideProcess {
   SideProcess { keeper: child, streams }
 }
 
-// Waits for the keeper to start the side, and returns whether it has.
+// Waits for the keeper to start the side, and returns whether it has. The rest of the report is
+// left for `read_ending`.
 pub fn SideProcess.await_start(edit self, timeout: Duration) -> Bool {
   stream = @streams.get(:report) else return false
-  _ = tasks.limit_waits(timeout, () => Net.read(stream, edit @report, keeper.has_started.size))
-  @report == keeper.has_started
+  _ = tasks.limit_waits(timeout, () => Net.read(stream, edit @report, keeper.start_mark.size))
+  @report == keeper.start_mark
 }
 
 // The stream to wait on, or none if nothing more will be read from it.
@@ -79,28 +79,37 @@ pub fn SideProcess.read(edit self, source: Source, max_bytes: Size) -> List<u8> 
   taken
 }
 
-// How the side's first process ended. That's only returned once.
+// How the side's first process ended. That's only returned once. Whatever ends a keeper takes its
+// side with it, so if there's no report, the keeper's own ending stands for the side's.
 pub fn SideProcess.read_ending(edit self) -> Ending? {
+  // By either way, an exit counts as clean just when its status is 0.
+  claim (result is some(:exited(:code(0))))
+    == (keeper.ending_in returned some(:exited(:code(0))) or exec.wait_for_end returned :exited(0))
+
   if @has_ended { return none }
   @report.append(@read(:report, usual_read))
-  ending = json.try_decode<Ending>(@report.utf8_lossy()) else try @keepers_ending()
+  ending = keeper.ending_in(@report.utf8_lossy()) else keeper.ending_of(try @keepers_status())
   @has_ended = true
   @close(:report)
   ending
 }
 
-// A keeper has its standard error open until it ends, and whatever ends it takes its side with it.
-fn SideProcess.keepers_ending(self) -> Ending? {
+// How the keeper itself ended, or none if it hasn't. It has its standard error open until it ends,
+// so once that stream has ended there's next to nothing to wait for.
+fn SideProcess.keepers_status(self) -> exec.ExitStatus? {
   if @streams.has(:error) { return none }
   match exec.wait_for_end(@keeper) {
-    :exited(code) => :exited(:code(code))
-    :killed(signal) => :exited(:signal(signal))
+    :exited(code) => :exited(code)
+    :killed(signal) => :killed(signal)
     :gone | :timed_out => none
   }
 }
 
 // Kills the side and whatever it has started, without waiting for them to go.
 pub fn SideProcess.kill(edit self) {
+  // What they write meanwhile mustn't be judged, so the output is no longer read. It isn't closed,
+  // or a filter could complain of a broken pipe in the transcript. It closes when `keeper` is
+  // dropped.
   _ = @streams.swap_remove(:output)
   _ = Exec.signal(@keeper, :kill, true)
 }
