@@ -140,14 +140,16 @@ pub fn Pacer.release_fins(edit self) { @fins_released = true }
 
 pub fn Pacer.is_empty(self) -> Bool { @waiting.is_empty() }
 
-pub fn Pacer.waits_for_peer(self, kind: Kind) -> Bool {
+// Whether a frame of this kind is kept for the other side's FIN. Unlike a hold, that has no set
+// time.
+pub fn Pacer.keeps(self, kind: Kind) -> Bool {
   @pace.hold is :fins_cross and kind is :fin and not @fins_released
 }
 
-// If a FIN is next and is waiting for the other side's, the time from which it could otherwise go.
+// If a FIN is next and is kept, the time from which it could otherwise go.
 pub fn Pacer.kept_from(self) -> Duration? {
   next = try @waiting.first()
-  if @waits_for_peer(next.kind) { max(next.due, @next_chunk_at) } else { none }
+  if @keeps(next.kind) { max(next.due, @next_chunk_at) } else { none }
 }
 
 // Whether nothing holds this frame back, apart from those ahead of it.
@@ -174,14 +176,14 @@ pub fn Pacer.split_wait(self) -> Duration? {
 
 // When the next chunk may go, or none if no passing of time will release one.
 pub fn Pacer.next_due(self) -> Duration? {
-  // A waiting byte always comes due, unless it's behind a FIN that's waiting for the other side's.
+  // A waiting byte always comes due, unless it's behind a FIN that's kept.
   claim (result is none)
     == (@bytes_gone == @bytes_added
       or @pace.hold is :fins_cross and @waiting[0].kind is :fin and not @fins_released)
   claim every now: Duration { (@due_size(now) > 0) == (result is some(due) and due <= now) }
 
   next = try @waiting.first()
-  if @waits_for_peer(next.kind) { none } else { max(next.due, @next_chunk_at) }
+  if @keeps(next.kind) { none } else { max(next.due, @next_chunk_at) }
 }
 
 // The size of the chunk that may go now, which is 0 if there's none.
@@ -221,7 +223,7 @@ pub fn Pacer.due_size(self, now: Duration) -> Size {
       :up_to(limit) => size < limit
     }
 
-    if frame.due > now or @waits_for_peer(frame.kind) { break }
+    if frame.due > now or @keeps(frame.kind) { break }
     stop = frame.next_stop(@bytes_gone)
     size = stop - @bytes_gone
     match @pace.cut {

@@ -9,11 +9,11 @@ import ./waits { Tracker, Wait, is_for }
 // The relay stops reading from a side while this many bytes of its whole frames are waiting.
 const read_ahead = 16 << 10
 
-// What will become of a frame, and the least time that it will wait.
+// What will become of a frame, and the least time that it will wait. That includes any `hold` that
+// a scenario file gave it.
 pub type Fate =
-  | delayed(Duration)
-  | held(Duration, hold: Duration?)  // It also waits for the other side's FIN.
-  | held_by_file(Duration, hold: Duration)
+  | delayed(Duration, hold: Duration?)
+  | kept(Duration, hold: Duration?)  // It's a FIN, which also waits for the other side's.
   | too_late
 
 pub type Route {
@@ -141,14 +141,8 @@ pub fn Route.receive(edit self, bytes: [u8], now: Duration) -> List<(Frame, Fate
 
     waits = @tracker.follow(frame)
     delay = @pacer.add(frame.kind, frame.wire_size(), now, waits)
-    fate: Fate = if @pacer.waits_for_peer(frame.kind) {
-      :held(delay, longest_wait(waits, 0))
-    } else if longest_wait(waits, 0) is some(hold) {
-      :held_by_file(delay, hold)
-    } else {
-      :delayed(delay)
-    }
-
+    hold = longest_wait(waits, 0)
+    fate: Fate = if @pacer.keeps(frame.kind) { :kept(delay, hold) } else { :delayed(delay, hold) }
     scheduled.push((frame, fate))
   }
 

@@ -5,16 +5,16 @@ import ./waits { Target, Wait }
 test "a frame is only delivered with its last byte" {
   var route = Route.new(Pace { cut: :up_to(8), hold: :nothing }, 2ms, 300ms)
   frame = data_frame(0, 3)
-  expect route.receive(encode(frame), 0ms) == [(frame, :delayed(2ms))]
+  expect route.receive(encode(frame), 0ms) == [(frame, :delayed(2ms, none))]
   expect route.due_chunk(2ms) == encode(frame)[..8]
   expect route.deliver(8, 2ms) == [] and not route.is_caught_up()
   expect route.due_chunk(3ms) == encode(frame)[8..]
   expect route.deliver(2, 3ms) == [frame] and route.is_caught_up()
 }
 
-test "a frame is told whether it's held, or too late" {
+test "a frame is told whether it's kept, or too late" {
   var route = Route.new(Pace { cut: :by_frame, hold: :fins_cross }, 2ms, 300ms)
-  expect route.receive(encode(fin(0)), 0ms) == [(fin(0), :held(2ms, none))]
+  expect route.receive(encode(fin(0)), 0ms) == [(fin(0), :kept(2ms, none))]
   route.release_fins()
   route.close()
   expect route.receive(encode(fin(0)), 1ms) == [(fin(0), :too_late)]

@@ -109,12 +109,15 @@ fn read_scenario(take name: Name, lines: [Line], hold_time: Duration) -> Scenari
   draft.scenario
 }
 
-// A scenario whose lines are still being read.
-type Draft {
-  scenario: Scenario,
-  // The lines that a side may only have once, by the problem that another would be.
-  given: Set<(Side, Problem)> = Set(),
+// The lines that a side may only have once.
+table SingleLine | if_repeated: Problem {
+  sends          | :second_sends
+  closes         | :second_closes
+  chunks         | :second_chunks
 }
+
+// A scenario whose lines are still being read.
+type Draft { scenario: Scenario, given: Set<(Side, SingleLine)> = Set() }
 
 fn Draft.apply(edit self, line: Line, hold_time: Duration) {
   claim @scenario.name == old @scenario.name
@@ -128,20 +131,20 @@ fn Draft.apply(edit self, line: Line, hold_time: Duration) {
     "sends" => {
       [word] = rest else fail Problem.bad_sends
       length = number_in(word, 0, max_length) else fail Problem.bad_sends
-      @only_once(side, :second_sends)
+      @only_once(side, :sends)
       @scenario.direction(side).sends = u32(length)
     }
     "closes" => {
       (:b, [word]) = (side, rest) else fail Problem.bad_closes
       turn = Turn.all.first_where(it => it.word == word) else fail Problem.bad_closes
-      @only_once(side, :second_closes)
+      @only_once(side, :closes)
       if turn is :after_peer and @scenario.crossing_line is not none { fail Problem.cannot_cross }
       @scenario.b_closes = turn
     }
     "chunks" => {
       [word] = rest else fail Problem.bad_chunks
       limit = number_in(word, 1) else fail Problem.bad_chunks
-      @only_once(side, :second_chunks)
+      @only_once(side, :chunks)
       @scenario.direction(side).pace.cut = :up_to(limit)
     }
     "hold" | "split" => {
@@ -157,8 +160,7 @@ fn Draft.apply(edit self, line: Line, hold_time: Duration) {
 fn Draft.cross_fins(edit self, line: Line) {
   if line.words is not [_, "cross"] { fail Problem.bad_fins }
   if @scenario.crossing_line is not none { fail Problem.second_fins }
-  has_closes_line = @given.has((:b, :second_closes))
-  if has_closes_line and @scenario.b_closes is :after_peer { fail Problem.cannot_cross }
+  if @given.has((:b, :closes)) and @scenario.b_closes is :after_peer { fail Problem.cannot_cross }
 
   @scenario.crossing_line = line.number
   @scenario.b_closes = :first
@@ -166,9 +168,9 @@ fn Draft.cross_fins(edit self, line: Line) {
   @scenario.lines.push("fins cross")
 }
 
-fn Draft.only_once(edit self, side: Side, if_repeated: Problem) {
-  if @given.has((side, if_repeated)) { fail if_repeated }
-  @given.add((side, if_repeated))
+fn Draft.only_once(edit self, side: Side, line: SingleLine) {
+  if @given.has((side, line)) { fail line.if_repeated }
+  @given.add((side, line))
 }
 
 fn read_wait(line: Line, hold_time: Duration) -> Wait {

@@ -219,7 +219,7 @@ pub fn Session.next_due(self, writer: Side) -> Duration? {
     not @due_chunk(writer, now).is_empty() == (result is some(due) and due <= now)
   }
 
-  // While the peer takes input, every whole frame comes due, unless a FIN is waiting for the
+  // While the peer takes input, every whole frame comes due, unless a FIN is kept for the
   // peer's, and the relay hasn't given up on that.
   claim if result is none and @verdict() is none and @route(writer).is_open {
     @handed(writer.peer()) + rest_of(@written(writer)) == @written(writer)
@@ -485,8 +485,8 @@ fn judge_sent(
     transcript.add(
       now,
       "{side.name} sent {describe_frame(frame)} ({describe_fate(fate)})",
-      is_wait: fate is :held_by_file(_, _)
-        or fate is :held(_, _) and referee.scenario.crossing_line is not none,
+      is_wait: fate is :delayed(_, some(_))
+        or fate is :kept(_, _) and referee.scenario.crossing_line is not none,
     )
     judge(edit referee, edit transcript, :sent(side, frame), now)
   }
@@ -563,10 +563,10 @@ fn log_frame(message: LogLine, writer: Side, frame: Frame) {
 }
 
 fn log_fate(writer: Side, frame: Frame, fate: Fate) {
-  :delayed(delay) | :held(delay, _) | :held_by_file(delay, _) = fate else return
+  :delayed(delay, _) | :kept(delay, _) = fate else return
   logging.log(
     :debug,
-    if fate is :held(_, _) { "frame held until both have closed" } else { "frame delayed" },
+    if fate is :kept(_, _) { "frame held until both have closed" } else { "frame delayed" },
     fields: [("from", "{writer.name}"), ("type", "{frame.kind.label}")],
     numbers: [("seq", Int(frame.sequence)), ("delay_us", delay.micros())],
   )
@@ -574,11 +574,11 @@ fn log_fate(writer: Side, frame: Frame, fate: Fate) {
 
 fn describe_fate(fate: Fate) -> Text {
   match fate {
-    :delayed(delay) => "delayed {delay}"
-    :held(_, none) => "held until both have closed"
-    :held(delay, some(hold)) =>
+    :delayed(delay, none) => "delayed {delay}"
+    :delayed(delay, some(hold)) => "delayed {delay}, with a hold of {hold}"
+    :kept(_, none) => "held until both have closed"
+    :kept(delay, some(hold)) =>
       "held until both have closed, and delayed {delay}, with a hold of {hold}"
-    :held_by_file(delay, hold) => "delayed {delay}, with a hold of {hold}"
     :too_late => "too late: the peer takes no more input"
   }
 }
