@@ -19,7 +19,6 @@ pub type Cut =
 pub type Hold =
   | nothing
   | first(Kind)  // The first frame of this kind waits for `hold_time`.
-  | fins_cross   // A FIN waits until both sides have sent one, or the relay gives up on that.
 
 // Only a built-in scenario holds the `first` of a kind, and only one from a file has `waits`.
 pub data Pace { cut: Cut, hold: Hold, waits: List<Wait> = [] }
@@ -67,7 +66,8 @@ pub type Pacer {
   pub readonly hold_time: Delay,
   pub readonly bytes_added: Size = 0,
   pub readonly bytes_gone: Size = 0,
-  pub readonly fins_released: Bool = false,
+  // Whether a FIN is kept for the other side's. Unlike a hold, that has no set time.
+  pub readonly keeps_fins: Bool,
   pub readonly next_chunk_at: Duration = 0s,
   pub readonly waiting: Deque<Slot> = Deque(),
   has_held: Bool = false,
@@ -93,8 +93,8 @@ spec fn spans(slots: [Slot], from: Int, end: Int) -> Bool {
     }
 }
 
-pub fn Pacer.new(pace: Pace, delay: Duration, hold_time: Delay) -> Pacer {
-  Pacer { pace, delay, hold_time }
+pub fn Pacer.new(pace: Pace, delay: Duration, hold_time: Delay, keeps_fins: Bool = false) -> Pacer {
+  Pacer { pace, delay, hold_time, keeps_fins }
 }
 
 // Queues a frame, and returns the least time that it will wait.
@@ -135,16 +135,11 @@ pub fn Pacer.add(edit self, kind: Kind, size: Size, now: Duration, waits: [Wait]
   delay
 }
 
-// From now on, no FIN waits for the other side's.
-pub fn Pacer.release_fins(edit self) { @fins_released = true }
+pub fn Pacer.release_fins(edit self) { @keeps_fins = false }
 
 pub fn Pacer.is_empty(self) -> Bool { @waiting.is_empty() }
 
-// Whether a frame of this kind is kept for the other side's FIN. Unlike a hold, that has no set
-// time.
-pub fn Pacer.keeps(self, kind: Kind) -> Bool {
-  @pace.hold is :fins_cross and kind is :fin and not @fins_released
-}
+pub fn Pacer.keeps(self, kind: Kind) -> Bool { kind is :fin and @keeps_fins }
 
 // If a FIN is next and is kept, the time from which it could otherwise go.
 pub fn Pacer.kept_from(self) -> Duration? {
@@ -154,7 +149,7 @@ pub fn Pacer.kept_from(self) -> Duration? {
 
 // Whether nothing holds this frame back, apart from those ahead of it.
 pub spec fn Pacer.is_free(self, slot: Slot, now: Duration) -> Bool {
-  slot.due <= now and (slot.kind is not :fin or @pace.hold is not :fins_cross or @fins_released)
+  slot.due <= now and (slot.kind is not :fin or not @keeps_fins)
 }
 
 spec fn Pacer.is_split_at(self, position: Int) -> Bool {
@@ -178,8 +173,7 @@ pub fn Pacer.split_wait(self) -> Duration? {
 pub fn Pacer.next_due(self) -> Duration? {
   // A waiting byte always comes due, unless it's behind a FIN that's kept.
   claim (result is none)
-    == (@bytes_gone == @bytes_added
-      or @pace.hold is :fins_cross and @waiting[0].kind is :fin and not @fins_released)
+    == (@bytes_gone == @bytes_added or @waiting[0].kind is :fin and @keeps_fins)
   claim every now: Duration { (@due_size(now) > 0) == (result is some(due) and due <= now) }
 
   next = try @waiting.first()

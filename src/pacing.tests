@@ -12,8 +12,8 @@ fn drain(edit pacer: Pacer) -> List<(Duration, Int)> {
 }
 
 // A DATA frame of 10 bytes, and a FIN 5 ms later, each with a delay of 10 ms.
-fn data_then_fin(cut: Cut, hold: Hold) -> Pacer {
-  var pacer = Pacer.new(Pace { cut, hold }, 10ms, 300ms)
+fn data_then_fin(cut: Cut, hold: Hold, keeps_fins: Bool = false) -> Pacer {
+  var pacer = Pacer.new(Pace { cut, hold }, 10ms, 300ms, keeps_fins)
   _ = pacer.add(:payload, 10, 0ms)
   _ = pacer.add(:fin, 7, 5ms)
   pacer
@@ -42,16 +42,21 @@ test "only the first frame of a kind is held, and a frame behind it is told so" 
 }
 
 test "a FIN waits for the other side's, but the data before it doesn't" {
-  var pacer = data_then_fin(:up_to(100), :fins_cross)
+  var pacer = data_then_fin(:up_to(100), :nothing, keeps_fins: true)
   expect pacer.due_size(1h) == 10
   expect drain(edit pacer) == [(10ms, 10)] and not pacer.is_empty()
   pacer.release_fins()
   expect drain(edit pacer) == [(15ms, 7)]
 }
 
-test "every byte gets a turn" (frames: List<(Kind, u8, u8)>, limit: u8, hold: Hold) {
+test "every byte gets a turn" (
+  frames: List<(Kind, u8, u8)>,
+  limit: u8,
+  hold: Hold,
+  keeps_fins: Bool,
+) {
   cut: Cut = if limit == 0 { :by_frame } else { :up_to(limit) }
-  var pacer = Pacer.new(Pace { cut, hold }, 2ms, 300ms), now = 0s
+  var pacer = Pacer.new(Pace { cut, hold }, 2ms, 300ms, keeps_fins), now = 0s
   for (kind, length, pause) in frames {
     now += 1ms * Int(pause)
     _ = pacer.add(kind, 7 + Int(length), now)

@@ -51,9 +51,7 @@ pub type Route {
 
   // No byte of a FIN that's to cross is handed over until FINs are released.
   claim @as_delivered.stream.size <= size_of(@as_sent.frames)
-  claim if @pacer.pace.hold is :fins_cross and not @pacer.fins_released {
-    ends_before_fin(@as_sent.frames, @as_delivered.stream.size)
-  }
+  claim if @pacer.keeps_fins { ends_before_fin(@as_sent.frames, @as_delivered.stream.size) }
 
 // Whether the pacer was given these frames, and its slots fit the last of them.
 spec fn is_pacing(pacer: Pacer, frames: [Frame]) -> Bool {
@@ -68,7 +66,7 @@ spec fn is_pacing(pacer: Pacer, frames: [Frame]) -> Bool {
 // The chunk that's due stops short of a FIN that's being kept.
 proof fn stops_before_fin(pacer: Pacer, frames: [Frame], now: Duration) {
   require is_pacing(pacer, frames) and pacer.bytes_added == size_of(frames)
-  require pacer.pace.hold is :fins_cross and not pacer.fins_released
+  require pacer.keeps_fins
   require ends_before_fin(frames, pacer.bytes_gone)
   claim ends_before_fin(frames, pacer.bytes_gone + pacer.due_size(now))
 
@@ -107,8 +105,8 @@ proof fn keep_their_waits(slots: [Slot], gone: Int, waits: [Wait], frames: [Fram
   }
 }
 
-pub fn Route.new(pace: Pace, delay: Duration, hold_time: Delay) -> Route {
-  Route { tracker: Tracker.new(pace.waits), pacer: Pacer.new(pace, delay, hold_time) }
+pub fn Route.new(pace: Pace, delay: Duration, hold_time: Delay, keeps_fins: Bool = false) -> Route {
+  Route { tracker: Tracker.new(pace.waits), pacer: Pacer.new(pace, delay, hold_time, keeps_fins) }
 }
 
 // Takes bytes that the side wrote, and returns the frames that they complete.
@@ -116,7 +114,7 @@ pub fn Route.receive(edit self, bytes: [u8], now: Duration) -> List<(Frame, Fate
   claim @as_sent.stream == old @as_sent.stream + bytes
   claim @as_sent.frames == old @as_sent.frames + result.map(((frame, _)) => frame)
   claim @as_delivered == old @as_delivered and @is_open == old @is_open
-  claim @pacer.pace == old @pacer.pace and @pacer.fins_released == old @pacer.fins_released
+  claim @pacer.pace == old @pacer.pace and @pacer.keeps_fins == old @pacer.keeps_fins
 
   completed = @as_sent.feed(bytes)
   if not @is_open {
@@ -165,11 +163,9 @@ pub fn Route.deliver(edit self, size: Size, now: Duration) -> List<Frame> {
   claim @as_delivered.stream == old @as_delivered.stream + (old self).due_chunk(now)[..size]
   claim @as_delivered.frames == old @as_delivered.frames + result
   claim @as_sent == old @as_sent and @is_open
-  claim @pacer.pace == old @pacer.pace and @pacer.fins_released == old @pacer.fins_released
+  claim @pacer.pace == old @pacer.pace and @pacer.keeps_fins == old @pacer.keeps_fins
 
-  proof if @pacer.pace.hold is :fins_cross and not @pacer.fins_released {
-    stops_before_fin(@pacer, @as_sent.frames, now)
-  }
+  proof if @pacer.keeps_fins { stops_before_fin(@pacer, @as_sent.frames, now) }
 
   spec slots = @pacer.waiting.items()
   @pacer.advance(size, now)

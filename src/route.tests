@@ -13,7 +13,7 @@ test "a frame is only delivered with its last byte" {
 }
 
 test "a frame is told whether it's kept, or too late" {
-  var route = Route.new(Pace { cut: :by_frame, hold: :fins_cross }, 2ms, 300ms)
+  var route = Route.new(Pace { cut: :by_frame, hold: :nothing }, 2ms, 300ms, keeps_fins: true)
   expect route.receive(encode(fin(0)), 0ms) == [(fin(0), :kept(2ms, none))]
   route.release_fins()
   route.close()

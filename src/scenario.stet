@@ -23,28 +23,32 @@ pub table Turn | word: Str {
 // How much one side writes, and how that's paced on the way to its peer.
 pub data Direction { sends: u32, pace: Pace }
 
+// What asks for the FINs to cross. Each is then kept until both sides have sent one, or the relay
+// gives up on that.
+pub type Crossing = built_in | line(number: Int)
+
 pub data Scenario {
   name: Name,
   from_a: Direction,
   from_b: Direction,
   b_closes: Turn,
-  // The number of a file's `fins cross` line.
-  crossing_line: Int? = none,
+  crossing: Crossing? = none,
   // The lines that would make it again, with every TIME written out. A built-in scenario has none.
   lines: List<Text> = [],
 }
 
 // `unsent_data` has more than a pipe and the relay's read-ahead can hold between them, so even a
 // sender with no window still has some left when its application closes.
-pub table BuiltIn    | a_sends: u32 | b_sends: u32 | b_closes: Turn | cut: Cut     | hold: Hold {
-  empty_close        | 0            | 0            | :after_peer    | :by_frame    | :nothing
-  half_close         | 100          | 3000         | :after_peer    | :by_frame    | :nothing
-  byte_by_byte       | 40           | 60           | :after_peer    | :up_to(1)    | :first(:payload)
-  data_with_fin      | 500          | 20           | :after_peer    | :up_to(4096) | :first(:payload)
-  simultaneous_close | 0            | 0            | :first         | :by_frame    | :fins_cross
-  simultaneous_data  | 300          | 200          | :first         | :up_to(5)    | :first(:fin)
-  unsent_data        | 200_000      | 0            | :after_peer    | :up_to(4096) | :first(:payload)
-  late_final_ack     | 100          | 200          | :after_peer    | :by_frame    | :first(:fin_ack)
+pub table BuiltIn | a_sends: u32 | b_sends: u32 | b_closes: Turn | cut: Cut | hold: Hold
+    | crossing: Crossing? {
+  empty_close        | 0       | 0    | :after_peer | :by_frame    | :nothing         | none
+  half_close         | 100     | 3000 | :after_peer | :by_frame    | :nothing         | none
+  byte_by_byte       | 40      | 60   | :after_peer | :up_to(1)    | :first(:payload) | none
+  data_with_fin      | 500     | 20   | :after_peer | :up_to(4096) | :first(:payload) | none
+  simultaneous_close | 0       | 0    | :first      | :by_frame    | :nothing         | :built_in
+  simultaneous_data  | 300     | 200  | :first      | :up_to(5)    | :first(:fin)     | none
+  unsent_data        | 200_000 | 0    | :after_peer | :up_to(4096) | :first(:payload) | none
+  late_final_ack     | 100     | 200  | :after_peer | :by_frame    | :first(:fin_ack) | none
 }
 
 // A built-in scenario paces both sides alike.
@@ -55,6 +59,7 @@ pub fn BuiltIn.scenario(self) -> Scenario {
     from_a: Direction { sends: @a_sends, pace },
     from_b: Direction { sends: @b_sends, pace },
     b_closes: @b_closes,
+    crossing: @crossing,
   }
 }
 
@@ -77,6 +82,8 @@ pub fn Scenario.direction(self, writer: Side) -> edit Direction {
 pub fn Scenario.pace(self, side: Side) -> Pace { @direction(side).pace }
 
 pub fn Scenario.bytes_from(self, side: Side) -> u32 { @direction(side).sends }
+
+pub fn Scenario.crosses_fins(self) -> Bool { @crossing is not none }
 
 // How long a run may take. Every hold and split from a file counts, whether or not it's used.
 pub fn Scenario.time_limit(self, timeout: Duration) -> Duration {
@@ -116,7 +123,7 @@ test "each side is told its own part" {
 // A correct side may wait for its data to be acknowledged before it sends a FIN, and that ACK could
 // be stuck behind the FIN that's waiting for it. A built-in scenario shouldn't make it need one.
 test "built-in FINs are only made to wait for each other if neither side needs anything first" {
-  for scenario in BuiltIn.all.filter(scenario => scenario.hold is :fins_cross) {
+  for scenario in BuiltIn.all.filter(scenario => scenario.crossing is not none) {
     expect scenario.a_sends == 0 and scenario.b_sends == 0 and scenario.b_closes == :first
   }
 }

@@ -138,7 +138,7 @@ fn Draft.apply(edit self, line: Line, hold_time: Duration) {
       (:b, [word]) = (side, rest) else fail Problem.bad_closes
       turn = Turn.all.first_where(it => it.word == word) else fail Problem.bad_closes
       @only_once(side, :closes)
-      if turn is :after_peer and @scenario.crossing_line is not none { fail Problem.cannot_cross }
+      if turn is :after_peer and @scenario.crosses_fins() { fail Problem.cannot_cross }
       @scenario.b_closes = turn
     }
     "chunks" => {
@@ -159,12 +159,11 @@ fn Draft.apply(edit self, line: Line, hold_time: Duration) {
 
 fn Draft.cross_fins(edit self, line: Line) {
   if line.words is not [_, "cross"] { fail Problem.bad_fins }
-  if @scenario.crossing_line is not none { fail Problem.second_fins }
+  if @scenario.crosses_fins() { fail Problem.second_fins }
   if @given.has((:b, :closes)) and @scenario.b_closes is :after_peer { fail Problem.cannot_cross }
 
-  @scenario.crossing_line = line.number
+  @scenario.crossing = :line(line.number)
   @scenario.b_closes = :first
-  for side in Side.all { @scenario.direction(side).pace.hold = :fins_cross }
   @scenario.lines.push("fins cross")
 }
 

@@ -120,9 +120,9 @@ test "FINs that are to cross make b close first, in just that scenario" {
   )
 
   [crossed, plain] = parse("scenario x\n{lines}\nscenario y") else panic("there are two scenarios")
-  expect crossed.crossing_line == number and crossed.b_closes == :first
-  expect crossed.pace(:a) == Pace { cut: :up_to(2), hold: :fins_cross }
-  expect crossed.pace(:b) == Pace { cut: :by_frame, hold: :fins_cross }
+  expect crossed.crossing == :line(number) and crossed.b_closes == :first
+  expect crossed.pace(:a) == Pace { cut: :up_to(2), hold: :nothing }
+  expect crossed.pace(:b) == Pace { cut: :by_frame, hold: :nothing }
   expect parse(crossed.lines.join("\n")) == [crossed]
   expect [plain] == parse("scenario y")
 }

@@ -31,13 +31,17 @@ pub type Session {
   claim @from_a.pacer.pace == @referee.scenario.pace(:a)
     and @from_b.pacer.pace == @referee.scenario.pace(:b)
   claim if @referee.verdict is none {
-    @from_b.pacer.fins_released == @from_a.pacer.fins_released
-      and @from_a.pacer.fins_released
-        == (@gave_up
-          or has_kind(@from_a.as_sent.frames, :fin) and has_kind(@from_b.as_sent.frames, :fin))
+    @from_b.pacer.keeps_fins == @from_a.pacer.keeps_fins
+      and @from_a.pacer.keeps_fins
+        == (@referee.scenario.crossing is not none
+          and not @gave_up
+          and not (has_kind(@from_a.as_sent.frames, :fin)
+            and has_kind(@from_b.as_sent.frames, :fin)))
   }
 
-  // Nothing else gives up, or forgets that the relay did.
+  // The relay only gives up on FINs that are to cross. Nothing else gives up, or forgets that it
+  // did.
+  claim not @gave_up or @referee.scenario.crossing is not none
   claim every method except [route, give_up_if_due] { @gave_up == old @gave_up }
 
 // Whether the referee has been told of just the frames that a side wrote, and just those that it
@@ -108,7 +112,7 @@ pub proof fn acks_go_by_bytes(session: Session, side: Side, ack: Frame) {
 // Unless the relay gives up, which a pass then reports, a side has written its FIN before it's
 // handed any byte of its peer's. This too holds between any two chunks.
 pub proof fn fins_cross(session: Session, side: Side) {
-  require session.referee.scenario.pace(side.peer()).hold is :fins_cross
+  require session.referee.scenario.crossing is not none
   require session.verdict() is none and not session.gave_up
   claim has_kind(session.view(side).wrote, :fin)
     or ends_before_fin(session.view(side.peer()).wrote, session.handed(side).size)
@@ -122,8 +126,8 @@ pub fn Session.new(scenario: Scenario, delay: Duration, hold_time: Delay) -> Ses
 
   Session {
     referee: Referee.new(scenario),
-    from_a: Route.new(scenario.pace(:a), delay, hold_time),
-    from_b: Route.new(scenario.pace(:b), delay, hold_time),
+    from_a: Route.new(scenario.pace(:a), delay, hold_time, scenario.crosses_fins()),
+    from_b: Route.new(scenario.pace(:b), delay, hold_time, scenario.crosses_fins()),
   }
 }
 
@@ -223,7 +227,7 @@ pub fn Session.next_due(self, writer: Side) -> Duration? {
   // peer's, and the relay hasn't given up on that.
   claim if result is none and @verdict() is none and @route(writer).is_open {
     @handed(writer.peer()) + rest_of(@written(writer)) == @written(writer)
-      or @referee.scenario.pace(writer).hold is :fins_cross
+      or @referee.scenario.crossing is not none
         and has_kind(@view(writer).wrote, :fin)
         and not has_kind(@view(writer.peer()).wrote, :fin)
         and not @gave_up
@@ -269,7 +273,7 @@ pub fn Session.give_up_at(self, writer: Side) -> Duration? {
 
 // Whether the writer's next frame is a FIN that's to cross, and its peer has yet to write one.
 spec fn Session.is_keeping_fin(self, writer: Side) -> Bool {
-  @referee.scenario.pace(writer).hold is :fins_cross
+  @referee.scenario.crossing is not none
     and @route(writer).pacer.waiting.first() is some(next)
     and next.kind is :fin
     and not @gave_up
@@ -406,11 +410,11 @@ pub fn Session.unused_lines(self) -> List<Int> {
     result.has(line)
       == (@has_unused(:a, line)
         or @has_unused(:b, line)
-        or @gave_up and @referee.scenario.crossing_line == line)
+        or @gave_up and @referee.scenario.crossing is some(:line(number)) and number == line)
   }
 
   var lines = @from_a.tracker.unused_lines() + @from_b.tracker.unused_lines()
-  if @gave_up and @referee.scenario.crossing_line is some(line) { lines.push(line) }
+  if @gave_up and @referee.scenario.crossing is some(:line(line)) { lines.push(line) }
   lines.sorted()
 }
 
@@ -486,7 +490,7 @@ fn judge_sent(
       now,
       "{side.name} sent {describe_frame(frame)} ({describe_fate(fate)})",
       is_wait: fate is :delayed(_, some(_))
-        or fate is :kept(_, _) and referee.scenario.crossing_line is not none,
+        or fate is :kept(_, _) and referee.scenario.crossing is some(:line(_)),
     )
     judge(edit referee, edit transcript, :sent(side, frame), now)
   }
