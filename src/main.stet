@@ -205,14 +205,8 @@ fn run_one(
 // A blank line and then a line about the run, or nothing if there's nothing to say.
 fn remark_on(report: Report, run_name: Str) -> Text {
   if not report.verdict.is_pass() { return "\n{run_name}: {report.verdict.describe()}\n" }
-  if report.unused_lines.is_empty() {
-    // A built-in scenario has no `fins cross` line to list.
-    if not report.gave_up_crossing { return "" }
-    return "\n{run_name}: passed, but the FINs didn't cross\n"
-  }
-
-  lines = report.unused_lines.map(line => "{line}").join(", ")
-  "\n{run_name}: passed, with unused lines: {lines}\n"
+  shortfall = report.shortfall else return ""
+  "\n{run_name}: passed, {shortfall.describe()}\n"
 }
 
 // A pass removes the transcript of an earlier failure, which could be taken for a current one.

@@ -11,16 +11,11 @@ import ./pacing { Delay }
 import ./scenario { Scenario, Side }
 import ./session { Session }
 import ./side_process { SideProcess, Source, usual_read, whole_pipe }
-import ./verdict { Verdict }
+import ./verdict { Shortfall, Verdict }
 
 pub data Timing { delay: Duration, hold: Delay, timeout: Duration }
 
-pub data Report {
-  verdict: Verdict,
-  transcript: Text,
-  unused_lines: List<Int>,
-  gave_up_crossing: Bool,
-}
+pub data Report { verdict: Verdict, shortfall: Shortfall?, transcript: Text }
 
 // How soon to try again an input whose pipe was full.
 const retry_pause = 1ms
@@ -57,10 +52,7 @@ fn SideState.is_leaving(self) -> Bool { @silent_from is not none }
 
 pub fn run(a: Implementation, b: Implementation, scenario: Scenario, timing: Timing) -> Report {
   claim Runner.relay(_, scenario.time_limit(timing.timeout)) returned result.verdict
-  claim any Session.unused_lines(session) returned lines {
-    lines == result.unused_lines and session.gave_up == result.gave_up_crossing
-  }
-
+  claim any Session.shortfall(_) returned found { found == result.shortfall }
   claim before Session.new(played, delay, hold) {
     played == scenario and delay == timing.delay and hold == timing.hold
   }
@@ -102,9 +94,8 @@ pub fn run(a: Implementation, b: Implementation, scenario: Scenario, timing: Tim
     """
   Report {
     verdict,
+    shortfall: runner.session.shortfall(),
     transcript: "{heading}\n\n{lines_to_paste(scenario)}{runner.session.render_transcript()}",
-    unused_lines: runner.session.unused_lines(),
-    gave_up_crossing: runner.session.gave_up,
   }
 }
 

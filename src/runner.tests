@@ -104,7 +104,7 @@ test "a correct pair passes any scenario that a file can describe" (
     expect report.verdict == :passed
     expect a.style is none or b.style is none or Tap.is_faithful()
     if scenario.crossing is some(:line(line)) {
-      is_unused = report.unused_lines.has(line)
+      is_unused = report.shortfall is some(:unused_lines(unused)) and unused.has(line)
       expect not is_unused or a.style == :windowed or b.style == :windowed
       expect a.style is none or b.style is none or is_unused != Tap.did_fins_cross()
     }

@@ -42,7 +42,7 @@ test "a FIN is kept for a side that's slow to start, and the data ahead of it is
   scenario = scenario_from("a sends 10\nb sends 10\nfins cross")
   with_slow_start(slow, 9s, () => {
     report = run_pair((:plain, :plain), scenario)
-    expect report.verdict == :passed and report.unused_lines == []
+    expect report.verdict == :passed and report.shortfall is none
     lines = report.transcript.lines()
     expect lines.has("     2.0  {slow.name} received DATA seq=0 len=10 00010203040506070809")
     expect lines.has("  9000.0  {slow.name} received FIN seq=10")
@@ -70,7 +70,7 @@ test "a side that waits for an ACK before it closes passes, with 'fins cross' un
     scenario_from("{waiter.name} sends 5000\nfins cross\n{waiter.peer().name} sends {length}")
   with_slow_start(waiter, 2s, () => {
     report = run_pair(pair_with(waiter, :windowed, other), scenario, hold: hold, timeout: 3s)
-    expect report.verdict == :passed and report.unused_lines == [3]
+    expect report.verdict == :passed and report.shortfall == :unused_lines([3])
     expect report.transcript.count("{waiter.peer().name}'s FIN is let go without crossing") == 1
   })
 }
@@ -92,7 +92,8 @@ test "whatever DATA a side writes, it passes, and FINs cross unless it waits for
     () => {
       report = run_pair(pair_with(side, :plain, none), scenario)
       expect report.verdict == :passed
-      expect report.unused_lines == if waits_for_acks and not sizes.is_empty() { [2] } else { [] }
+      expect report.shortfall
+        == if waits_for_acks and not sizes.is_empty() { :unused_lines([2]) } else { none }
     },
   )
 }
@@ -104,7 +105,7 @@ test "the relay's own pacing of a long stream is never taken for a wait for an A
   a: Style? = each(:plain, none)
   with_slow_start(each(Side.all), 2s, () => {
     report = run_pair((a, :plain), scenario, hold: hold)
-    expect report.verdict == :passed and report.unused_lines == []
+    expect report.verdict == :passed and report.shortfall is none
   })
 }
 

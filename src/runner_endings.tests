@@ -142,7 +142,7 @@ test "a frame that's written just before the last exit still uses its line" with
     },
     () => {
       report = run_pair((:plain, :plain), scenario)
-      expect report.verdict == :passed and report.unused_lines == [3]
+      expect report.verdict == :passed and report.shortfall == :unused_lines([3])
     },
   )
 }

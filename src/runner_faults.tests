@@ -60,7 +60,7 @@ test "whatever fails, FINs cross or are listed as unused, and the close stays in
   with_peers(() => {
     report = run_with_faults((:repeating, b), scenario)
     if report.verdict is :passed {
-      expect report.unused_lines == if Tap.did_fins_cross() { [] } else { [2] }
+      expect report.shortfall == if Tap.did_fins_cross() { none } else { :unused_lines([2]) }
     }
   })
 }

@@ -11,7 +11,7 @@ import ./referee { Event, Referee, blames }
 import ./route { Fate, Route }
 import ./scenario { Scenario, Side }
 import ./transcript { Transcript, describe_bytes, describe_frame }
-import ./verdict { Exit, Fault, Verdict }
+import ./verdict { Exit, Fault, Shortfall, Verdict }
 import ./waits { is_used }
 
 pub type Session {
@@ -402,9 +402,22 @@ pub fn Session.time_out(edit self, now: Duration) {
   judge(edit @referee, edit @transcript, :timed_out, now)
 }
 
+pub fn Session.shortfall(self) -> Shortfall? {
+  claim (result is some(:fins_not_crossed)) == (@gave_up and @unused_lines().is_empty())
+  claim (result is some(:unused_lines(_))) == not @unused_lines().is_empty()
+  claim if result is some(:unused_lines(lines)) { lines == @unused_lines() }
+
+  // A FIN that was let go is never passed over in silence.
+  claim not @gave_up or result is not none
+
+  unused = @unused_lines()
+  if not unused.is_empty() { return :unused_lines(unused) }
+  if @gave_up { :fins_not_crossed } else { none }
+}
+
 // The lines of the holds and splits that no frame has used, and of a `fins cross` that the relay
 // gave up on, rising.
-pub fn Session.unused_lines(self) -> List<Int> {
+fn Session.unused_lines(self) -> List<Int> {
   claim result.is_sorted()
   claim every line: Int {
     result.has(line)

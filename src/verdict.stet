@@ -4,6 +4,12 @@ import ./scenario { Side }
 
 pub type Verdict = passed | failed(Side, Fault) | timed_out
 
+// What a scenario asked for, and its run didn't bring about. A pass that has one is listed.
+pub type Shortfall =
+  // A file's scenario has a line to name for each thing that it asks for.
+  | unused_lines(List<Int>)
+  | fins_not_crossed  // A built-in one has none.
+
 pub type Exit = code(Int) | signal(Int)
 
 pub type Fault =
@@ -38,6 +44,14 @@ pub fn Verdict.describe(self) -> Text {
     :passed => "passed"
     :failed(side, fault) => "{side.name} {fault.describe()}"
     :timed_out => "timed out"
+  }
+}
+
+// The words that follow "passed,".
+pub fn Shortfall.describe(self) -> Text {
+  match self {
+    :unused_lines(lines) => "with unused lines: {lines.map(line => "{line}").join(", ")}"
+    :fins_not_crossed => "but the FINs didn't cross"
   }
 }
 
