@@ -247,3 +247,5 @@ pub fn Pacer.advance(edit self, size: Size, now: Duration) {
   while @waiting.first() is some(frame) and frame.end <= @bytes_gone { @waiting.pop_front() }
   @next_chunk_at = now + max(chunk_gap, @split_wait() else 0s)
 }
+
+pub data Timing { delay: Duration, hold: Delay, timeout: Duration }

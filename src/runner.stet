@@ -6,14 +6,13 @@ import logging
 import net
 import tasks
 import ./implementation { Implementation }
+import ./journal
 import ./keeper { Ending }
 import ./pacing { Delay }
 import ./scenario { Scenario, Side }
 import ./session { Session }
 import ./side_process { SideProcess, Source, usual_read, whole_pipe }
 import ./verdict { Shortfall, Verdict }
-
-pub data Timing { delay: Duration, hold: Delay, timeout: Duration }
 
 pub data Report { verdict: Verdict, shortfall: Shortfall?, transcript: Text }
 
@@ -50,7 +49,12 @@ type SideState {
 
 fn SideState.is_leaving(self) -> Bool { @silent_from is not none }
 
-pub fn run(a: Implementation, b: Implementation, scenario: Scenario, timing: Timing) -> Report {
+pub fn run(
+  a: Implementation,
+  b: Implementation,
+  scenario: Scenario,
+  timing: pacing.Timing,
+) -> Report {
   claim Runner.relay(_, scenario.time_limit(timing.timeout)) returned result.verdict
   claim any Session.shortfall(_) returned found { found == result.shortfall }
   claim before Session.new(played, delay, hold) {
@@ -77,8 +81,7 @@ pub fn run(a: Implementation, b: Implementation, scenario: Scenario, timing: Tim
   ]
   verdict = with Log = logging.ExtraFields { fields } {
     reached = runner.relay(scenario.time_limit(timing.timeout))
-    result = if reached.is_pass() { "pass" } else { "fail" }
-    logging.info("verdict", [("result", "{result}"), ("reason", "{reached.describe()}")])
+    journal.log_verdict(reached)
     reached
   }
 
@@ -86,22 +89,12 @@ pub fn run(a: Implementation, b: Implementation, scenario: Scenario, timing: Tim
     if edit runner.state(side).process is some(process) { process.stop() }
   }
 
-  heading = """
-    Scenario: {scenario.name}, with --delay {timing.delay} --hold {timing.hold} --timeout {timing.timeout}
-    Side a:   {a.describe(scenario.arguments(:a))}
-    Side b:   {b.describe(scenario.arguments(:b))}
-    Verdict:  {verdict.describe()}
-    """
+  heading = journal.heading(a, b, scenario, timing, verdict)
   Report {
     verdict,
     shortfall: runner.session.shortfall(),
-    transcript: "{heading}\n\n{lines_to_paste(scenario)}{runner.session.render_transcript()}",
+    transcript: "{heading}{runner.session.render_transcript()}",
   }
-}
-
-fn lines_to_paste(scenario: Scenario) -> Text {
-  if scenario.lines.is_empty() { return "" }
-  "# To run it again, put these lines in a file for --scenario-file.\n{scenario.lines.join("\n")}\n\n"
 }
 
 fn Runner.now(self) -> Duration { Clock.monotonic() - @began }

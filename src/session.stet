@@ -1,7 +1,7 @@
 // One run of one scenario: takes what the two sides write, and says what to hand to each, and when.
 // It knows nothing of processes or clocks. Times are measured from the start of the run.
-import logging
 import ./frames { Frame, end_of_part, has_data_up_to, part_is_kept, rest_of }
+import ./journal { Journal, Standing }
 import ./pacing { Delay, Pacer }
 import ./protocol {
   View, closes_in_order, covers, ends_before_fin, has_all_data, has_kind, has_kind_later,
@@ -10,7 +10,7 @@ import ./protocol {
 import ./referee { Event, Referee, blames }
 import ./route { Fate, Route }
 import ./scenario { Scenario, Side }
-import ./transcript { Transcript, describe_bytes, describe_frame }
+import ./transcript { Transcript }
 import ./verdict { Exit, Fault, Shortfall, Verdict }
 import ./waits { is_used }
 
@@ -18,7 +18,7 @@ pub type Session {
   referee: Referee,
   from_a: Route,
   from_b: Route,
-  transcript: Transcript = Transcript.new(),
+  journal: Journal,
   // Whether a FIN that was to cross was let go without the other.
   pub readonly gave_up: Bool = false,
   // The end of the pause after the last chunk that brought new data nearer to being delivered.
@@ -128,6 +128,7 @@ pub fn Session.new(scenario: Scenario, delay: Duration, hold_time: Delay) -> Ses
     referee: Referee.new(scenario),
     from_a: Route.new(scenario.pace(:a), delay, hold_time, scenario.crosses_fins()),
     from_b: Route.new(scenario.pace(:b), delay, hold_time, scenario.crosses_fins()),
+    journal: Journal.new(scenario, Transcript.new()),
   }
 }
 
@@ -153,7 +154,7 @@ pub fn Session.receive(edit self, side: Side, bytes: [u8], now: Duration) {
   }
 
   completed = @route(side).receive(bytes, now)
-  judge_sent(edit @referee, edit @transcript, side, completed, now)
+  judge_sent(edit @referee, edit @journal, side, completed, now)
   prove if old @referee.verdict is none and @referee.verdict is not none {
     not keeps_protocol(@referee.scenario, side, @view(side))
   }
@@ -174,7 +175,7 @@ pub fn Session.receive(edit self, side: Side, bytes: [u8], now: Duration) {
 }
 
 pub fn Session.receive_error_output(edit self, side: Side, bytes: [u8]) {
-  @transcript.add_error_output(side, bytes)
+  @journal.wrote_error(side, bytes)
 }
 
 // The chunk of the writer's bytes that should go to its peer now. It's empty if none is due.
@@ -207,14 +208,10 @@ pub fn Session.deliver(edit self, writer: Side, size: Size, now: Duration) {
     @data_moved_until = max(@data_moved_until, @route(writer).pacer.next_chunk_at)
   }
 
-  receiver = writer.peer().name
-  @transcript.add(now, "{receiver} is handed {size.with_noun("byte", "bytes")}")
-  logging.log(:debug, "chunk delivered", [("from", "{writer.name}")], [("size", size)])
-  judge_delivered(edit @referee, edit @transcript, writer, completed, now)
+  @journal.handed_over(writer, size, now)
+  judge_delivered(edit @referee, edit @journal, writer, completed, now)
   @referee.observe(:delivered_part(writer, @route(writer).as_delivered.part_end()))
-  if @route(writer).pacer.split_wait() is some(time) {
-    record_split(edit @transcript, writer, time, now)
-  }
+  if @route(writer).pacer.split_wait() is some(time) { @journal.split(writer, time, now) }
 }
 
 // When the writer's next chunk is due, or none if that depends on something other than time.
@@ -289,12 +286,7 @@ pub fn Session.give_up_if_due(edit self, writer: Side, now: Duration) {
   @gave_up = true
   @from_a.release_fins()
   @from_b.release_fins()
-  @transcript.add(
-    now,
-    "{writer.name}'s FIN is let go without crossing: {writer.peer().name} may be waiting for an ACK",
-    is_wait: true,
-  )
-  logging.log(:debug, "FIN let go without crossing", [("from", "{writer.name}")])
+  @journal.fin_let_go(writer, now)
 }
 
 // What to add to the run's limit, so that the time it takes to give up on a side never fails it.
@@ -344,7 +336,7 @@ pub fn Session.note_input_closed(edit self, side: Side, now: Duration) {
   claim @should_close_input(side.peer()) == (old self).should_close_input(side.peer())
 
   @route(side.peer()).close()
-  @transcript.add(now, "{side.name}'s input is closed")
+  @journal.input_closed(side, now)
 }
 
 // Nothing more is handed to the side. What it wrote may still be on its way, so the exit is only
@@ -354,7 +346,7 @@ pub fn Session.note_exit(edit self, side: Side, exit: Exit, now: Duration) {
   claim @verdict() == (old self).verdict() and not @takes_input(side)
 
   @route(side.peer()).close()
-  @transcript.add(now, "{side.name} {exit.describe()}")
+  @journal.exited(side, exit, now)
 }
 
 // Whether the side's final acknowledgment, or the rest of a frame, has yet to come.
@@ -387,19 +379,19 @@ pub fn Session.judge_exit(edit self, side: Side, exit: Exit, now: Duration) {
 
   // A crash explains a partial frame, so it's the better thing to report.
   if exit is :code(0) and unparsed > 0 { @blame(side, :partial_frame(unparsed), now) }
-  judge(edit @referee, edit @transcript, :exited(side, exit), now)
+  judge(edit @referee, edit @journal, :exited(side, exit), now)
 }
 
 pub fn Session.blame(edit self, side: Side, fault: Fault, now: Duration) {
   claim @verdict() == ((old self).verdict() else :failed(side, fault))
 
-  judge(edit @referee, edit @transcript, :broke(side, fault), now)
+  judge(edit @referee, edit @journal, :broke(side, fault), now)
 }
 
 pub fn Session.time_out(edit self, now: Duration) {
   claim @verdict() == ((old self).verdict() else :timed_out)
 
-  judge(edit @referee, edit @transcript, :timed_out, now)
+  judge(edit @referee, edit @journal, :timed_out, now)
 }
 
 pub fn Session.shortfall(self) -> Shortfall? {
@@ -438,22 +430,16 @@ spec fn Session.has_unused(self, side: Side, line: Int) -> Bool {
 }
 
 pub fn Session.render_transcript(self) -> Text {
-  var text = "{@transcript.render()}\n"
-  for side in Side.all {
-    text.add("{side.name} ended in state {@referee.state_of(side).name}")
-    if @referee.verdict is some(:timed_out) and @referee.duty_of(side) is some(duty) {
-      text.add(", and had yet to {duty.words}")
-    }
+  @journal.render(Side.all.map(side => @standing_of(side)))
+}
 
-    rest = @route(side).as_sent.rest
-    if not rest.is_empty() {
-      text.add(", with {rest.size.with_noun("byte", "bytes")} unparsed: {describe_bytes(rest)}")
-    }
-
-    text.add("\n")
+fn Session.standing_of(self, side: Side) -> Standing {
+  Standing {
+    side,
+    state: @referee.state_of(side),
+    duty: if @verdict() is some(:timed_out) { @referee.duty_of(side) } else { none },
+    unparsed: @route(side).as_sent.rest,
   }
-
-  text
 }
 
 fn Session.route(self, writer: Side) -> edit Route {
@@ -466,7 +452,7 @@ fn Session.route(self, writer: Side) -> edit Route {
 // Records the frames that a side has just written, and shows them to the referee.
 fn judge_sent(
   edit referee: Referee,
-  edit transcript: Transcript,
+  edit journal: Journal,
   side: Side,
   completed: [(Frame, Fate)],
   now: Duration,
@@ -497,22 +483,15 @@ fn judge_sent(
     }
 
     prove after.wrote[before.wrote.size + at] == frame
-    log_frame("frame sent", side, frame)
-    log_fate(side, frame, fate)
-    transcript.add(
-      now,
-      "{side.name} sent {describe_frame(frame)} ({describe_fate(fate)})",
-      is_wait: fate is :delayed(_, some(_))
-        or fate is :kept(_, _) and referee.scenario.crossing is some(:line(_)),
-    )
-    judge(edit referee, edit transcript, :sent(side, frame), now)
+    journal.sent(side, frame, fate, now)
+    judge(edit referee, edit journal, :sent(side, frame), now)
   }
 }
 
 // The same, for the writer's frames that its peer has just been handed.
 fn judge_delivered(
   edit referee: Referee,
-  edit transcript: Transcript,
+  edit journal: Journal,
   writer: Side,
   completed: [Frame],
   now: Duration,
@@ -540,14 +519,13 @@ fn judge_delivered(
         and referee.view(writer.peer()) == View { ..before, got: before.got + completed[..at] }
     }
 
-    log_frame("frame delivered", writer, frame)
-    transcript.add(now, "{writer.peer().name} received {describe_frame(frame)}")
-    judge(edit referee, edit transcript, :delivered(writer, frame), now)
+    journal.delivered(writer, frame, now)
+    judge(edit referee, edit journal, :delivered(writer, frame), now)
   }
 }
 
 // Shows the referee an event, and writes down what came of it.
-fn judge(edit referee: Referee, edit transcript: Transcript, event: Event, now: Duration) {
+fn judge(edit referee: Referee, edit journal: Journal, event: Event, now: Duration) {
   proved require referee.can_happen(event)
 
   if referee.verdict is not none { return }
@@ -555,47 +533,8 @@ fn judge(edit referee: Referee, edit transcript: Transcript, event: Event, now: 
   referee.observe(event)
   for side in Side.all {
     state = referee.state_of(side)
-    if state != before[Int(side)] { transcript.add(now, "{side.name} enters {state.name}") }
+    if state != before[Int(side)] { journal.entered(side, state, now) }
   }
 
-  if referee.verdict is some(verdict) { transcript.add(now, "VERDICT: {verdict.describe()}") }
-}
-
-fn record_split(edit transcript: Transcript, writer: Side, time: Duration, now: Duration) {
-  transcript.add(
-    now,
-    "{writer.name}'s frame is split here, and the rest waits {time}",
-    is_wait: true,
-  )
-  logging.log(:debug, "frame split", [("from", "{writer.name}")], [("delay_us", time.micros())])
-}
-
-fn log_frame(message: LogLine, writer: Side, frame: Frame) {
-  logging.log(
-    :debug,
-    message,
-    fields: [("from", "{writer.name}"), ("type", "{frame.kind.label}")],
-    numbers: [("seq", Int(frame.sequence)), ("length", frame.payload.size)],
-  )
-}
-
-fn log_fate(writer: Side, frame: Frame, fate: Fate) {
-  :delayed(delay, _) | :kept(delay, _) = fate else return
-  logging.log(
-    :debug,
-    if fate is :kept(_, _) { "frame held until both have closed" } else { "frame delayed" },
-    fields: [("from", "{writer.name}"), ("type", "{frame.kind.label}")],
-    numbers: [("seq", Int(frame.sequence)), ("delay_us", delay.micros())],
-  )
-}
-
-fn describe_fate(fate: Fate) -> Text {
-  match fate {
-    :delayed(delay, none) => "delayed {delay}"
-    :delayed(delay, some(hold)) => "delayed {delay}, with a hold of {hold}"
-    :kept(_, none) => "held until both have closed"
-    :kept(delay, some(hold)) =>
-      "held until both have closed, and delayed {delay}, with a hold of {hold}"
-    :too_late => "too late: the peer takes no more input"
-  }
+  if referee.verdict is some(verdict) { journal.judged(verdict, now) }
 }

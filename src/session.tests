@@ -184,7 +184,7 @@ fn crossing_session(lines: Str) -> Session { session_from("fins cross\n{lines}")
 test "a long transcript keeps the wait for 'fins cross', but not for the built-in scenario" {
   is_from_file = each(true, false)
   var session = if is_from_file { crossing_session("") } else { session_of(:simultaneous_close) }
-  session.transcript = Transcript.new(lines_kept: 1)
+  session.journal = Journal.new(session.referee.scenario, Transcript.new(lines_kept: 1))
   session.receive(:a, [ack(0), fin(0), ack(0)].flat_map(frame => encode(frame)), 0s)
   expect session.render_transcript().contains("held until both have closed") == is_from_file
 }
