@@ -332,10 +332,9 @@ fn furthest_empty(earlier: u32?, frame: Frame) -> u32? {
 
 fn Referee.failure_at(self, event: Event) -> Verdict? {
   match event {
-    // A frame is judged again as it's delivered, so that what a pass says about deliveries doesn't
-    // rest on the relay's having reported the same frames as sent.
-    :sent(side, frame) | :delivered(side, frame) => :failed(side, try @fault_in_frame(side, frame))
-    :delivered_part(_, _) => none
+    :sent(side, frame) => :failed(side, try @fault_in_frame(side, frame))
+    // A frame was judged when it was sent, and `delivery_is_allowed` proves that it still passes.
+    :delivered(_, _) | :delivered_part(_, _) => none
     :exited(side, exit) => :failed(side, try @fault_in_exit(side, exit))
     :broke(side, fault) => :failed(side, fault)
     :timed_out => :timed_out
