@@ -22,7 +22,7 @@ pub type Session {
   from_b: Route,
   journal: Journal,
   // Whether a FIN that was to cross was let go without the other.
-  pub readonly gave_up: Bool = false,
+  gave_up: Bool = false,
   // The end of the pause after the last chunk that brought new data nearer to being delivered.
   // `give_up_at` counts from here.
   data_moved_until: Duration = 0s,
@@ -42,9 +42,12 @@ pub type Session {
             and has_kind(@from_b.as_sent.frames, :fin)))
   }
 
-  // The relay only gives up on FINs that are to cross. Nothing else gives up, or forgets that it
-  // did.
-  claim not @gave_up or @referee.scenario.crossing is not none
+  // The relay only keeps FINs, or gives up on them, if they're to cross.
+  claim if @from_a.pacer.keeps_fins or @from_b.pacer.keeps_fins or @gave_up {
+    @referee.scenario.crossing is not none
+  }
+
+  // Nothing else gives up, or forgets that the relay did.
   claim every method except [route, give_up_if_due] { @gave_up == old @gave_up }
 
 pub fn Session.new(scenario: Scenario, delay: Duration, hold_time: Delay) -> Session {
