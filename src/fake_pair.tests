@@ -10,7 +10,7 @@ import ./implementation { Implementation }
 import ./runner { Report, run }
 import ./scenario { Scenario, Side }
 import ./tap { Tap }
-import ./pacing
+import ./pacing { Timing }
 
 // The styles of sides a and b, where none is the probe.
 pub type Pair = (Style?, Style?)
@@ -27,7 +27,7 @@ pub fn run_pair(
   hold: Duration = 300ms,
   timeout: Duration = 10s,
 ) -> Report {
-  run(player(:a, pair.0), player(:b, pair.1), scenario, pacing.Timing { delay, hold, timeout })
+  run(player(:a, pair.0), player(:b, pair.1), scenario, Timing { delay, hold, timeout })
 }
 
 fn player(side: Side, style: Style?) -> Implementation {

@@ -10,7 +10,7 @@ import unix
 import ./implementation { Implementation }
 import ./keeper
 import ./matrix { Combination, Outcome }
-import ./pacing { Delay }
+import ./pacing { Delay, Timing }
 import ./probe_process
 import ./runner { Report }
 import ./scenario { BuiltIn, Scenario, have_own_names }
@@ -159,7 +159,7 @@ type Finished {
 fn run_one(
   implementations: [Implementation],
   combination: Combination,
-  timing: pacing.Timing,
+  timing: Timing,
   folder: Path,
 ) -> Finished {
   claim result.outcome.combination == combination
@@ -226,7 +226,7 @@ spec fn is_complete(runs: [Finished], count: Int, scenarios: [Scenario]) -> Bool
 fn run_all(
   implementations: [Implementation],
   scenarios: [Scenario],
-  timing: pacing.Timing,
+  timing: Timing,
   folder: Path,
   jobs: Jobs,
 ) -> List<Finished> {
@@ -327,7 +327,7 @@ fn main() -> u8 {
   folder: Path = if options.out is some(named) { named.path() } else { "transcripts" }
   io.make_folders(folder) catch e { return io.report(2, "close-relay: {e}") }
 
-  timing = pacing.Timing { delay: options.delay, hold: options.hold, timeout: options.timeout }
+  timing = Timing { delay: options.delay, hold: options.hold, timeout: options.timeout }
   runs = with Log = logging.JsonLogger.new(min_level: options.log) {
     run_all(implementations, scenarios, timing, folder, jobs_that_fit(options.jobs))
   }

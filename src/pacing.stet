@@ -8,6 +8,9 @@ pub const chunk_gap = 1ms
 
 pub type Delay = Duration where it >= 0s
 
+// The times that the command line gives every run.
+pub data Timing { delay: Duration, hold: Delay, timeout: Duration }
+
 // A chunk of no bytes would never get a frame anywhere.
 pub type ChunkLimit = Int where it >= 1
 
@@ -247,5 +250,3 @@ pub fn Pacer.advance(edit self, size: Size, now: Duration) {
   while @waiting.first() is some(frame) and frame.end <= @bytes_gone { @waiting.pop_front() }
   @next_chunk_at = now + max(chunk_gap, @split_wait() else 0s)
 }
-
-pub data Timing { delay: Duration, hold: Delay, timeout: Duration }

@@ -8,7 +8,7 @@ import tasks
 import ./implementation { Implementation }
 import ./journal
 import ./keeper { Ending }
-import ./pacing { Delay }
+import ./pacing { Delay, Timing }
 import ./scenario { Scenario, Side }
 import ./session { Session }
 import ./side_process { SideProcess, Source, usual_read, whole_pipe }
@@ -49,12 +49,7 @@ type SideState {
 
 fn SideState.is_leaving(self) -> Bool { @silent_from is not none }
 
-pub fn run(
-  a: Implementation,
-  b: Implementation,
-  scenario: Scenario,
-  timing: pacing.Timing,
-) -> Report {
+pub fn run(a: Implementation, b: Implementation, scenario: Scenario, timing: Timing) -> Report {
   claim Runner.relay(_, scenario.time_limit(timing.timeout)) returned result.verdict
   claim any Session.shortfall(_) returned found { found == result.shortfall }
   claim before Session.new(played, delay, hold) {

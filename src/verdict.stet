@@ -4,11 +4,10 @@ import ./scenario { Side }
 
 pub type Verdict = passed | failed(Side, Fault) | timed_out
 
-// What a scenario asked for, and its run didn't bring about. A pass that has one is listed.
-pub type Shortfall =
-  // A file's scenario has a line to name for each thing that it asks for.
-  | unused_lines(List<Int>)
-  | fins_not_crossed  // A built-in one has none.
+// What a scenario asked for, and its run didn't bring about. A pass that has one is listed. A
+// file's scenario always gives its lines, even for `fins cross`, but a built-in one has none to
+// give.
+pub type Shortfall = unused_lines(List<Int>) | fins_not_crossed
 
 pub type Exit = code(Int) | signal(Int)
 
