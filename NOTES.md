@@ -33,7 +33,6 @@ These hold for the built-in scenarios, and for any that a file can describe.
 - Just before the chunk that makes a side's final acknowledgment due, its pipe is emptied, up to 1 MiB.
   If that leaves it held up, the chunk's extra 100 ms is spent reading it until 256 KiB of its frames
   wait. That happens once, and counts against the run's limit.
-- A side that never reads, and writes the right frames after a sleep, can pass.
 - Once the probe has closed, it doesn't acknowledge repeats that it reads later.
 - The wait for an exited side's output counts against the run's limit. That side is handed nothing
   more, and a fault of its peer's meanwhile is the one that's reported. What the side started is killed
