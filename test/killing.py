@@ -45,3 +45,9 @@ output = run("--no-probe -s half-close text=./text signal='sh escape.sh'", 1).st
 assert "a=signal b=text half-close: b couldn't be started: it isn't a program" in output, output
 assert re.search("a=signal b=signal half-close: . was killed by signal 10", output), output
 check_gone("escaped")
+
+# A keeper that's killed leaves no report. It takes its side with it, and its own ending is given.
+write("kill-keeper.sh", "echo $$ >> orphaned; sleep 0.2; kill -KILL $PPID; sleep 60")
+output = run("--no-probe -s half-close x='sh kill-keeper.sh'", 1).stdout
+assert re.search("a=x b=x half-close: . was killed by signal 9", output), output
+check_gone("orphaned")
